@@ -1,0 +1,24 @@
+// A return as it came in, and the numbers that it's made of.
+
+// Amounts are exact, so whether a total fits never depends on the order in which it was added up.
+pub type Amount = Decimal(4)
+
+// The size of a difference, without its direction.
+pub type Magnitude = Amount where it >= 0
+
+// How many members of the population a record stands for. Calibration can make one negative.
+pub type Weight = Decimal(6)
+
+pub data Record {
+  id: Text,
+  weight: Weight = 1,
+  // The subgroups that the record belongs to, such as its region and its industry.
+  groups: List<Text> = [],
+  // Both are keyed by the name of a variable. One that's left out is blank, and counts as 0.
+  reported: Map<Text, Amount>,
+  expected: Map<Text, Amount>,
+}
+
+pub fn Record.reported_value(self, variable: Str) -> Amount { @reported.get(variable) else 0 }
+
+pub fn Record.expected_value(self, variable: Str) -> Amount { @expected.get(variable) else 0 }

@@ -1,0 +1,47 @@
+// A published total, and how far one record's likely error could move it.
+
+import ./records { Amount, Magnitude, Record }
+
+// The units in a Weight of 1.
+pub const weight_scale = 1_000_000
+
+pub type Percent = Decimal(4) where it >= 0
+
+// How much unreviewed error a total may carry, in its own unit or as a percent of its expected
+// size.
+pub type Tolerance = absolute(Magnitude) | percent(Percent)
+
+// The weighted sum of one variable.
+pub data Total {
+  name: Text,
+  variable: Text,
+  // A record counts if it's in all of these groups, so an overall total has none.
+  groups: List<Text> = [],
+  tolerance: Tolerance,
+}
+
+pub fn Total.covers(self, record: Record) -> Bool {
+  claim result == every group in @groups { record.groups.has(group) }
+
+  @groups.all(group => record.groups.has(group))
+}
+
+// How far the total would move if the record's expected value turned out to be the true one.
+// Returns none if that's too large for an Amount.
+pub fn Total.effect_of(self, record: Record) -> Magnitude? {
+  spec gap = record.reported_value(@variable).units - record.expected_value(@variable).units
+  spec shift = if @covers(record) { record.weight.units * gap } else { 0 }
+  spec distance = max(shift, -shift)
+
+  // It's rounded up, so that many tiny effects can't vanish.
+  claim if result is some(effect) {
+    distance <= effect.units * weight_scale < distance + weight_scale
+  } else {
+    distance > Int.max_value() * weight_scale
+  }
+
+  if not @covers(record) { return 0 }
+  deviation = i128(record.reported_value(@variable).units) - record.expected_value(@variable).units
+  weighted = (deviation * record.weight.units).abs()
+  Amount.units(try Int.of((weighted + weight_scale - 1) / weight_scale))
+}
