@@ -4,6 +4,7 @@
 pub module
 
 import ./src/records
+import ./src/rules
 import ./src/totals
 
 pub type Amount = records.Amount
@@ -13,3 +14,5 @@ pub type Record = records.Record
 pub type Percent = totals.Percent
 pub type Tolerance = totals.Tolerance
 pub type Total = totals.Total
+pub type Condition = rules.Condition
+pub type Rule = rules.Rule

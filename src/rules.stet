@@ -1,0 +1,36 @@
+// Hard rules: what must be true of a record's reported values before it can be published.
+
+import ./records { Amount, Record }
+
+// Each Text names a variable. A blank counts as 0, except to `required`.
+pub type Condition =
+  | required(Text)
+  | at_least(Text, Amount)
+  | at_most(Text, Amount)
+  // The first variable is no greater than the second.
+  | no_more_than(Text, Text)
+  // The variables in the list add up to exactly the other one.
+  | add_up_to(List<Text>, Text)
+  // The function returns true for a record that keeps the rule.
+  | custom(fn(Record) -> Bool)
+
+pub data Rule { name: Text, condition: Condition }
+
+fn Condition.holds_for(self, record: Record) -> Bool {
+  match self {
+    :required(variable) => record.reported.has(variable)
+    :at_least(variable, minimum) => record.reported_value(variable) >= minimum
+    :at_most(variable, maximum) => record.reported_value(variable) <= maximum
+    :no_more_than(part, whole) => record.reported_value(part) <= record.reported_value(whole)
+    :add_up_to(parts, whole) => parts.sum(part => i128(record.reported_value(part).units))
+      == record.reported_value(whole).units
+    :custom(holds) => holds(record)
+  }
+}
+
+// Returns the names of the rules that the record breaks.
+pub fn broken_rules(rules: [Rule], record: Record) -> List<Text> {
+  claim result.is_empty() == every rule in rules { rule.condition.holds_for(record) }
+
+  rules.filter(rule => not rule.condition.holds_for(record)).map(rule => rule.name)
+}
