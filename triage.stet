@@ -3,8 +3,10 @@
 
 pub module
 
+import ./src/problems
 import ./src/records
 import ./src/rules
+import ./src/surveys
 import ./src/totals
 
 pub type Amount = records.Amount
@@ -16,3 +18,5 @@ pub type Tolerance = totals.Tolerance
 pub type Total = totals.Total
 pub type Condition = rules.Condition
 pub type Rule = rules.Rule
+pub type Survey = surveys.Survey
+pub type Problem = problems.Problem

@@ -28,6 +28,16 @@ fn Condition.holds_for(self, record: Record) -> Bool {
   }
 }
 
+// The variables that a condition names. Those that a custom one reads can't be known.
+pub fn Condition.variables(self) -> List<Text> {
+  match self {
+    :required(variable) | :at_least(variable, _) | :at_most(variable, _) => [variable]
+    :no_more_than(part, whole) => [part, whole]
+    :add_up_to(parts, whole) => parts + [whole]
+    :custom(_) => []
+  }
+}
+
 // Returns the names of the rules that the record breaks.
 pub fn broken_rules(rules: [Rule], record: Record) -> List<Text> {
   claim result.is_empty() == every rule in rules { rule.condition.holds_for(record) }

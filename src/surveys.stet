@@ -1,0 +1,44 @@
+// What a survey asks, what it publishes and what it won't accept.
+
+import ./problems { Problem }
+import ./records { Record }
+import ./rules { Rule }
+import ./totals { Total }
+
+// Variables and groups are declared so that a misspelled one is refused. Otherwise it would read as
+// a blank or an empty group, and its total would seem to be free of errors.
+pub data Survey {
+  variables: List<Text>,
+  groups: List<Text> = [],
+  totals: List<Total>,
+  rules: List<Rule> = [],
+}
+
+// Fails if a total or a rule uses a name that isn't declared, or if two totals share a name.
+pub fn check_survey(survey: Survey) {
+  var names = Set<Text>()
+  for total in survey.totals {
+    if not names.add(total.name) { fail Problem.duplicate_total(total.name) }
+    survey.check_variable(total.variable)
+    for group in total.groups { survey.check_group(group) }
+  }
+
+  for rule in survey.rules {
+    for variable in rule.condition.variables() { survey.check_variable(variable) }
+  }
+}
+
+// Fails if the record uses a name that isn't declared.
+pub fn check_record(survey: Survey, record: Record) {
+  for variable, _ in record.reported { survey.check_variable(variable) }
+  for variable, _ in record.expected { survey.check_variable(variable) }
+  for group in record.groups { survey.check_group(group) }
+}
+
+fn Survey.check_variable(self, name: Text) {
+  if not @variables.has(name) { fail Problem.unknown_variable(name) }
+}
+
+fn Survey.check_group(self, name: Text) {
+  if not @groups.has(name) { fail Problem.unknown_group(name) }
+}
