@@ -1,0 +1,53 @@
+fn shop(reported: Amount, expected: Amount, is_reviewed: Bool = false) -> Contribution {
+  total = Total { name: "sales", variable: "sales", tolerance: :absolute(0) }
+  record = Record {
+    id: "shop",
+    weight: 2,
+    reported: Map.of_pairs([("sales", reported)]),
+    expected: Map.of_pairs([("sales", expected)]),
+  }
+
+  contribution(total, record, is_reviewed) else panic("the effect fits")
+}
+
+fn tally_of(shops: [Contribution], tolerance: Tolerance = :percent(10)) -> Tally? {
+  var tally = Tally.empty(tolerance)
+  for added in shops {
+    tally = try tally.exchange(Contribution {}, added, tolerance)
+  }
+
+  tally
+}
+
+test "opposite deviations cancel in the estimate, and add up in the effect" {
+  tally = tally_of([shop(150, 100), shop(50, 100)])
+  expect tally?.estimate == 400 and tally?.sum.effect == 200
+}
+
+test "a huge error doesn't widen a tolerance in percent" {
+  expect tally_of([shop(each(100, 100_000), 100)])?.tolerance == 20
+}
+
+test "a tolerance in percent of a loss is positive" {
+  expect tally_of([shop(0, -100)])?.tolerance == 20
+}
+
+test "an absolute tolerance stays as it was given" {
+  expect tally_of([], :absolute(7))?.tolerance == 7
+  expect tally_of([shop(1, 100)], :absolute(7))?.tolerance == 7
+}
+
+test "a reviewed value replaces the expected one, and has no effect left" {
+  before = tally_of([shop(100, 9000)]) else panic("it fits")
+  after = before.exchange(shop(100, 9000), shop(110, 9000, is_reviewed: true), :percent(10))
+  expect after?.estimate == 220 and after?.tolerance == 22 and after?.sum.effect == 0
+}
+
+test "each figure that's too large for an Amount is noticed" {
+  large: Amount = 200_000_000_000_000
+  expect tally_of([shop(large, large); 2]) is not none
+  expect tally_of([shop(large * 2, large); 2]) is none
+  expect tally_of([shop(large, large * 2); 2]) is none
+  expect tally_of([shop(large, -large), shop(-large, large)]) is none
+  expect tally_of([shop(large, large)], :percent(300)) is none
+}
