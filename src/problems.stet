@@ -1,13 +1,26 @@
 // Why a survey, a record or a correction was refused.
 
-pub type Problem = unknown_variable(Text) | unknown_group(Text) | duplicate_total(Text)
+pub type Problem =
+  | unknown_variable(Text)
+  | unknown_group(Text)
+  | unknown_record(Text)
+  | duplicate_total(Text)
+  | duplicate_record(Text)
+  // A reviewed record would break the hard rules with these names.
+  | breaks_rules(List<Text>)
+  // A figure of the total with this name wouldn't fit in an Amount.
+  | too_large(Text)
 
 Problem is Shown {
   fn text(self) -> Text {
     match self {
       :unknown_variable(name) => "the survey has no variable named \"{name}\""
       :unknown_group(name) => "the survey has no group named \"{name}\""
+      :unknown_record(id) => "no record has the id \"{id}\""
       :duplicate_total(name) => "two totals are named \"{name}\""
+      :duplicate_record(id) => "there's already a record with the id \"{id}\""
+      :breaks_rules(names) => "a reviewed record can't break a hard rule: {names.join(", ")}"
+      :too_large(name) => "the total \"{name}\" is too large for an Amount, so use a larger unit"
     }
   }
 }

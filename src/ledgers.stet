@@ -1,0 +1,58 @@
+// The records of one survey, and the tallies that are kept in step with them.
+
+import ./entries { Contributions, Entry, assess }
+import ./problems { Problem }
+import ./records { Record }
+import ./surveys { Survey, check_survey }
+import ./tallies { Contribution, Tally }
+
+pub type Ledger {
+  pub readonly survey: Survey,
+  // In the order that they were added.
+  pub readonly entries: List<Entry> = [],
+  // One for each of the survey's totals.
+  pub readonly tallies: List<Tally>,
+  // Where each record's id is in the entries.
+  positions: Map<Text, Size> = Map(),
+}
+
+pub fn Ledger.new(take survey: Survey) -> Ledger {
+  check_survey(survey)
+  tallies = survey.totals.map(total => Tally.empty(total.tolerance))
+  Ledger { survey, tallies }
+}
+
+pub fn Ledger.position_of(self, id: Str) -> Size {
+  @positions.get(id) else fail Problem.unknown_record(id)
+}
+
+pub fn Ledger.add(edit self, take record: Record) {
+  if @positions.has(record.id) { fail Problem.duplicate_record(record.id) }
+  entry = assess(@survey, record, is_reviewed: false)
+  @tallies = @tallies_after(Contributions(), entry.contributions)
+  @positions[entry.record.id] = @entries.size
+  @entries.push(entry)
+}
+
+// Puts a record that a person has checked in place of the one with its id.
+pub fn Ledger.settle(edit self, take record: Record) {
+  at = @position_of(record.id)
+  entry = assess(@survey, record, is_reviewed: true)
+  if entry.breaks_a_rule() { fail Problem.breaks_rules(entry.broken_rules) }
+  @tallies = @tallies_after(@entries[at].contributions, entry.contributions)
+  @entries[at] = entry
+}
+
+// Works on a copy, so that the ledger is unchanged if a later total turns out to be too large.
+fn Ledger.tallies_after(self, removed: Contributions, added: Contributions) -> List<Tally> {
+  var tallies = @tallies
+  for at in Set.of(removed.keys() + added.keys()) {
+    total = @survey.totals[at]
+    before = removed.get(at) else Contribution {}
+    after = added.get(at) else Contribution {}
+    tallies[at] =
+      @tallies[at].exchange(before, after, total.tolerance) else fail Problem.too_large(total.name)
+  }
+
+  tallies
+}
