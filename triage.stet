@@ -1,8 +1,13 @@
 // Ranks suspicious records by how far their likely errors could move published totals, and picks
 // how many a person should check.
+//
+// Make a Review of a Survey, add its records, and ask for a plan. Pass each result of an inspection
+// to `confirm` or `correct`, and ask again.
 
 pub module
 
+import ./src/ledgers { Ledger }
+import ./src/plans
 import ./src/problems
 import ./src/records
 import ./src/rules
@@ -13,10 +18,79 @@ pub type Amount = records.Amount
 pub type Magnitude = records.Magnitude
 pub type Weight = records.Weight
 pub type Record = records.Record
-pub type Percent = totals.Percent
-pub type Tolerance = totals.Tolerance
-pub type Total = totals.Total
-pub type Condition = rules.Condition
-pub type Rule = rules.Rule
+
 pub type Survey = surveys.Survey
+pub type Total = totals.Total
+pub type Tolerance = totals.Tolerance
+pub type Percent = totals.Percent
+pub type Rule = rules.Rule
+pub type Condition = rules.Condition
+
+pub type Plan = plans.Plan
+pub type Pick = plans.Pick
+pub type Effect = plans.Effect
+pub type Standing = plans.Standing
+pub type Outcome = plans.Outcome
+pub type Shortfall = plans.Shortfall
+
 pub type Problem = problems.Problem
+
+// One period's records, and the reviews that have been done so far. A call that fails changes
+// nothing.
+pub type Review {
+  // How many records can be inspected in all, counting those that already have been. It can be
+  // changed at any time.
+  pub budget: Size,
+  ledger: Ledger,
+}
+
+pub fn Review.new(take survey: Survey, budget: Size) -> Review fails Problem {
+  Review { budget, ledger: Ledger(survey) }
+}
+
+// Takes in a record. One that arrives after reviews have begun competes for what's left of the
+// budget.
+pub fn Review.add(edit self, take record: Record) fails Problem { @ledger.add(record) }
+
+// Ranks the records as they stand now, and lists as many as are needed or the budget has left.
+pub fn Review.plan(self) -> Plan { plans.plan(@ledger, @reviews_left()) }
+
+// Notes that a person checked the record, and found it right as it stands.
+pub fn Review.confirm(edit self, id: Str) fails Problem { @correct(id, []) }
+
+// Notes that a person checked the record, and found it right apart from these reported values. A
+// value of none makes its variable blank.
+pub fn Review.correct(edit self, id: Str, changes: [(Str, Amount?)]) fails Problem {
+  var record = @record(id)
+  for (variable, change) in changes {
+    surveys.check_variable(@ledger.survey, variable)
+    match change {
+      some(value) => record.reported[variable] = value
+      none => _ = record.reported.swap_remove(variable)
+    }
+  }
+
+  @correct_record(record)
+}
+
+// Like `correct`, but replaces the whole record with this id, for when a weight or a group was
+// wrong.
+pub fn Review.correct_record(edit self, take record: Record) fails Problem {
+  @ledger.settle(record)
+}
+
+// Returns a copy of a record, with any corrections.
+pub fn Review.record(self, id: Str) -> Record fails Problem {
+  @ledger.entries[@ledger.position_of(id)].record
+}
+
+// Returns a record's effect on every total that it could move, whether or not it's on the list.
+pub fn Review.effects(self, id: Str) -> List<Effect> fails Problem {
+  plans.effects(@ledger.entries[@ledger.position_of(id)], @ledger.survey.totals)
+}
+
+// A record counts once, however often it's corrected. Corrections are still taken when this is 0,
+// since refusing one would leave a known error in the totals.
+pub fn Review.reviews_left(self) -> Size {
+  max(@budget - @ledger.entries.count(entry => entry.is_reviewed), 0)
+}

@@ -19,26 +19,26 @@ pub fn check_survey(survey: Survey) {
   var names = Set<Text>()
   for total in survey.totals {
     if not names.add(total.name) { fail Problem.duplicate_total(total.name) }
-    survey.check_variable(total.variable)
-    for group in total.groups { survey.check_group(group) }
+    check_variable(survey, total.variable)
+    for group in total.groups { check_group(survey, group) }
   }
 
   for rule in survey.rules {
-    for variable in rule.condition.variables() { survey.check_variable(variable) }
+    for variable in rule.condition.variables() { check_variable(survey, variable) }
   }
 }
 
 // Fails if the record uses a name that isn't declared.
 pub fn check_record(survey: Survey, record: Record) {
-  for variable, _ in record.reported { survey.check_variable(variable) }
-  for variable, _ in record.expected { survey.check_variable(variable) }
-  for group in record.groups { survey.check_group(group) }
+  for variable, _ in record.reported { check_variable(survey, variable) }
+  for variable, _ in record.expected { check_variable(survey, variable) }
+  for group in record.groups { check_group(survey, group) }
 }
 
-fn Survey.check_variable(self, name: Text) {
-  if not @variables.has(name) { fail Problem.unknown_variable(name) }
+pub fn check_variable(survey: Survey, name: Text) {
+  if not survey.variables.has(name) { fail Problem.unknown_variable(name) }
 }
 
-fn Survey.check_group(self, name: Text) {
-  if not @groups.has(name) { fail Problem.unknown_group(name) }
+fn check_group(survey: Survey, name: Text) {
+  if not survey.groups.has(name) { fail Problem.unknown_group(name) }
 }
