@@ -1,0 +1,179 @@
+// Compares the package with a slow model, which works every figure out afresh from the records.
+
+import random { Rng }
+import triage {
+  Amount, Effect, Pick, Plan, Record, Review, Rule, Shortfall, Standing, Survey, Tolerance, Total,
+  Weight,
+}
+
+// Weights are whole numbers, so that the model has no products to round.
+data Row { record: Record, weight: Int, is_done: Bool }
+
+fn Row.weighted(self, total: Total, values: Map<Text, Amount>) -> Amount {
+  if total.groups.any(group => not @record.groups.has(group)) { return 0 }
+  (values.get(total.variable) else 0) * @weight
+}
+
+fn Row.effect(self, total: Total) -> Amount {
+  (@weighted(total, @record.reported) - @weighted(total, @record.expected)).abs()
+}
+
+fn Row.is_broken(self) -> Bool { (@record.reported.get("sales") else 0) < 0 }
+
+fn tolerance(rows: [Row], total: Total) -> Amount {
+  size = rows.sum(row => {
+    row.weighted(total, if row.is_done { row.record.reported } else { row.record.expected })
+  })
+
+  match total.tolerance {
+    :absolute(amount) => amount
+    :percent(percent) => Amount.units(size.abs().to_int(:down) * percent.units / 100)
+  }
+}
+
+fn remaining(rows: [Row], listed: [Row], total: Total) -> Amount {
+  rows.sum(row => if row.is_done or listed.has(row) { Amount(0) } else { row.effect(total) })
+}
+
+fn outside(rows: [Row], listed: [Row], totals: [Total]) -> List<Total> {
+  totals.filter(total => remaining(rows, listed, total) > tolerance(rows, total))
+}
+
+fn score(row: Row, rows: [Row], totals: [Total]) -> F64 {
+  totals.sum(total => F64(row.effect(total).units) / F64(max(tolerance(rows, total).units, 1)))
+}
+
+fn needed_rows(rows: [Row], totals: [Total]) -> List<Row> {
+  var needed = rows.filter(row => row.is_broken()).sorted_by(row => -score(row, rows, totals))
+  loop {
+    open = outside(rows, needed, totals)
+    if open.is_empty() { return needed }
+    waiting = rows.filter(row => not row.is_done and not needed.has(row))
+    needed.push(waiting.sorted_by(row => -score(row, rows, open))[0])
+  }
+}
+
+fn Row.pick(self, totals: [Total]) -> Pick {
+  moved = totals.filter(total => @effect(total) > 0)
+  Pick {
+    id: @record.id,
+    broken_rules: if @is_broken() { ["not negative"] } else { [] },
+    effects: moved.map(total => Effect { total: total.name, size: @effect(total) }),
+  }
+}
+
+fn model_plan(rows: [Row], totals: [Total], budget: Int) -> Plan {
+  var listed = needed_rows(rows, totals), left_over = List<Row>()
+  while listed.size + rows.count(row => row.is_done) > budget and listed.pop() is some(last) {
+    left_over.insert(0, last)
+  }
+
+  shortfall = Shortfall {
+    totals: outside(rows, listed, totals).map(total => total.name),
+    rule_breakers: left_over.filter(row => row.is_broken()).map(row => row.record.id),
+    more_reviews: left_over.size,
+  }
+
+  is_enough = shortfall.totals.is_empty() and shortfall.rule_breakers.is_empty()
+  Plan {
+    picks: listed.map(row => row.pick(totals)),
+    standings: totals.map(total => Standing {
+      total: total.name,
+      estimate: rows.sum(row => row.weighted(total, row.record.reported)),
+      tolerance: tolerance(rows, total),
+      effect_now: remaining(rows, [], total),
+      effect_after: remaining(rows, listed, total),
+    }),
+    outcome: if is_enough { :enough } else { :out_of_budget(shortfall) },
+  }
+}
+
+const variables: List<Text> = ["sales", "profit"]
+const groups: List<Text> = ["north", "food", "large"]
+
+// A group may come up twice.
+fn random_groups(edit rng: Rng, most: Int) -> List<Text> {
+  List.filled_by(rng.below(most + 1), _ => groups[rng.below(groups.size)])
+}
+
+// The values are few, so that there are ties, and some are blank or negative.
+fn random_values(edit rng: Rng) -> Map<Text, Amount> {
+  var values = Map<Text, Amount>()
+  for variable in variables {
+    if rng.chance(0.9) { values[variable] = Amount(rng.below(14) - 2) }
+  }
+
+  values
+}
+
+fn random_row(edit rng: Rng, number: Int, is_done: Bool) -> Row {
+  weight = rng.below(5) - 1
+  record = Record {
+    id: "{number}",
+    weight: Weight(weight),
+    groups: random_groups(edit rng, 4),
+    reported: random_values(edit rng),
+    expected: random_values(edit rng),
+  }
+
+  Row { record, weight, is_done }
+}
+
+fn random_survey(edit rng: Rng, total_count: Size) -> Survey {
+  tolerances: List<Tolerance> = [
+    :absolute(0),
+    :absolute(8),
+    :absolute(30),
+    :percent(0.5),
+    :percent(40),
+  ]
+  totals = List.filled_by(total_count, number => Total {
+    name: "total {number}",
+    variable: variables[rng.below(variables.size)],
+    groups: random_groups(edit rng, 2),
+    tolerance: tolerances[rng.below(tolerances.size)],
+  })
+
+  rule = Rule { name: "not negative", condition: :at_least("sales", 0) }
+  Survey { variables, groups, totals, rules: [rule] }
+}
+
+test "the plan matches the model after every record and every correction" (seed: u32) {
+  var rng = random.new(seed)
+  survey = random_survey(edit rng, rng.below(7))
+  var review = Review(survey, budget: rng.below(16)), rows = List<Row>()
+  for _ in 0..24 {
+    if rows.is_empty() or rng.chance(0.7) {
+      row = random_row(edit rng, rows.size, is_done: false)
+      review.add(row.record)
+      rows.push(row)
+    } else {
+      at = rng.below(rows.size)
+      row = random_row(edit rng, at, is_done: true)
+      if row.is_broken() {
+        expect review.correct_record(row.record) fails :breaks_rules(_)
+      } else {
+        review.correct_record(row.record)
+        rows[at] = row
+      }
+    }
+
+    expect review.plan() == model_plan(rows, survey.totals, review.budget)
+  }
+}
+
+test "with one total, no shorter list would do" (seed: u32) {
+  var rng = random.new(seed)
+  survey = random_survey(edit rng, 1)
+  rows = List.filled_by(8, number => random_row(edit rng, number, is_done: false))
+  var review = Review(survey, budget: rows.size)
+  for row in rows { review.add(row.record) }
+  length = review.plan().picks.size
+
+  var lists: List<List<Row>> = [rows.filter(row => row.is_broken())]
+  for row in rows {
+    if not row.is_broken() { lists += lists.map(list => list + [row]) }
+  }
+
+  expect lists.all(list => list.size >= length or not outside(rows, list, survey.totals).is_empty())
+}
