@@ -5,6 +5,7 @@ import ./records { Magnitude, Record }
 import ./rules { broken_rules }
 import ./surveys { Survey, check_record }
 import ./tallies { Contribution, contribution }
+import ./totals { Total }
 
 // Keyed by a total's position in the survey. It has only the totals that cover the record, which in
 // a detailed table are few of them.
@@ -18,9 +19,19 @@ pub data Entry {
 }
 
 pub fn assess(survey: Survey, take record: Record, is_reviewed: Bool) -> Entry {
+  claim if succeeds { result.is_assessed_for(survey) }
+  claim if succeeds {
+    identical(result.record, old record) and result.is_reviewed == is_reviewed
+  }
+
   check_record(survey, record)
   var contributions = Contributions()
   for at, total in survey.totals {
+    invariant every done, _ in contributions { done < at }
+    invariant every done in 0..at {
+      is_effect(contributions.get(done)?.effect else 0, survey.totals[done], record, is_reviewed)
+    }
+
     if not total.covers(record) { continue }
     contributions[at] =
       contribution(total, record, is_reviewed) else fail Problem.too_large(total.name)
@@ -33,3 +44,14 @@ pub fn assess(survey: Survey, take record: Record, is_reviewed: Bool) -> Entry {
 pub fn Entry.breaks_a_rule(self) -> Bool { not @broken_rules.is_empty() }
 
 pub fn Entry.effect_on(self, total: Size) -> Magnitude { @contributions.get(total)?.effect else 0 }
+
+// The entry's broken rules and its effects are those of its record as it stands now.
+pub spec fn Entry.is_assessed_for(self, survey: Survey) -> Bool {
+  @broken_rules == broken_rules(survey.rules, @record)
+    and (every total, _ in @contributions { total < survey.totals.size })
+    and every at, total in survey.totals { is_effect(@effect_on(at), total, @record, @is_reviewed) }
+}
+
+spec fn is_effect(effect: Magnitude, total: Total, record: Record, is_reviewed: Bool) -> Bool {
+  if is_reviewed { effect == 0 } else { total.effect_of(record) == effect }
+}

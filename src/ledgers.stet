@@ -15,6 +15,14 @@ pub type Ledger {
   // Where each record's id is in the entries.
   positions: Map<Text, Size> = Map(),
 }
+  claim @tallies.size == @survey.totals.size
+  claim every at, entry in @entries { @positions.get(entry.record.id) == at }
+  claim every id, at in @positions { at < @entries.size and @entries[at].record.id == id }
+  claim every entry in @entries { entry.is_assessed_for(@survey) }
+  claim every entry in @entries { not (entry.is_reviewed and entry.breaks_a_rule()) }
+  claim every total, tally in @tallies {
+    tally.sum.effect.units == @entries.sum(entry => entry.effect_on(total).units)
+  }
 
 pub fn Ledger.new(take survey: Survey) -> Ledger {
   check_survey(survey)
@@ -27,6 +35,14 @@ pub fn Ledger.position_of(self, id: Str) -> Size {
 }
 
 pub fn Ledger.add(edit self, take record: Record) {
+  claim if fails { identical(self, old self) }
+  claim if succeeds {
+    @entries.last() is some(added)
+      and identical(@entries, old @entries + [added])
+      and identical(added.record, old record)
+      and not added.is_reviewed
+  }
+
   if @positions.has(record.id) { fail Problem.duplicate_record(record.id) }
   entry = assess(@survey, record, is_reviewed: false)
   @tallies = @tallies_after(Contributions(), entry.contributions)
@@ -36,6 +52,18 @@ pub fn Ledger.add(edit self, take record: Record) {
 
 // Puts a record that a person has checked in place of the one with its id.
 pub fn Ledger.settle(edit self, take record: Record) {
+  claim if fails { identical(self, old self) }
+  claim @entries.size == old @entries.size
+  claim if succeeds {
+    every at, before in old @entries {
+      if before.record.id == old record.id {
+        identical(@entries[at].record, old record) and @entries[at].is_reviewed
+      } else {
+        identical(@entries[at], before)
+      }
+    }
+  }
+
   at = @position_of(record.id)
   entry = assess(@survey, record, is_reviewed: true)
   if entry.breaks_a_rule() { fail Problem.breaks_rules(entry.broken_rules) }
@@ -45,6 +73,14 @@ pub fn Ledger.settle(edit self, take record: Record) {
 
 // Works on a copy, so that the ledger is unchanged if a later total turns out to be too large.
 fn Ledger.tallies_after(self, removed: Contributions, added: Contributions) -> List<Tally> {
+  claim if succeeds { result.size == @tallies.size }
+  claim if succeeds {
+    every at, tally in @tallies {
+      result[at].sum.effect
+        == tally.sum.effect - (removed.get(at)?.effect else 0) + (added.get(at)?.effect else 0)
+    }
+  }
+
   var tallies = @tallies
   for at in Set.of(removed.keys() + added.keys()) {
     total = @survey.totals[at]
