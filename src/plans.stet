@@ -3,7 +3,7 @@
 import ./entries { Entry }
 import ./ledgers { Ledger }
 import ./records { Amount, Magnitude }
-import ./selection { remaining_after, select }
+import ./selection { is_choice, remaining_after, select }
 import ./totals { Total }
 
 pub data Plan {
@@ -67,6 +67,8 @@ fn pick(entry: Entry, totals: [Total]) -> Pick {
 }
 
 fn standings_after(listed: [Size], ledger: Ledger) -> List<Standing> {
+  proved require is_choice(listed, ledger.entries)
+
   remaining = remaining_after(listed, ledger.entries, ledger.tallies)
   List.filled_by(ledger.tallies.size, total => Standing {
     total: ledger.survey.totals[total].name,

@@ -12,15 +12,63 @@ type Candidate { position: Size, score: F64 }
 // Returns the positions of all the entries that need a review, most urgent first. A budget only
 // cuts this list short, so a larger one never drops a record that a smaller one had.
 pub fn select(entries: [Entry], tallies: [Tally]) -> List<Size> {
+  proved require are_in_step(entries, tallies)
+  claim is_choice(result, entries)
+  claim every position, entry in entries {
+    if entry.breaks_a_rule() { result.has(position) }
+  }
+
+  claim has_breakers_first(result, entries)
+  claim every total, tally in tallies {
+    effect_left(result, entries, total) <= tally.tolerance.units
+  }
+
+  claim every rank in 0..result.size {
+    is_called_for(entries[result[rank]], result[..rank], entries, tallies)
+  }
+
   var chosen = rule_breakers(entries, tallies)
   var remaining = remaining_after(chosen, entries, tallies)
   var queue = Heap<Candidate>()
   for position, entry in entries {
+    invariant every other in 0..entries.size {
+      times_queued(queue.items(), other)
+        == if other < position and not chosen.has(other) { 1 } else { 0 }
+    }
+
+    invariant every candidate in queue.items() { candidate.position < position }
+
     if entry.breaks_a_rule() { continue }
     queue.push(Candidate { position, score: urgency(entry, tallies, remaining) }, ranks_above)
   }
 
   while queue.pop(ranks_above) is some(best) {
+    invariant is_choice(chosen, entries)
+    invariant every position, entry in entries {
+      if entry.breaks_a_rule() { chosen.has(position) }
+    }
+
+    invariant has_breakers_first(chosen, entries)
+    invariant remaining.size == tallies.size
+    invariant every total, effect in remaining {
+      effect.units == effect_left(chosen, entries, total)
+    }
+
+    invariant every rank in 0..chosen.size {
+      is_called_for(entries[chosen[rank]], chosen[..rank], entries, tallies)
+    }
+
+    invariant every candidate in queue.items() { candidate.position < entries.size }
+    invariant every position in 0..entries.size {
+      times_queued(queue.items(), position) <= if chosen.has(position) { 0 } else { 1 }
+    }
+
+    invariant every position, entry in entries {
+      chosen.has(position)
+        or times_queued(queue.items(), position) > 0
+        or not could_help(entry, tallies, remaining)
+    }
+
     entry = entries[best.position]
     if not helps(entry, tallies, remaining) { continue }
 
@@ -30,6 +78,7 @@ pub fn select(entries: [Entry], tallies: [Tally]) -> List<Size> {
     if current.score < best.score {
       queue.push(current, ranks_above)
     } else {
+      proof choosing_deducts(chosen, entries, best.position)
       chosen.push(best.position)
       deduct(edit remaining, entry)
     }
@@ -40,19 +89,58 @@ pub fn select(entries: [Entry], tallies: [Tally]) -> List<Size> {
 
 // Returns the effect that would be left on each total once the chosen entries had been reviewed.
 pub fn remaining_after(chosen: [Size], entries: [Entry], tallies: [Tally]) -> List<Amount> {
+  proved require are_in_step(entries, tallies), is_choice(chosen, entries)
+  claim result.size == tallies.size
+  claim every total, effect in result { effect.units == effect_left(chosen, entries, total) }
+
   var remaining: List<Amount> = tallies.map(tally => tally.sum.effect)
-  for position in chosen { deduct(edit remaining, entries[position]) }
+  for rank, position in chosen {
+    invariant remaining.size == tallies.size
+    invariant every total, effect in remaining {
+      effect.units == effect_left(chosen[..rank], entries, total)
+    }
+
+    proof choosing_deducts(chosen[..rank], entries, position)
+    deduct(edit remaining, entries[position])
+  }
+
   remaining
 }
 
 fn deduct(edit remaining: List<Amount>, entry: Entry) {
-  for total, contribution in entry.contributions { remaining[total] -= contribution.effect }
+  claim remaining.size == old remaining.size
+  claim every total, effect in remaining {
+    effect == (old remaining)[total] - entry.effect_on(total)
+  }
+
+  for total, contribution in entry.contributions {
+    invariant remaining.size == old remaining.size
+    invariant every at, before in old remaining {
+      remaining[at] == if _rest.has(at) { before } else { before - entry.effect_on(at) }
+    }
+
+    remaining[total] -= contribution.effect
+  }
 }
 
 // These need a review even if every total fits, so they're ranked by their effects on all totals.
 fn rule_breakers(entries: [Entry], tallies: [Tally]) -> List<Size> {
+  claim is_choice(result, entries)
+  claim every position, entry in entries { result.has(position) == entry.breaks_a_rule() }
+
   var breakers = List<Candidate>()
   for position, entry in entries {
+    invariant every breaker in breakers {
+      breaker.position < position and entries[breaker.position].breaks_a_rule()
+    }
+
+    invariant breakers.all_distinct(breaker => breaker.position)
+    invariant every done in 0..position {
+      if entries[done].breaks_a_rule() {
+        any breaker in breakers { breaker.position == done }
+      }
+    }
+
     if not entry.breaks_a_rule() { continue }
     breakers.push(Candidate { position, score: score(entry, tallies, _ => true) })
   }
@@ -63,6 +151,8 @@ fn rule_breakers(entries: [Entry], tallies: [Tally]) -> List<Size> {
 
 // Whether reviewing the entry would do anything for a total that's still outside its tolerance.
 fn helps(entry: Entry, tallies: [Tally], remaining: [Amount]) -> Bool {
+  claim result == could_help(entry, tallies, remaining)
+
   entry.contributions.any((total, contribution) => {
     contribution.effect > 0 and remaining[total] > tallies[total].tolerance
   })
@@ -88,4 +178,83 @@ fn score(entry: Entry, tallies: [Tally], counts: fn(Size) -> Bool) -> F64 {
 
 fn ranks_above(a: Candidate, b: Candidate) -> Bool {
   a.score > b.score or (a.score == b.score and a.position < b.position)
+}
+
+// The claims above are written in these terms.
+
+// The summed effects, on one total, of the entries that aren't chosen.
+pub spec fn effect_left(chosen: [Size], entries: [Entry], total: Size) -> Int {
+  claim result >= 0
+  claim if chosen.size == 0 { result == entries.sum(entry => entry.effect_on(total).units) }
+  claim result == 0
+    or any position, entry in entries { not chosen.has(position) and entry.effect_on(total) > 0 }
+
+  last = entries.last() else return 0
+  earlier = entries[..entries.size - 1]
+  effect_left(chosen, earlier, total)
+    + if any position in chosen { position == earlier.size } {
+      0
+    } else {
+      last.effect_on(total).units
+    }
+}
+
+pub spec fn are_in_step(entries: [Entry], tallies: [Tally]) -> Bool {
+  every total, tally in tallies {
+    tally.sum.effect.units == entries.sum(entry => entry.effect_on(total).units)
+  }
+}
+
+// Each position is that of an entry, and none comes twice.
+pub spec fn is_choice(chosen: [Size], entries: [Entry]) -> Bool {
+  (every position in chosen { position < entries.size })
+    and chosen.all_distinct(position => position)
+}
+
+pub spec fn has_breakers_first(chosen: [Size], entries: [Entry]) -> Bool {
+  require is_choice(chosen, entries)
+
+  every later in 0..chosen.size {
+    every earlier in 0..later {
+      if entries[chosen[later]].breaks_a_rule() { entries[chosen[earlier]].breaks_a_rule() }
+    }
+  }
+}
+
+// The entry breaks a rule, or has an effect on a total that the earlier choices leave outside.
+pub spec fn is_called_for(
+  entry: Entry,
+  earlier: [Size],
+  entries: [Entry],
+  tallies: [Tally],
+) -> Bool {
+  entry.breaks_a_rule() or any total, tally in tallies {
+    entry.effect_on(total) > 0 and effect_left(earlier, entries, total) > tally.tolerance.units
+  }
+}
+
+spec fn could_help(entry: Entry, tallies: [Tally], remaining: [Amount]) -> Bool {
+  any total, contribution in entry.contributions {
+    total < remaining.size
+      and total < tallies.size
+      and contribution.effect > 0
+      and remaining[total] > tallies[total].tolerance
+  }
+}
+
+spec fn times_queued(queue: [Candidate], position: Int) -> Int {
+  queue.count(candidate => candidate.position == position)
+}
+
+proof fn choosing_deducts(chosen: [Size], entries: [Entry], position: Size) {
+  require not chosen.has(position)
+  claim every total: Size {
+    effect_left(chosen + [position], entries, total)
+      == effect_left(chosen, entries, total)
+        - if position < entries.size { entries[position].effect_on(total).units } else { 0 }
+  }
+
+  if entries.size > 0 {
+    choosing_deducts(chosen, entries[..entries.size - 1], position)
+  }
 }
