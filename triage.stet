@@ -53,7 +53,12 @@ pub fn Review.new(take survey: Survey, budget: Size) -> Review fails Problem {
 pub fn Review.add(edit self, take record: Record) fails Problem { @ledger.add(record) }
 
 // Ranks the records as they stand now, and lists as many as are needed or the budget has left.
-pub fn Review.plan(self) -> Plan { plans.plan(@ledger, @reviews_left()) }
+pub fn Review.plan(self) -> Plan {
+  claim result.picks.is_empty()
+    or result.picks.size + @ledger.entries.count(entry => entry.is_reviewed) <= @budget
+
+  plans.plan(@ledger, @reviews_left())
+}
 
 // Notes that a person checked the record, and found it right as it stands.
 pub fn Review.confirm(edit self, id: Str) fails Problem { @correct(id, []) }
@@ -61,6 +66,8 @@ pub fn Review.confirm(edit self, id: Str) fails Problem { @correct(id, []) }
 // Notes that a person checked the record, and found it right apart from these reported values. A
 // value of none makes its variable blank.
 pub fn Review.correct(edit self, id: Str, changes: [(Str, Amount?)]) fails Problem {
+  claim if fails { identical(self, old self) }
+
   var record = @record(id)
   for (variable, change) in changes {
     surveys.check_variable(@ledger.survey, variable)

@@ -3,7 +3,7 @@
 import ./entries { Entry }
 import ./ledgers { Ledger }
 import ./records { Amount, Magnitude }
-import ./selection { is_choice, remaining_after, select }
+import ./selection { effect_left, is_choice, remaining_after, select }
 import ./totals { Total }
 
 pub data Plan {
@@ -45,14 +45,77 @@ pub data Shortfall {
 }
 
 pub fn plan(ledger: Ledger, reviews_left: Size) -> Plan {
+  spec entries = ledger.entries
+
+  // The budget is never overspent, and is only said to have run out when all of it is used.
+  claim result.picks.size <= reviews_left
+  claim result.outcome is :enough or result.picks.size == reviews_left
+
+  // Nobody is asked to check a record twice.
+  claim result.picks.all_distinct(pick => pick.id)
+  claim every entry in entries {
+    if entry.is_reviewed { not is_listed(entry, result.picks) }
+  }
+
+  // A record that breaks a rule is ahead of every pick that doesn't, and is never dropped in
+  // silence.
+  claim every pick in result.picks {
+    any entry in entries {
+      entry.record.id == pick.id and entry.broken_rules == pick.broken_rules
+    }
+  }
+
+  claim every rank, pick in result.picks {
+    if pick.broken_rules.is_empty() {
+      every entry in entries {
+        if entry.breaks_a_rule() { is_listed(entry, result.picks[..rank]) }
+      }
+    }
+  }
+
+  claim every entry in entries {
+    if entry.breaks_a_rule() and not is_listed(entry, result.picks) {
+      result.outcome is :out_of_budget(shortfall) and shortfall.rule_breakers.has(entry.record.id)
+    }
+  }
+
+  // Every total that the picks leave outside its tolerance is named, and no other is.
+  claim result.standings.size == ledger.survey.totals.size
+  claim every total, standing in result.standings {
+    standing.total == ledger.survey.totals[total].name
+      and standing.tolerance == ledger.tallies[total].tolerance
+      and standing.effect_after.units == unlisted_effect(result.picks, entries, total)
+  }
+
+  claim every standing in result.standings {
+    if standing.effect_after > standing.tolerance {
+      result.outcome is :out_of_budget(shortfall) and shortfall.totals.has(standing.total)
+    }
+  }
+
+  claim if result.outcome is :out_of_budget(shortfall) {
+    every name in shortfall.totals {
+      any standing in result.standings {
+        standing.total == name and standing.effect_after > standing.tolerance
+      }
+    }
+  }
+
+  // Whatever the other records say, none that's off the list can move a total by more than is
+  // stated.
+  claim every entry in entries {
+    is_listed(entry, result.picks) or every total, standing in result.standings {
+      entry.effect_on(total) <= standing.effect_after
+    }
+  }
+
   needed = select(ledger.entries, ledger.tallies)
   listed = needed.first_items(reviews_left)
   standings = standings_after(listed, ledger)
-  Plan {
-    picks: listed.map(position => pick(ledger.entries[position], ledger.survey.totals)),
-    outcome: outcome(needed[listed.size..], ledger.entries, standings),
-    standings,
-  }
+  picks = listed.map(position => pick_of(ledger.entries[position], ledger.survey.totals))
+  prove every position, entry in entries { is_listed(entry, picks) == listed.has(position) }
+  proof ids_stand_for_positions(picks, listed, entries)
+  Plan { picks, outcome: outcome(needed[listed.size..], ledger.entries, standings), standings }
 }
 
 // Lists the totals that the entry could move, in the survey's order.
@@ -62,7 +125,7 @@ pub fn effects(entry: Entry, totals: [Total]) -> List<Effect> {
     .filter(effect => effect.size > 0)
 }
 
-fn pick(entry: Entry, totals: [Total]) -> Pick {
+fn pick_of(entry: Entry, totals: [Total]) -> Pick {
   Pick { id: entry.record.id, broken_rules: entry.broken_rules, effects: effects(entry, totals) }
 }
 
@@ -88,4 +151,28 @@ fn outcome(left_over: [Size], entries: [Entry], standings: [Standing]) -> Outcom
     rule_breakers: breakers.map(position => entries[position].record.id),
     more_reviews: left_over.size,
   })
+}
+
+// The claims above are written in these terms.
+
+spec fn is_listed(entry: Entry, picks: [Pick]) -> Bool {
+  any pick in picks { pick.id == entry.record.id }
+}
+
+spec fn unlisted_effect(picks: [Pick], entries: [Entry], total: Size) -> Int {
+  entries.sum(entry => if is_listed(entry, picks) { 0 } else { entry.effect_on(total).units })
+}
+
+proof fn ids_stand_for_positions(picks: [Pick], listed: [Size], entries: [Entry]) {
+  require every at, entry in entries {
+    is_listed(entry, picks) == any position in listed { position == at }
+  }
+
+  claim every total: Size {
+    unlisted_effect(picks, entries, total) == effect_left(listed, entries, total)
+  }
+
+  if entries.size > 0 {
+    ids_stand_for_positions(picks, listed, entries[..entries.size - 1])
+  }
 }
