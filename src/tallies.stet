@@ -51,16 +51,16 @@ pub fn Tally.exchange(
 }
 
 fn Tally.of_sum(sum: Contribution, tolerance: Tolerance) -> Tally? {
-  expected = try to_amount(sum.expected.abs())
+  expected = try to_amount(sum.expected.abs(), :down)
   allowed = match tolerance {
     :absolute(amount) => amount
     // This is of the expected total, since a huge error would inflate the reported one.
     :percent(percent) => try expected.mul_div(percent.units, hundred_percent, :down)
   }
 
-  Tally { sum, estimate: try to_amount(sum.reported), tolerance: allowed }
+  Tally { sum, estimate: try to_amount(sum.reported, :half_even), tolerance: allowed }
 }
 
-fn to_amount(weighted: i128) -> Amount? {
-  Amount.units(try Int.of(weighted.div_round(weight_scale, :half_even) else never))
+fn to_amount(weighted: i128, rounding: Round) -> Amount? {
+  Amount.units(try Int.of(weighted.div_round(weight_scale, rounding) else never))
 }

@@ -51,3 +51,9 @@ test "each figure that's too large for an Amount is noticed" {
   expect tally_of([shop(large, -large), shop(-large, large)]) is none
   expect tally_of([shop(large, large)], :percent(300)) is none
 }
+
+test "rounding never widens a tolerance" {
+  // This is six tenths of the smallest Amount.
+  tally = tally_of([Contribution { reported: 600_000, expected: 600_000 }], :percent(100))
+  expect tally?.estimate == 0.0001 and tally?.tolerance == 0
+}
