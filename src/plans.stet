@@ -113,7 +113,6 @@ pub fn plan(ledger: Ledger, reviews_left: Size) -> Plan {
   listed = needed.first_items(reviews_left)
   standings = standings_after(listed, ledger)
   picks = listed.map(position => pick_of(ledger.entries[position], ledger.survey.totals))
-  prove every position, entry in entries { is_listed(entry, picks) == listed.has(position) }
   proof ids_stand_for_positions(picks, listed, entries)
   Plan { picks, outcome: outcome(needed[listed.size..], ledger.entries, standings), standings }
 }

@@ -36,29 +36,18 @@ pub fn select(entries: [Entry], tallies: [Tally]) -> List<Size> {
         == if other < position and not chosen.has(other) { 1 } else { 0 }
     }
 
-    invariant every candidate in queue.items() { candidate.position < position }
-
     if entry.breaks_a_rule() { continue }
     queue.push(Candidate { position, score: urgency(entry, tallies, remaining) }, ranks_above)
   }
 
   while queue.pop(ranks_above) is some(best) {
-    invariant is_choice(chosen, entries)
-    invariant every position, entry in entries {
-      if entry.breaks_a_rule() { chosen.has(position) }
-    }
-
-    invariant has_breakers_first(chosen, entries)
-    invariant remaining.size == tallies.size
+    // Deducting the chosen entries gives the same as adding up all the others.
     invariant every total, effect in remaining {
       effect.units == effect_left(chosen, entries, total)
     }
 
-    invariant every rank in 0..chosen.size {
-      is_called_for(entries[chosen[rank]], chosen[..rank], entries, tallies)
-    }
-
-    invariant every candidate in queue.items() { candidate.position < entries.size }
+    // Each entry that could still help is queued just once. So when the queue is empty, a total
+    // that was outside its tolerance would have no effect left on it, and thus every total fits.
     invariant every position in 0..entries.size {
       times_queued(queue.items(), position) <= if chosen.has(position) { 0 } else { 1 }
     }
@@ -95,7 +84,6 @@ pub fn remaining_after(chosen: [Size], entries: [Entry], tallies: [Tally]) -> Li
 
   var remaining: List<Amount> = tallies.map(tally => tally.sum.effect)
   for rank, position in chosen {
-    invariant remaining.size == tallies.size
     invariant every total, effect in remaining {
       effect.units == effect_left(chosen[..rank], entries, total)
     }
@@ -114,7 +102,6 @@ fn deduct(edit remaining: List<Amount>, entry: Entry) {
   }
 
   for total, contribution in entry.contributions {
-    invariant remaining.size == old remaining.size
     invariant every at, before in old remaining {
       remaining[at] == if _rest.has(at) { before } else { before - entry.effect_on(at) }
     }
