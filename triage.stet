@@ -22,7 +22,6 @@ pub type Record = records.Record
 pub type Survey = surveys.Survey
 pub type Total = totals.Total
 pub type Tolerance = totals.Tolerance
-pub type Percent = totals.Percent
 pub type Rule = rules.Rule
 pub type Condition = rules.Condition
 

@@ -68,3 +68,10 @@ test "a record's effects can be read whether or not it's listed" {
   review.confirm("c")
   expect review.effects("c") == []
 }
+
+fn read_percent(text: Str) -> Tolerance? { :percent(try Magnitude.of(try Amount.read(text))) }
+
+test "a caller can read a tolerance from its settings" {
+  expect read_percent("0.5") == :percent(0.5)
+  expect read_percent("-0.5") is none
+}

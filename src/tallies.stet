@@ -3,8 +3,7 @@
 import ./records { Amount, Magnitude, Record }
 import ./totals { Tolerance, Total, weight_scale }
 
-// The units in a Percent of 100.
-const hundred_percent = 1_000_000
+const hundred_percent = Amount(100).units
 
 // What one record adds to one total. The two i128s are exact products of the units of a Weight and
 // an Amount, so taking a contribution out again leaves no trace of it.

@@ -5,11 +5,9 @@ import ./records { Amount, Magnitude, Record }
 // The units in a Weight of 1.
 pub const weight_scale = 1_000_000
 
-pub type Percent = Decimal(4) where it >= 0
-
 // How much unreviewed error a total may carry, in its own unit or as a percent of its expected
 // size.
-pub type Tolerance = absolute(Magnitude) | percent(Percent)
+pub type Tolerance = absolute(Magnitude) | percent(Magnitude)
 
 // The weighted sum of one variable.
 pub data Total {
