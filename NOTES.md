@@ -14,3 +14,13 @@
 4. I'm never asked for more reviews than the budget has left, nor to check a record twice.
 5. The list stops when the totals fit: a record that breaks no rule is listed only for a total that is still outside its tolerance.
 6. The list always reflects the latest corrections, and a refused one changes nothing.
+
+## Other rules that a user would notice
+- Every reviewed record uses one review of the budget, whether or not it was listed, and however often it's corrected.
+- A correction is still taken once the budget is spent.
+- A review vouches for the whole record, and not only for the values that it changed.
+- A weight may be 0 or negative, as calibrated weights can be. It has six decimal places.
+- A total that covers no record fits. A variable or a group that the survey doesn't declare is refused, and names are compared exactly.
+- A tolerance in percent is taken of the expected total without its sign, and is rounded down. Near 0, as for a net profit, it allows almost nothing, so an absolute one suits better.
+- For ranking, a tolerance of 0 is taken as 0.0001.
+- An estimate is added up exactly, and then rounded to four places, with ties going to the even digit.
