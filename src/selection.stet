@@ -5,9 +5,10 @@
 
 import ./entries { Entry }
 import ./records { Amount }
+import ./scores { Score, Term }
 import ./tallies { Tally }
 
-type Candidate { position: Size, score: F64 }
+type Candidate { position: Size, score: Score }
 
 // Returns the positions of all the entries that need a review, most urgent first. A budget only
 // cuts this list short, so a larger one never drops a record that a smaller one had.
@@ -36,11 +37,16 @@ pub fn select(entries: [Entry], tallies: [Tally]) -> List<Size> {
         == if other < position and not chosen.has(other) { 1 } else { 0 }
     }
 
+    invariant every candidate in queue.items() {
+      is_scored_for(candidate, entries, tallies, remaining)
+    }
+
     if entry.breaks_a_rule() { continue }
-    queue.push(Candidate { position, score: urgency(entry, tallies, remaining) }, ranks_above)
+    urgency = score(entry, tallies, total => remaining[total] > tallies[total].tolerance)
+    queue.push(Candidate { position, score: urgency }, ranks_above)
   }
 
-  while queue.pop(ranks_above) is some(best) {
+  while queue.pop(ranks_above) is some(first) {
     // Deducting the chosen entries gives the same as adding up all the others.
     invariant every total, effect in remaining {
       effect.units == effect_left(chosen, entries, total)
@@ -58,18 +64,31 @@ pub fn select(entries: [Entry], tallies: [Tally]) -> List<Size> {
         or not could_help(entry, tallies, remaining)
     }
 
-    entry = entries[best.position]
-    if not helps(entry, tallies, remaining) { continue }
+    invariant every candidate in queue.items() {
+      is_scored_for(candidate, entries, tallies, remaining)
+    }
 
-    // A score can only fall, as totals come to fit. So if the best one in the queue hasn't fallen,
-    // it really is the best, and the others needn't be worked out again.
-    current = Candidate { ..best, score: urgency(entry, tallies, remaining) }
-    if current.score < best.score {
-      queue.push(current, ranks_above)
+    // A score only changes by losing terms, as totals come to fit. So if the best one in the queue
+    // has lost none, it really is the best, and the others needn't be worked out again.
+    var best = take first
+    prove is_scored_for(best, entries, tallies, remaining)
+    has_fallen = best.score.narrow(total => remaining[total] > tallies[total].tolerance)
+    prove is_scored_for(best, entries, tallies, remaining)
+    prove if best.score.terms.is_empty() {
+      not could_help(entries[best.position], tallies, remaining)
+    }
+
+    if best.score.terms.is_empty() { continue }
+    if has_fallen {
+      queue.push(best, ranks_above)
     } else {
+      spec helped = best.score.terms[0].total
+      prove entries[best.position].effect_on(helped) > 0
+        and effect_left(chosen, entries, helped) > tallies[helped].tolerance.units
+      prove is_called_for(entries[best.position], chosen, entries, tallies)
       proof choosing_deducts(chosen, entries, best.position)
       chosen.push(best.position)
-      deduct(edit remaining, entry)
+      deduct(edit remaining, entries[best.position])
     }
   }
 
@@ -136,35 +155,40 @@ fn rule_breakers(entries: [Entry], tallies: [Tally]) -> List<Size> {
   breakers.map(breaker => breaker.position)
 }
 
-// Whether reviewing the entry would do anything for a total that's still outside its tolerance.
-fn helps(entry: Entry, tallies: [Tally], remaining: [Amount]) -> Bool {
-  claim result == could_help(entry, tallies, remaining)
-
-  entry.contributions.any((total, contribution) => {
-    contribution.effect > 0 and remaining[total] > tallies[total].tolerance
-  })
-}
-
-fn urgency(entry: Entry, tallies: [Tally], remaining: [Amount]) -> F64 {
-  score(entry, tallies, total => remaining[total] > tallies[total].tolerance)
-}
-
-// Adds up the entry's effects on the totals that count. Each is measured in its total's tolerance,
-// which lets totals of different sizes and units be compared.
-fn score(entry: Entry, tallies: [Tally], counts: fn(Size) -> Bool) -> F64 {
-  var sum = 0.0
-  for total, contribution in entry.contributions {
-    if not counts(total) { continue }
-
-    // A tolerance of 0 is taken as the smallest Amount, so that larger effects still rank higher.
-    sum += F64(contribution.effect.units) / F64(max(tallies[total].tolerance.units, 1))
+// Has a term for each total that counts, and that the entry has an effect on.
+fn score(entry: Entry, tallies: [Tally], counts: pure fn(Size) -> Bool) -> Score {
+  claim every term in result.terms {
+    term.total < tallies.size and entry.effect_on(term.total) > 0
   }
 
-  sum
+  claim every total, contribution in entry.contributions {
+    if contribution.effect > 0 and counts(total) {
+      any term in result.terms { term.total == total }
+    }
+  }
+
+  var terms = List<Term>()
+  terms.reserve(entry.contributions.size)
+  for total, contribution in entry.contributions {
+    invariant every done, share in entry.contributions {
+      if not _rest.has(done) and share.effect > 0 and counts(done) {
+        any term in terms { term.total == done }
+      }
+    }
+
+    if contribution.effect == 0 or not counts(total) { continue }
+
+    // A tolerance of 0 is taken as the smallest Amount, so that larger effects still rank higher.
+    tolerance = max(tallies[total].tolerance.units, 1)
+    terms.push(Term { total, effect: contribution.effect.units, tolerance })
+  }
+
+  Score(terms)
 }
 
 fn ranks_above(a: Candidate, b: Candidate) -> Bool {
-  a.score > b.score or (a.score == b.score and a.position < b.position)
+  order = a.score.compare(b.score)
+  order > 0 or (order == 0 and a.position < b.position)
 }
 
 // The claims above are written in these terms.
@@ -227,6 +251,29 @@ spec fn could_help(entry: Entry, tallies: [Tally], remaining: [Amount]) -> Bool 
       and contribution.effect > 0
       and remaining[total] > tallies[total].tolerance
   }
+}
+
+// The score has only totals that its entry has an effect on, and all of those that are still
+// outside.
+spec fn is_scored_for(
+  candidate: Candidate,
+  entries: [Entry],
+  tallies: [Tally],
+  remaining: [Amount],
+) -> Bool {
+  entry = entries.get(candidate.position) else return false
+  terms = candidate.score.terms
+  remaining.size == tallies.size
+    and (every term in terms {
+      term.total < tallies.size and entry.effect_on(term.total) > 0
+    })
+    and every total, contribution in entry.contributions {
+      if total < tallies.size
+          and contribution.effect > 0
+          and remaining[total] > tallies[total].tolerance {
+        any term in terms { term.total == total }
+      }
+    }
 }
 
 spec fn times_queued(queue: [Candidate], position: Int) -> Int {

@@ -1,7 +1,9 @@
 import ./ledgers { Ledger }
-import ./records { Record }
+import ./records { Magnitude, Record }
+import ./rules { Rule }
 import ./shops { shop, shop_survey }
 import ./surveys { Survey }
+import ./totals { Total }
 
 // Returns the ids of the records that are selected, run together.
 fn selected(survey: Survey, records: [Record]) -> Text {
@@ -44,4 +46,32 @@ test "records that break a rule come first, even with no effect at all" {
 
 test "reviewing a record that breaks a rule counts toward the tolerances" {
   expect selected(shop_survey(50), [shop("a", "north", 150), shop("b", "north", -1)]) == "b"
+}
+
+fn survey_of_x_and_y(tolerance: Magnitude) -> Survey {
+  variables: List<Text> = ["x", "y"]
+  totals = variables.map(name => Total { name, variable: name, tolerance: :absolute(tolerance) })
+  Survey { variables, totals }
+}
+
+fn newcomer(id: Str, x: Amount, y: Amount = 0) -> Record {
+  Record { id, reported: Map.of_pairs([("x", x), ("y", y)]), expected: Map() }
+}
+
+test "a tie goes to the earlier record, however its score is made up" {
+  var survey = survey_of_x_and_y(10)
+  if each(false, true) {
+    survey.rules.push(Rule { name: "both break it", condition: :at_most("x", 0) })
+  }
+
+  whole = newcomer("a", x: 33)
+  split = newcomer("b", x: 11, y: 22)
+  expect selected(survey, [whole, split]) == "ab"
+  expect selected(survey, [split, whole]) == "ba"
+}
+
+test "the larger of two huge effects is taken, even if they differ only in the last place" {
+  huge: Amount = 100_000_000_000_000
+  records = [newcomer("a", x: huge), newcomer("b", x: huge + 0.0001)]
+  expect selected(survey_of_x_and_y(huge), records) == "b"
 }

@@ -1,5 +1,6 @@
 // Compares the package with a slow model, which works every figure out afresh from the records.
 
+import big { Integer }
 import random { Rng }
 import triage {
   Amount, Effect, Pick, Plan, Record, Review, Rule, Shortfall, Standing, Survey, Tolerance, Total,
@@ -39,17 +40,33 @@ fn outside(rows: [Row], listed: [Row], totals: [Total]) -> List<Total> {
   totals.filter(total => remaining(rows, listed, total) > tolerance(rows, total))
 }
 
-fn score(row: Row, rows: [Row], totals: [Total]) -> F64 {
-  totals.sum(total => F64(row.effect(total).units) / F64(max(tolerance(rows, total).units, 1)))
+// The sum of effect ÷ tolerance, times the product of all the tolerances, so that it's exact.
+fn score(row: Row, rows: [Row], totals: [Total]) -> Integer {
+  tolerances = totals.map(total => max(tolerance(rows, total).units, 1))
+  var sum = Integer.from_int(0)
+  for at, total in totals {
+    var term = Integer.from_int(row.effect(total).units)
+    for other in tolerances[..at] + tolerances[at + 1..] { term = term.mul_int(other) }
+    sum = sum.add(term)
+  }
+
+  sum
+}
+
+// The sort is stable, so a tie goes to the row that was added first.
+fn ranked(candidates: [Row], rows: [Row], totals: [Total]) -> List<Row> {
+  var scored = candidates.map(row => (row, score(row, rows, totals)))
+  scored.sort_with((a, b) => a.1.compare(b.1) > 0)
+  scored.map(((row, _)) => row)
 }
 
 fn needed_rows(rows: [Row], totals: [Total]) -> List<Row> {
-  var needed = rows.filter(row => row.is_broken()).sorted_by(row => -score(row, rows, totals))
+  var needed = ranked(rows.filter(row => row.is_broken()), rows, totals)
   loop {
     open = outside(rows, needed, totals)
     if open.is_empty() { return needed }
     waiting = rows.filter(row => not row.is_done and not needed.has(row))
-    needed.push(waiting.sorted_by(row => -score(row, rows, open))[0])
+    needed.push(ranked(waiting, rows, open)[0])
   }
 }
 
