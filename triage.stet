@@ -53,6 +53,7 @@ pub fn Review.add(edit self, take record: Record) fails Problem { @ledger.add(re
 
 // Ranks the records as they stand now, and lists as many as are needed or the budget has left.
 pub fn Review.plan(self) -> Plan {
+  claim terminates
   claim result.picks.is_empty()
     or result.picks.size + @ledger.entries.count(entry => entry.is_reviewed) <= @budget
 

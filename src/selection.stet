@@ -47,6 +47,9 @@ pub fn select(entries: [Entry], tallies: [Tally]) -> List<Size> {
   }
 
   while queue.pop(ranks_above) is some(first) {
+    // A candidate only goes back in the queue with fewer terms.
+    decreases queue.items().sum(candidate => 1 + candidate.score.terms.size)
+
     // Deducting the chosen entries gives the same as adding up all the others.
     invariant every total, effect in remaining {
       effect.units == effect_left(chosen, entries, total)
