@@ -50,14 +50,20 @@ pub fn Tally.exchange(
 }
 
 fn Tally.of_sum(sum: Contribution, tolerance: Tolerance) -> Tally? {
-  expected = try to_amount(sum.expected.abs(), :down)
+  if to_amount(sum.expected.abs(), :down) is none { return none }
   allowed = match tolerance {
     :absolute(amount) => amount
     // This is of the expected total, since a huge error would inflate the reported one.
-    :percent(percent) => try expected.mul_div(percent.units, hundred_percent, :down)
+    :percent(percent) => try percent_of(sum.expected.abs(), percent)
   }
 
   Tally { sum, estimate: try to_amount(sum.reported, :half_even), tolerance: allowed }
+}
+
+// The sum isn't rounded first, since that could make a total that fits seem not to.
+fn percent_of(weighted: i128, percent: Magnitude) -> Amount? {
+  product = try weighted.checked_mul(percent.units)
+  to_amount(product / hundred_percent, :down)
 }
 
 fn to_amount(weighted: i128, rounding: Round) -> Amount? {

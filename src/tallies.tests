@@ -57,3 +57,15 @@ test "rounding never widens a tolerance" {
   tally = tally_of([Contribution { reported: 600_000, expected: 600_000 }], :percent(100))
   expect tally?.estimate == 0.0001 and tally?.tolerance == 0
 }
+
+test "a tolerance in percent is only rounded once" {
+  // 60% of 0.00019 is 0.000114.
+  expect tally_of([Contribution { expected: 1_900_000 }], :percent(60))?.tolerance == 0.0001
+}
+
+test "the largest percent of the largest total is too large, and doesn't overflow" {
+  huge = Amount.units(Int.max_value())
+  half = huge.div(2, :down)
+  expect tally_of([shop(half, half)], :percent(100))?.tolerance == half * 2
+  expect tally_of([shop(half, half)], :percent(huge)) is none
+}

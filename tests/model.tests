@@ -7,19 +7,30 @@ import triage {
   Weight,
 }
 
-// Weights are whole numbers, so that the model has no products to round.
-data Row { record: Record, weight: Int, is_done: Bool }
+// A weight times an amount has ten places, which is six more than an Amount.
+const million = 1_000_000
 
-fn Row.weighted(self, total: Total, values: Map<Text, Amount>) -> Amount {
+data Row { record: Record, is_done: Bool }
+
+fn Row.weighted(self, total: Total, values: Map<Text, Amount>) -> Int {
   if total.groups.any(group => not @record.groups.has(group)) { return 0 }
-  (values.get(total.variable) else 0) * @weight
+  (values.get(total.variable) else 0).units * @record.weight.units
 }
 
 fn Row.effect(self, total: Total) -> Amount {
-  (@weighted(total, @record.reported) - @weighted(total, @record.expected)).abs()
+  gap = @weighted(total, @record.reported) - @weighted(total, @record.expected)
+  Amount.units(gap.abs().ceil_div(million))
 }
 
 fn Row.is_broken(self) -> Bool { (@record.reported.get("sales") else 0) < 0 }
+
+fn estimate(rows: [Row], total: Total) -> Amount {
+  sum = rows.sum(row => row.weighted(total, row.record.reported))
+  below = sum.floor_div(million)
+  rest = sum.floor_mod(million)
+  goes_up = rest > million / 2 or (rest == million / 2 and below % 2 != 0)
+  Amount.units(if goes_up { below + 1 } else { below })
+}
 
 fn tolerance(rows: [Row], total: Total) -> Amount {
   size = rows.sum(row => {
@@ -28,7 +39,7 @@ fn tolerance(rows: [Row], total: Total) -> Amount {
 
   match total.tolerance {
     :absolute(amount) => amount
-    :percent(percent) => Amount.units(size.abs().to_int(:down) * percent.units / 100)
+    :percent(percent) => Amount.units(Int(i128(size.abs()) * percent.units / (million * million)))
   }
 }
 
@@ -96,7 +107,7 @@ fn model_plan(rows: [Row], totals: [Total], budget: Int) -> Plan {
     picks: listed.map(row => row.pick(totals)),
     standings: totals.map(total => Standing {
       total: total.name,
-      estimate: rows.sum(row => row.weighted(total, row.record.reported)),
+      estimate: estimate(rows, total),
       tolerance: tolerance(rows, total),
       effect_now: remaining(rows, [], total),
       effect_after: remaining(rows, listed, total),
@@ -113,36 +124,47 @@ fn random_groups(edit rng: Rng, most: Int) -> List<Text> {
   List.filled_by(rng.below(most + 1), _ => groups[rng.below(groups.size)])
 }
 
-// The values are few, so that there are ties, and some are blank or negative.
-fn random_values(edit rng: Rng) -> Map<Text, Amount> {
+// A run draws a few multiples of these steps, so that there are ties and sums that just fit. The
+// finer steps give products that have to be rounded, and `halves` often lands midway.
+table Grain | amount: Amount | weight: Weight {
+  whole     | 1              | 1
+  tenths    | 1.1            | 1
+  halves    | 0.0001         | 0.5
+  tiny      | 0.0001         | 0.333333
+  uneven    | 12.3457        | 0.987653
+}
+
+fn random_amount(edit rng: Rng, grain: Grain) -> Amount { grain.amount * (rng.below(14) - 2) }
+
+fn random_values(edit rng: Rng, grain: Grain) -> Map<Text, Amount> {
   var values = Map<Text, Amount>()
   for variable in variables {
-    if rng.chance(0.9) { values[variable] = Amount(rng.below(14) - 2) }
+    if rng.chance(0.9) { values[variable] = random_amount(edit rng, grain) }
   }
 
   values
 }
 
-fn random_row(edit rng: Rng, number: Int, is_done: Bool) -> Row {
-  weight = rng.below(5) - 1
+fn random_row(edit rng: Rng, grain: Grain, number: Int, is_done: Bool) -> Row {
   record = Record {
     id: "{number}",
-    weight: Weight(weight),
+    weight: grain.weight * (rng.below(5) - 1),
     groups: random_groups(edit rng, 4),
-    reported: random_values(edit rng),
-    expected: random_values(edit rng),
+    reported: random_values(edit rng, grain),
+    expected: random_values(edit rng, grain),
   }
 
-  Row { record, weight, is_done }
+  Row { record, is_done }
 }
 
-fn random_survey(edit rng: Rng, total_count: Size) -> Survey {
+fn random_survey(edit rng: Rng, grain: Grain, total_count: Size) -> Survey {
   tolerances: List<Tolerance> = [
     :absolute(0),
-    :absolute(8),
-    :absolute(30),
+    :absolute(grain.amount * 10),
+    :absolute(grain.amount * 30),
     :percent(0.5),
     :percent(40),
+    :percent(130),
   ]
   totals = List.filled_by(total_count, number => Total {
     name: "total {number}",
@@ -155,18 +177,21 @@ fn random_survey(edit rng: Rng, total_count: Size) -> Survey {
   Survey { variables, groups, totals, rules: [rule] }
 }
 
-test "the plan matches the model after every record and every correction" (seed: u32) {
+test "the plan matches the model after every record and every correction" (
+  seed: u32,
+  grain: Grain,
+) {
   var rng = random.new(seed)
-  survey = random_survey(edit rng, rng.below(7))
+  survey = random_survey(edit rng, grain, rng.below(7))
   var review = Review(survey, budget: rng.below(16)), rows = List<Row>()
   for _ in 0..24 {
     if rows.is_empty() or rng.chance(0.7) {
-      row = random_row(edit rng, rows.size, is_done: false)
+      row = random_row(edit rng, grain, rows.size, is_done: false)
       review.add(row.record)
       rows.push(row)
     } else {
       at = rng.below(rows.size)
-      row = random_row(edit rng, at, is_done: true)
+      row = random_row(edit rng, grain, at, is_done: true)
       if row.is_broken() {
         expect review.correct_record(row.record) fails :breaks_rules(_)
       } else {
@@ -179,10 +204,10 @@ test "the plan matches the model after every record and every correction" (seed:
   }
 }
 
-test "with one total, no shorter list would do" (seed: u32) {
+test "with one total, no shorter list would do" (seed: u32, grain: Grain) {
   var rng = random.new(seed)
-  survey = random_survey(edit rng, 1)
-  rows = List.filled_by(8, number => random_row(edit rng, number, is_done: false))
+  survey = random_survey(edit rng, grain, 1)
+  rows = List.filled_by(8, number => random_row(edit rng, grain, number, is_done: false))
   var review = Review(survey, budget: rows.size)
   for row in rows { review.add(row.record) }
   length = review.plan().picks.size
