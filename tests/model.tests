@@ -3,8 +3,8 @@
 import big { Integer }
 import random { Rng }
 import triage {
-  Amount, Effect, Pick, Plan, Record, Review, Rule, Shortfall, Standing, Survey, Tolerance, Total,
-  Weight,
+  Amount, Condition, Effect, Pick, Plan, Problem, Record, Review, Rule, Shortfall, Standing, Survey,
+  Tolerance, Total, Weight,
 }
 
 // A weight times an amount has ten places, which is six more than an Amount.
@@ -22,7 +22,24 @@ fn Row.effect(self, total: Total) -> Amount {
   Amount.units(gap.abs().ceil_div(million))
 }
 
-fn Row.is_broken(self) -> Bool { (@record.reported.get("sales") else 0) < 0 }
+fn Row.value(self, variable: Str) -> Amount { @record.reported.get(variable) else 0 }
+
+fn Row.breaks(self, condition: Condition) -> Bool {
+  match condition {
+    :required(variable) => @record.reported.get(variable) is none
+    :at_least(variable, minimum) => @value(variable) < minimum
+    :at_most(variable, maximum) => @value(variable) > maximum
+    :no_more_than(part, whole) => @value(part) > @value(whole)
+    :add_up_to(parts, whole) => parts.sum(part => @value(part)) != @value(whole)
+    :custom(holds) => not holds(@record)
+  }
+}
+
+fn Row.broken_rules(self, survey: Survey) -> List<Text> {
+  survey.rules.filter(rule => @breaks(rule.condition)).map(rule => rule.name)
+}
+
+fn Row.is_broken(self, survey: Survey) -> Bool { not @broken_rules(survey).is_empty() }
 
 fn estimate(rows: [Row], total: Total) -> Amount {
   sum = rows.sum(row => row.weighted(total, row.record.reported))
@@ -71,8 +88,9 @@ fn ranked(candidates: [Row], rows: [Row], totals: [Total]) -> List<Row> {
   scored.map(((row, _)) => row)
 }
 
-fn needed_rows(rows: [Row], totals: [Total]) -> List<Row> {
-  var needed = ranked(rows.filter(row => row.is_broken()), rows, totals)
+fn needed_rows(rows: [Row], survey: Survey) -> List<Row> {
+  totals = survey.totals
+  var needed = ranked(rows.filter(row => row.is_broken(survey)), rows, totals)
   loop {
     open = outside(rows, needed, totals)
     if open.is_empty() { return needed }
@@ -81,30 +99,31 @@ fn needed_rows(rows: [Row], totals: [Total]) -> List<Row> {
   }
 }
 
-fn Row.pick(self, totals: [Total]) -> Pick {
-  moved = totals.filter(total => @effect(total) > 0)
+fn Row.pick(self, survey: Survey) -> Pick {
+  moved = survey.totals.filter(total => not @is_done and @effect(total) > 0)
   Pick {
     id: @record.id,
-    broken_rules: if @is_broken() { ["not negative"] } else { [] },
+    broken_rules: @broken_rules(survey),
     effects: moved.map(total => Effect { total: total.name, size: @effect(total) }),
   }
 }
 
-fn model_plan(rows: [Row], totals: [Total], budget: Int) -> Plan {
-  var listed = needed_rows(rows, totals), left_over = List<Row>()
+fn model_plan(rows: [Row], survey: Survey, budget: Int) -> Plan {
+  totals = survey.totals
+  var listed = needed_rows(rows, survey), left_over = List<Row>()
   while listed.size + rows.count(row => row.is_done) > budget and listed.pop() is some(last) {
     left_over.insert(0, last)
   }
 
   shortfall = Shortfall {
     totals: outside(rows, listed, totals).map(total => total.name),
-    rule_breakers: left_over.filter(row => row.is_broken()).map(row => row.record.id),
+    rule_breakers: left_over.filter(row => row.is_broken(survey)).map(row => row.record.id),
     more_reviews: left_over.size,
   }
 
   is_enough = shortfall.totals.is_empty() and shortfall.rule_breakers.is_empty()
   Plan {
-    picks: listed.map(row => row.pick(totals)),
+    picks: listed.map(row => row.pick(survey)),
     standings: totals.map(total => Standing {
       total: total.name,
       estimate: estimate(rows, total),
@@ -116,7 +135,82 @@ fn model_plan(rows: [Row], totals: [Total], budget: Int) -> Plan {
   }
 }
 
-const variables: List<Text> = ["sales", "profit"]
+type Call =
+  | add(Record)
+  | confirm(Text)
+  | correct(Text, List<(Text, Amount?)>)
+  | correct_record(Record)
+  | set_budget(Size)
+
+data Model { survey: Survey, budget: Size, rows: List<Row> = [] }
+
+// Returns why the call is refused, if it is.
+fn Model.apply(edit self, call: Call) -> Problem? {
+  match call {
+    :add(record) => {
+      if @position(record.id) is not none { return :duplicate_record(record.id) }
+      if misspelling_in(record) is some(problem) { return problem }
+      @rows.push(Row { record, is_done: false })
+    }
+    :confirm(id) => return @correct(id, [])
+    :correct(id, changes) => return @correct(id, changes)
+    :correct_record(record) => return @settle(record)
+    :set_budget(budget) => @budget = budget
+  }
+
+  none
+}
+
+fn Model.position(self, id: Str) -> Size? { @rows.find_where(row => row.record.id == id) }
+
+fn Model.correct(edit self, id: Str, changes: [(Text, Amount?)]) -> Problem? {
+  at = @position(id) else return :unknown_record(id)
+  if changes.any(change => change.0 == misspelled) { return :unknown_variable(misspelled) }
+  before = @rows[at].record
+  var reported = Map<Text, Amount>()
+  for variable in variables {
+    last = changes.last_where(change => change.0 == variable)
+    latest = if last is some(change) { change.1 } else { before.reported.get(variable) }
+    if latest is some(value) { reported[variable] = value }
+  }
+
+  @settle(Record { ..before, reported })
+}
+
+fn Model.settle(edit self, record: Record) -> Problem? {
+  at = @position(record.id) else return :unknown_record(record.id)
+  if misspelling_in(record) is some(problem) { return problem }
+  row = Row { record, is_done: true }
+  if row.is_broken(@survey) { return :breaks_rules(row.broken_rules(@survey)) }
+  @rows[at] = row
+  none
+}
+
+fn misspelling_in(record: Record) -> Problem? {
+  if record.reported.has(misspelled) or record.expected.has(misspelled) {
+    return :unknown_variable(misspelled)
+  }
+
+  if record.groups.has(misspelled) { :unknown_group(misspelled) } else { none }
+}
+
+fn refusal_of(edit review: Review, call: Call) -> Problem? {
+  make_call(edit review, call) catch problem { return problem }
+  none
+}
+
+fn make_call(edit review: Review, call: Call) {
+  match call {
+    :add(record) => review.add(record)
+    :confirm(id) => review.confirm(id)
+    :correct(id, changes) => review.correct(id, changes.map(change => (change.0[..], change.1)))
+    :correct_record(record) => review.correct_record(record)
+    :set_budget(budget) => review.budget = budget
+  }
+}
+
+const misspelled = "slaes"
+const variables: List<Text> = ["sales", "profit", "costs"]
 const groups: List<Text> = ["north", "food", "large"]
 
 // A group may come up twice.
@@ -145,16 +239,30 @@ fn random_values(edit rng: Rng, grain: Grain) -> Map<Text, Amount> {
   values
 }
 
-fn random_row(edit rng: Rng, grain: Grain, number: Int, is_done: Bool) -> Row {
-  record = Record {
-    id: "{number}",
+fn random_variable(edit rng: Rng) -> Text { variables[rng.below(variables.size)] }
+
+fn random_record(edit rng: Rng, grain: Grain, id: Str) -> Record {
+  Record {
+    id,
     weight: grain.weight * (rng.below(5) - 1),
     groups: random_groups(edit rng, 4),
     reported: random_values(edit rng, grain),
     expected: random_values(edit rng, grain),
   }
+}
 
-  Row { record, is_done }
+fn is_weighted(record: Record) -> Bool { record.weight != 0 }
+
+fn random_condition(edit rng: Rng, grain: Grain) -> Condition {
+  variable = random_variable(edit rng)
+  match rng.below(6) {
+    0 => :required(variable)
+    1 => :at_least(variable, 0)
+    2 => :at_most(variable, grain.amount * 9)
+    3 => :no_more_than(random_variable(edit rng), variable)
+    4 => :add_up_to(List.filled_by(rng.below(3), _ => random_variable(edit rng)), variable)
+    else => :custom(is_weighted)
+  }
 }
 
 fn random_survey(edit rng: Rng, grain: Grain, total_count: Size) -> Survey {
@@ -168,53 +276,75 @@ fn random_survey(edit rng: Rng, grain: Grain, total_count: Size) -> Survey {
   ]
   totals = List.filled_by(total_count, number => Total {
     name: "total {number}",
-    variable: variables[rng.below(variables.size)],
+    variable: random_variable(edit rng),
     groups: random_groups(edit rng, 2),
     tolerance: tolerances[rng.below(tolerances.size)],
   })
 
-  rule = Rule { name: "not negative", condition: :at_least("sales", 0) }
-  Survey { variables, groups, totals, rules: [rule] }
+  rules = List.filled_by(rng.below(3), number => {
+    Rule { name: "rule {number}", condition: random_condition(edit rng, grain) }
+  })
+
+  Survey { variables, groups, totals, rules }
 }
 
-test "the plan matches the model after every record and every correction" (
-  seed: u32,
-  grain: Grain,
-) {
+fn random_change(edit rng: Rng, grain: Grain) -> (Text, Amount?) {
+  variable: Text = if rng.chance(0.05) { misspelled } else { random_variable(edit rng) }
+  (variable, if rng.chance(0.25) { none } else { random_amount(edit rng, grain) })
+}
+
+// Some calls have to be refused, for their id or for a name that the survey doesn't have.
+fn random_call(edit rng: Rng, grain: Grain, record_count: Size) -> Call {
+  id = "{rng.below(record_count + 1)}"
+  var record = random_record(edit rng, grain, id)
+  match rng.below(40) {
+    0 => record.reported[misspelled] = 1
+    1 => record.expected[misspelled] = 1
+    2 => record.groups.push(misspelled)
+    else => {}
+  }
+
+  match rng.below(16) {
+    0 => :add(record)
+    1 => :confirm(id)
+    2..=3 => :correct(id, List.filled_by(rng.below(4), _ => random_change(edit rng, grain)))
+    4..=5 => :correct_record(record)
+    6 => :set_budget(rng.below(24))
+    else => :add(Record { ..record, id: "{record_count}" })
+  }
+}
+
+test "a review matches the model after every call" (seed: u32, grain: Grain) {
   var rng = random.new(seed)
   survey = random_survey(edit rng, grain, rng.below(7))
-  var review = Review(survey, budget: rng.below(16)), rows = List<Row>()
-  for _ in 0..24 {
-    if rows.is_empty() or rng.chance(0.7) {
-      row = random_row(edit rng, grain, rows.size, is_done: false)
-      review.add(row.record)
-      rows.push(row)
-    } else {
-      at = rng.below(rows.size)
-      row = random_row(edit rng, grain, at, is_done: true)
-      if row.is_broken() {
-        expect review.correct_record(row.record) fails :breaks_rules(_)
-      } else {
-        review.correct_record(row.record)
-        rows[at] = row
-      }
+  var model = Model { survey, budget: rng.below(24) }
+  var review = Review(survey, model.budget)
+  for _ in 0..40 {
+    call = random_call(edit rng, grain, model.rows.size)
+    expect refusal_of(edit review, call) == model.apply(call)
+    expect review.plan() == model_plan(model.rows, survey, model.budget)
+    expect review.reviews_left() == max(model.budget - model.rows.count(row => row.is_done), 0)
+    for row in model.rows {
+      expect review.record(row.record.id) == row.record
+      expect review.effects(row.record.id) == row.pick(survey).effects
     }
-
-    expect review.plan() == model_plan(rows, survey.totals, review.budget)
   }
 }
 
 test "with one total, no shorter list would do" (seed: u32, grain: Grain) {
   var rng = random.new(seed)
   survey = random_survey(edit rng, grain, 1)
-  rows = List.filled_by(8, number => random_row(edit rng, grain, number, is_done: false))
+  rows = List.filled_by(8, number => {
+    Row { record: random_record(edit rng, grain, "{number}"), is_done: false }
+  })
+
   var review = Review(survey, budget: rows.size)
   for row in rows { review.add(row.record) }
   length = review.plan().picks.size
 
-  var lists: List<List<Row>> = [rows.filter(row => row.is_broken())]
+  var lists: List<List<Row>> = [rows.filter(row => row.is_broken(survey))]
   for row in rows {
-    if not row.is_broken() { lists += lists.map(list => list + [row]) }
+    if not row.is_broken(survey) { lists += lists.map(list => list + [row]) }
   }
 
   expect lists.all(list => list.size >= length or not outside(rows, list, survey.totals).is_empty())
