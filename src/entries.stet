@@ -5,11 +5,14 @@ import ./records { Magnitude, Record }
 import ./rules { broken_rules }
 import ./surveys { Survey, check_record }
 import ./tallies { Contribution, contribution }
-import ./totals { Total }
 
 // Keyed by a total's position in the survey. It has only the totals that cover the record, which in
 // a detailed table are few of them.
 pub type Contributions = Map<Size, Contribution>
+
+pub fn contribution_to(contributions: Contributions, total: Size) -> Contribution {
+  contributions.get(total) else Contribution {}
+}
 
 pub data Entry {
   record: Record,
@@ -29,7 +32,7 @@ pub fn assess(survey: Survey, take record: Record, is_reviewed: Bool) -> Entry {
   for at, total in survey.totals {
     invariant every done, _ in contributions { done < at }
     invariant every done in 0..at {
-      is_effect(contributions.get(done)?.effect else 0, survey.totals[done], record, is_reviewed)
+      contribution_to(contributions, done).is_of(survey.totals[done], record, is_reviewed)
     }
 
     if not total.covers(record) { continue }
@@ -45,13 +48,11 @@ pub fn Entry.breaks_a_rule(self) -> Bool { not @broken_rules.is_empty() }
 
 pub fn Entry.effect_on(self, total: Size) -> Magnitude { @contributions.get(total)?.effect else 0 }
 
-// The entry's broken rules and its effects are those of its record as it stands now.
+// The entry's broken rules and its contributions are those of its record as it stands now.
 pub spec fn Entry.is_assessed_for(self, survey: Survey) -> Bool {
   @broken_rules == broken_rules(survey.rules, @record)
     and (every total, _ in @contributions { total < survey.totals.size })
-    and every at, total in survey.totals { is_effect(@effect_on(at), total, @record, @is_reviewed) }
-}
-
-spec fn is_effect(effect: Magnitude, total: Total, record: Record, is_reviewed: Bool) -> Bool {
-  if is_reviewed { effect == 0 } else { total.effect_of(record) == effect }
+    and every at, total in survey.totals {
+      contribution_to(@contributions, at).is_of(total, @record, @is_reviewed)
+    }
 }

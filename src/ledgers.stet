@@ -1,10 +1,11 @@
 // The records of one survey, and the tallies that are kept in step with them.
 
-import ./entries { Contributions, Entry, assess }
+import ./entries { Contributions, Entry, assess, contribution_to }
+import ./figures
 import ./problems { Problem }
 import ./records { Record }
 import ./surveys { Survey, check_survey }
-import ./tallies { Contribution, Tally }
+import ./tallies { Tally }
 
 pub type Ledger {
   pub readonly survey: Survey,
@@ -23,6 +24,13 @@ pub type Ledger {
   claim every total, tally in @tallies {
     tally.sum.effect.units == @entries.sum(entry => entry.effect_on(total).units)
   }
+  claim every at, total in @survey.totals {
+    @tallies[at].sum.reported == figures.exact_reported_sum(total, @entries)
+  }
+  claim every at, total in @survey.totals {
+    @tallies[at].sum.expected == figures.exact_expected_sum(total, @entries)
+  }
+  claim every at, total in @survey.totals { @tallies[at].is_current(total.tolerance) }
 
 pub fn Ledger.new(take survey: Survey) -> Ledger {
   check_survey(survey)
@@ -76,16 +84,34 @@ fn Ledger.tallies_after(self, removed: Contributions, added: Contributions) -> L
   claim if succeeds { result.size == @tallies.size }
   claim if succeeds {
     every at, tally in @tallies {
-      result[at].sum.effect
-        == tally.sum.effect - (removed.get(at)?.effect else 0) + (added.get(at)?.effect else 0)
+      result[at].sum.is_exchange(
+        tally.sum,
+        contribution_to(removed, at),
+        contribution_to(added, at),
+      ) and result[at].is_current(@survey.totals[at].tolerance)
     }
   }
 
   var tallies = @tallies
-  for at in Set.of(removed.keys() + added.keys()) {
+  touched = Set.of(removed.keys() + added.keys())
+  for at in touched {
+    invariant every other, tally in @tallies {
+      if _rest.has(other) {
+        tallies[other] == tally
+      } else {
+        tallies[other].sum.is_exchange(
+          tally.sum,
+          contribution_to(removed, other),
+          contribution_to(added, other),
+        )
+      }
+    }
+
+    invariant every other, total in @survey.totals { tallies[other].is_current(total.tolerance) }
+
     total = @survey.totals[at]
-    before = removed.get(at) else Contribution {}
-    after = added.get(at) else Contribution {}
+    before = contribution_to(removed, at)
+    after = contribution_to(added, at)
     tallies[at] =
       @tallies[at].exchange(before, after, total.tolerance) else fail Problem.too_large(total.name)
   }

@@ -110,6 +110,7 @@ pub fn plan(ledger: Ledger, reviews_left: Size) -> Plan {
   }
 
   needed = select(ledger.entries, ledger.tallies)
+  prove every position in needed { not entries[position].is_reviewed }
   listed = needed.first_items(reviews_left)
   standings = standings_after(listed, ledger)
   picks = listed.map(position => pick_of(ledger.entries[position], ledger.survey.totals))

@@ -1,5 +1,6 @@
 // The running figures of one total, which follow each record that's added or corrected.
 
+import ./figures
 import ./records { Amount, Magnitude, Record }
 import ./totals { Tolerance, Total, weight_scale }
 
@@ -9,9 +10,27 @@ const hundred_percent = Amount(100).units
 // an Amount, so taking a contribution out again leaves no trace of it.
 pub data Contribution { reported: i128 = 0, expected: i128 = 0, effect: Magnitude = 0 }
 
+pub spec fn Contribution.is_of(self, total: Total, record: Record, is_reviewed: Bool) -> Bool {
+  @reported == figures.exact_reported(total, record)
+    and @expected == figures.exact_expected(total, record, is_reviewed)
+    and @effect.units == figures.effect(total, record, is_reviewed)
+}
+
+pub spec fn Contribution.is_exchange(
+  self,
+  before: Contribution,
+  removed: Contribution,
+  added: Contribution,
+) -> Bool {
+  @reported == before.reported - removed.reported + added.reported
+    and @expected == before.expected - removed.expected + added.expected
+    and @effect == before.effect - removed.effect + added.effect
+}
+
 // Returns none if the record's effect is too large for an Amount.
 pub fn contribution(total: Total, record: Record, is_reviewed: Bool) -> Contribution? {
   require total.covers(record)
+  claim if result is some(made) { made.is_of(total, record, is_reviewed) }
 
   reported = i128(record.weight.units) * record.reported_value(total.variable).units
 
@@ -23,7 +42,15 @@ pub fn contribution(total: Total, record: Record, is_reviewed: Bool) -> Contribu
 
 pub data Tally { sum: Contribution, estimate: Amount, tolerance: Magnitude }
 
+// The estimate and the tolerance are those of the sum as it stands now.
+pub spec fn Tally.is_current(self, tolerance: Tolerance) -> Bool {
+  figures.is_estimate_of(@estimate, @sum.reported)
+    and @tolerance.units == figures.allowance(tolerance, @sum.expected)
+}
+
 pub fn Tally.empty(tolerance: Tolerance) -> Tally {
+  claim result.sum == Contribution {} and result.is_current(tolerance)
+
   Tally.of_sum(Contribution {}, tolerance) else panic("a sum of nothing fits in an Amount")
 }
 
@@ -37,7 +64,7 @@ pub fn Tally.exchange(
 ) -> Tally? {
   require removed.effect <= @sum.effect
   claim if result is some(tally) {
-    tally.sum.effect == @sum.effect - removed.effect + added.effect
+    tally.sum.is_exchange(@sum, removed, added) and tally.is_current(tolerance)
   }
 
   sum = Contribution {
@@ -50,6 +77,8 @@ pub fn Tally.exchange(
 }
 
 fn Tally.of_sum(sum: Contribution, tolerance: Tolerance) -> Tally? {
+  claim if result is some(tally) { tally.sum == sum and tally.is_current(tolerance) }
+
   if to_amount(sum.expected.abs(), :down) is none { return none }
   allowed = match tolerance {
     :absolute(amount) => amount

@@ -1,0 +1,62 @@
+// What each figure of a plan means, for the claims to use. All are in the units of an Amount,
+// unless they're called exact.
+//
+// These read only the survey, the records and which of them were reviewed. They mustn't use what an
+// entry or a tally has stored, or the code's own arithmetic, since one slip would then change both.
+
+import ./entries { Entry }
+import ./records { Amount, Record }
+import ./totals { Tolerance, Total }
+
+// A weight times an amount has ten places, which is six more than an Amount.
+const exact_per_unit = 1_000_000
+const units_in_100 = 1_000_000
+
+spec fn distance(n: Int) -> Int { max(n, -n) }
+
+spec fn weighted(total: Total, record: Record, values: Map<Text, Amount>) -> Int {
+  is_covered = every group in total.groups { record.groups.has(group) }
+  if is_covered {
+    record.weight.units * (values.get(total.variable) else 0).units
+  } else {
+    0
+  }
+}
+
+pub spec fn exact_reported(total: Total, record: Record) -> Int {
+  weighted(total, record, record.reported)
+}
+
+pub spec fn exact_expected(total: Total, record: Record, is_reviewed: Bool) -> Int {
+  if is_reviewed { exact_reported(total, record) } else { weighted(total, record, record.expected) }
+}
+
+pub spec fn effect(total: Total, record: Record, is_reviewed: Bool) -> Int {
+  gap = exact_reported(total, record) - exact_expected(total, record, is_reviewed)
+  distance(gap).ceil_div(exact_per_unit)
+}
+
+pub spec fn exact_reported_sum(total: Total, entries: [Entry]) -> Int {
+  entries.sum(entry => exact_reported(total, entry.record))
+}
+
+pub spec fn exact_expected_sum(total: Total, entries: [Entry]) -> Int {
+  entries.sum(entry => exact_expected(total, entry.record, entry.is_reviewed))
+}
+
+// It's the nearest Amount to the sum, or the even one if two are as near.
+pub spec fn is_estimate_of(estimate: Amount, exact_sum: Int) -> Bool {
+  twice_off = 2 * distance(estimate.units * exact_per_unit - exact_sum)
+  twice_off < exact_per_unit or (twice_off == exact_per_unit and estimate.units % 2 == 0)
+}
+
+pub spec fn allowance(tolerance: Tolerance, exact_sum: Int) -> Int {
+  match tolerance {
+    :absolute(amount) => amount.units
+    :percent(percent) => distance(exact_sum) * percent.units / (units_in_100 * exact_per_unit)
+  }
+}
+
+pub spec fn tolerance_of(total: Total, entries: [Entry]) -> Int {
+  allowance(total.tolerance, exact_expected_sum(total, entries))
+}
