@@ -9,6 +9,7 @@ pub module
 import ./src/ledgers { Ledger }
 import ./src/plans
 import ./src/problems
+import ./src/promises
 import ./src/records
 import ./src/rules
 import ./src/surveys
@@ -53,9 +54,19 @@ pub fn Review.add(edit self, take record: Record) fails Problem { @ledger.add(re
 
 // Ranks the records as they stand now, and lists as many as are needed or the budget has left.
 pub fn Review.plan(self) -> Plan {
+  spec entries = @ledger.entries
+  spec survey = @ledger.survey
+  spec reviews_left = max(@budget - entries.count(entry => entry.is_reviewed), 0)
+
   claim terminates
-  claim result.picks.is_empty()
-    or result.picks.size + @ledger.entries.count(entry => entry.is_reviewed) <= @budget
+  claim promises.keeps_to_budget(result, reviews_left)
+  claim promises.asks_for_nothing_twice(result.picks, entries)
+  claim promises.gives_true_reasons(result.picks, survey, entries)
+  claim promises.puts_breakers_first(result.picks, entries)
+  claim promises.stops_when_totals_fit(result.picks, survey, entries)
+  claim promises.shows_current_figures(result, survey.totals, entries)
+  claim promises.names_totals_outside(result, survey.totals, entries)
+  claim promises.names_breakers_left(result, entries)
 
   plans.plan(@ledger, @reviews_left())
 }
@@ -93,7 +104,7 @@ pub fn Review.record(self, id: Str) -> Record fails Problem {
 
 // Returns a record's effect on every total that it could move, whether or not it's on the list.
 pub fn Review.effects(self, id: Str) -> List<Effect> fails Problem {
-  plans.effects(@ledger.entries[@ledger.position_of(id)], @ledger.survey.totals)
+  plans.effects(@ledger.entries[@ledger.position_of(id)], @ledger.survey)
 }
 
 // A record counts once, however often it's corrected. Corrections are still taken when this is 0,

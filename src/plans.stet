@@ -1,9 +1,15 @@
 // The review list that a budget allows, and where it leaves each total.
 
+part proofs/plans
+
 import ./entries { Entry }
 import ./ledgers { Ledger }
+import ./promises { effect, is_listed, is_worth_a_review, unlisted_effect }
 import ./records { Amount, Magnitude }
-import ./selection { effect_left, is_choice, remaining_after, select }
+import ./selection {
+  effect_left, has_breakers_first, is_called_for, is_choice, remaining_after, select,
+}
+import ./surveys { Survey }
 import ./totals { Total }
 
 pub data Plan {
@@ -46,60 +52,16 @@ pub data Shortfall {
 
 pub fn plan(ledger: Ledger, reviews_left: Size) -> Plan {
   spec entries = ledger.entries
+  spec survey = ledger.survey
 
-  // The budget is never overspent, and is only said to have run out when all of it is used.
-  claim result.picks.size <= reviews_left
-  claim result.outcome is :enough or result.picks.size == reviews_left
-
-  // Nobody is asked to check a record twice.
-  claim result.picks.all_distinct(pick => pick.id)
-  claim every entry in entries {
-    if entry.is_reviewed { not is_listed(entry, result.picks) }
-  }
-
-  // A record that breaks a rule is ahead of every pick that doesn't, and is never dropped in
-  // silence.
-  claim every pick in result.picks {
-    any entry in entries {
-      entry.record.id == pick.id and entry.broken_rules == pick.broken_rules
-    }
-  }
-
-  claim every rank, pick in result.picks {
-    if pick.broken_rules.is_empty() {
-      every entry in entries {
-        if entry.breaks_a_rule() { is_listed(entry, result.picks[..rank]) }
-      }
-    }
-  }
-
-  claim every entry in entries {
-    if entry.breaks_a_rule() and not is_listed(entry, result.picks) {
-      result.outcome is :out_of_budget(shortfall) and shortfall.rule_breakers.has(entry.record.id)
-    }
-  }
-
-  // Every total that the picks leave outside its tolerance is named, and no other is.
-  claim result.standings.size == ledger.survey.totals.size
-  claim every total, standing in result.standings {
-    standing.total == ledger.survey.totals[total].name
-      and standing.tolerance == ledger.tallies[total].tolerance
-      and standing.effect_after.units == unlisted_effect(result.picks, entries, total)
-  }
-
-  claim every standing in result.standings {
-    if standing.effect_after > standing.tolerance {
-      result.outcome is :out_of_budget(shortfall) and shortfall.totals.has(standing.total)
-    }
-  }
-
-  claim if result.outcome is :out_of_budget(shortfall) {
-    every name in shortfall.totals {
-      any standing in result.standings {
-        standing.total == name and standing.effect_after > standing.tolerance
-      }
-    }
-  }
+  claim promises.keeps_to_budget(result, reviews_left)
+  claim promises.asks_for_nothing_twice(result.picks, entries)
+  claim promises.gives_true_reasons(result.picks, survey, entries)
+  claim promises.puts_breakers_first(result.picks, entries)
+  claim promises.stops_when_totals_fit(result.picks, survey, entries)
+  claim promises.shows_current_figures(result, survey.totals, entries)
+  claim promises.names_totals_outside(result, survey.totals, entries)
+  claim promises.names_breakers_left(result, entries)
 
   // Whatever the other records say, none that's off the list can move a total by more than is
   // stated.
@@ -110,23 +72,43 @@ pub fn plan(ledger: Ledger, reviews_left: Size) -> Plan {
   }
 
   needed = select(ledger.entries, ledger.tallies)
-  prove every position in needed { not entries[position].is_reviewed }
   listed = needed.first_items(reviews_left)
   standings = standings_after(listed, ledger)
-  picks = listed.map(position => pick_of(ledger.entries[position], ledger.survey.totals))
-  proof ids_stand_for_positions(picks, listed, entries)
-  Plan { picks, outcome: outcome(needed[listed.size..], ledger.entries, standings), standings }
+  picks = listed.map(position => pick_of(ledger.entries[position], ledger.survey))
+  prove are_picks_at(picks, listed, ledger)
+  proof stored_figures_are_current(ledger)
+  proof ids_stand_for_positions(picks, listed, ledger)
+  proof effects_left_agree(picks, listed, ledger)
+  proof picks_are_needed(picks, listed, ledger)
+  proof breakers_stay_first(picks, needed, ledger)
+  made = Plan {
+    picks,
+    outcome: outcome(needed[listed.size..], ledger.entries, standings),
+    standings,
+  }
+
+  proof totals_are_named(made, needed, ledger)
+  proof breakers_are_named(made, needed, ledger)
+  proof shortfall_names_something(made, needed, ledger)
+  made
 }
 
 // Lists the totals that the entry could move, in the survey's order.
-pub fn effects(entry: Entry, totals: [Total]) -> List<Effect> {
+pub fn effects(entry: Entry, survey: Survey) -> List<Effect> {
+  proved require entry.is_assessed_for(survey)
+  claim promises.are_effects_of(result, entry, survey.totals)
+
+  totals = survey.totals
   entry.contributions
     .map((total, contribution) => Effect { total: totals[total].name, size: contribution.effect })
     .filter(effect => effect.size > 0)
 }
 
-fn pick_of(entry: Entry, totals: [Total]) -> Pick {
-  Pick { id: entry.record.id, broken_rules: entry.broken_rules, effects: effects(entry, totals) }
+fn pick_of(entry: Entry, survey: Survey) -> Pick {
+  proved require entry.is_assessed_for(survey)
+  claim promises.is_pick_of(result, entry, survey)
+
+  Pick { id: entry.record.id, broken_rules: entry.broken_rules, effects: effects(entry, survey) }
 }
 
 fn standings_after(listed: [Size], ledger: Ledger) -> List<Standing> {
@@ -143,6 +125,14 @@ fn standings_after(listed: [Size], ledger: Ledger) -> List<Standing> {
 }
 
 fn outcome(left_over: [Size], entries: [Entry], standings: [Standing]) -> Outcome {
+  proved require is_choice(left_over, entries), entries.all_distinct(entry => entry.record.id)
+  claim (result is :enough) == left_over.is_empty()
+  claim if result is :out_of_budget(shortfall) {
+    are_names_outside(shortfall.totals, standings)
+      and are_breakers_among(shortfall.rule_breakers, left_over, entries)
+      and shortfall.more_reviews == left_over.size
+  }
+
   if left_over.is_empty() { return :enough }
   outside = standings.filter(standing => standing.effect_after > standing.tolerance)
   breakers = left_over.filter(position => entries[position].breaks_a_rule())
@@ -151,28 +141,4 @@ fn outcome(left_over: [Size], entries: [Entry], standings: [Standing]) -> Outcom
     rule_breakers: breakers.map(position => entries[position].record.id),
     more_reviews: left_over.size,
   })
-}
-
-// The claims above are written in these terms.
-
-spec fn is_listed(entry: Entry, picks: [Pick]) -> Bool {
-  any pick in picks { pick.id == entry.record.id }
-}
-
-spec fn unlisted_effect(picks: [Pick], entries: [Entry], total: Size) -> Int {
-  entries.sum(entry => if is_listed(entry, picks) { 0 } else { entry.effect_on(total).units })
-}
-
-proof fn ids_stand_for_positions(picks: [Pick], listed: [Size], entries: [Entry]) {
-  require every at, entry in entries {
-    is_listed(entry, picks) == any position in listed { position == at }
-  }
-
-  claim every total: Size {
-    unlisted_effect(picks, entries, total) == effect_left(listed, entries, total)
-  }
-
-  if entries.size > 0 {
-    ids_stand_for_positions(picks, listed, entries[..entries.size - 1])
-  }
 }

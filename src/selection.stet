@@ -200,6 +200,10 @@ fn ranks_above(a: Candidate, b: Candidate) -> Bool {
 pub spec fn effect_left(chosen: [Size], entries: [Entry], total: Size) -> Int {
   claim result >= 0
   claim if chosen.size == 0 { result == entries.sum(entry => entry.effect_on(total).units) }
+  claim every position, entry in entries {
+    chosen.has(position) or entry.effect_on(total).units <= result
+  }
+
   claim result == 0
     or any position, entry in entries { not chosen.has(position) and entry.effect_on(total) > 0 }
 

@@ -1,0 +1,183 @@
+// Why a plan keeps its promises. The selection speaks of positions and stored figures, and these
+// lemmas carry its claims over to ids and records.
+
+part of plans
+
+// The picks are of the entries at these positions.
+spec fn are_picks_at(picks: [Pick], listed: [Size], ledger: Ledger) -> Bool {
+  is_choice(listed, ledger.entries)
+    and picks.size == listed.size
+    and every rank, position in listed {
+      picks[rank].id == ledger.entries[position].record.id
+        and picks[rank].broken_rules == ledger.entries[position].broken_rules
+    }
+}
+
+proof fn stored_figures_are_current(ledger: Ledger) {
+  spec entries = ledger.entries
+  claim every entry in entries { entry.breaks_a_rule() == entry.breaks_a_rule() }
+
+  claim every entry in entries {
+    every at, total in ledger.survey.totals { effect(total, entry) == entry.effect_on(at).units }
+  }
+}
+
+proof fn ids_stand_for_positions(picks: [Pick], listed: [Size], ledger: Ledger) {
+  require are_picks_at(picks, listed, ledger)
+  claim every at, entry in ledger.entries { is_listed(entry, picks) == listed.has(at) }
+}
+
+proof fn effects_left_agree(picks: [Pick], listed: [Size], ledger: Ledger) {
+  require are_picks_at(picks, listed, ledger)
+  claim every at, total in ledger.survey.totals {
+    unlisted_effect(total, picks, ledger.entries) == effect_left(listed, ledger.entries, at)
+  } by {
+    sums_agree(picks, listed, ledger.entries, total, at)
+  }
+
+  ids_stand_for_positions(picks, listed, ledger)
+  stored_figures_are_current(ledger)
+}
+
+proof fn sums_agree(picks: [Pick], listed: [Size], entries: [Entry], total: Total, at: Size) {
+  require every position, entry in entries {
+    is_listed(entry, picks) == any other in listed { other == position }
+  }
+
+  require every entry in entries { effect(total, entry) == entry.effect_on(at).units }
+  claim unlisted_effect(total, picks, entries) == effect_left(listed, entries, at)
+
+  if entries.size > 0 {
+    sums_agree(picks, listed, entries[..entries.size - 1], total, at)
+  }
+}
+
+proof fn pick_is_worth_a_review(picks: [Pick], listed: [Size], ledger: Ledger, rank: Int) {
+  spec entries = ledger.entries
+
+  require are_picks_at(picks, listed, ledger), 0 <= rank < listed.size
+  require is_called_for(entries[listed[rank]], listed[..rank], entries, ledger.tallies)
+
+  claim is_worth_a_review(entries[listed[rank]], picks[..rank], ledger.survey, entries)
+  claim not entries[listed[rank]].is_reviewed
+
+  effects_left_agree(picks[..rank], listed[..rank], ledger)
+  stored_figures_are_current(ledger)
+}
+
+proof fn picks_are_needed(picks: [Pick], listed: [Size], ledger: Ledger) {
+  spec entries = ledger.entries
+
+  require are_picks_at(picks, listed, ledger)
+  require every rank, position in listed {
+    is_called_for(entries[position], listed[..rank], entries, ledger.tallies)
+  }
+
+  claim promises.stops_when_totals_fit(picks, ledger.survey, entries)
+  claim promises.asks_for_nothing_twice(picks, entries)
+
+  prove every rank, position in listed {
+    is_worth_a_review(entries[position], picks[..rank], ledger.survey, entries)
+      and not entries[position].is_reviewed
+  } by {
+    pick_is_worth_a_review(picks, listed, ledger, rank)
+  }
+}
+
+// What `select` claims of its result.
+spec fn is_selection(needed: [Size], ledger: Ledger) -> Bool {
+  entries = ledger.entries
+  is_choice(needed, entries)
+    and has_breakers_first(needed, entries)
+    and (every position, entry in entries {
+      if entry.breaks_a_rule() { needed.has(position) }
+    })
+    and (every at, tally in ledger.tallies {
+      effect_left(needed, entries, at) <= tally.tolerance.units
+    })
+    and every rank in 0..needed.size {
+      is_called_for(entries[needed[rank]], needed[..rank], entries, ledger.tallies)
+    }
+}
+
+spec fn is_start_of(picks: [Pick], needed: [Size], ledger: Ledger) -> Bool {
+  picks.size <= needed.size and are_picks_at(picks, needed[..picks.size], ledger)
+}
+
+proof fn breakers_stay_first(picks: [Pick], needed: [Size], ledger: Ledger) {
+  require is_selection(needed, ledger), is_start_of(picks, needed, ledger)
+  claim promises.puts_breakers_first(picks, ledger.entries)
+}
+
+spec fn are_names_outside(names: [Text], standings: [Standing]) -> Bool {
+  (every standing in standings {
+    standing.effect_after <= standing.tolerance or names.has(standing.total)
+  })
+    and every name in names {
+      any standing in standings {
+        standing.total == name and standing.effect_after > standing.tolerance
+      }
+    }
+}
+
+proof fn totals_are_named(plan: Plan, needed: [Size], ledger: Ledger) {
+  require is_selection(needed, ledger), is_start_of(plan.picks, needed, ledger)
+  require promises.shows_current_figures(plan, ledger.survey.totals, ledger.entries)
+  require match plan.outcome {
+    :enough => plan.picks.size == needed.size
+    :out_of_budget(shortfall) => are_names_outside(shortfall.totals, plan.standings)
+  }
+
+  claim promises.names_totals_outside(plan, ledger.survey.totals, ledger.entries)
+
+  if plan.outcome is :enough { effects_left_agree(plan.picks, needed, ledger) }
+}
+
+spec fn are_breakers_among(ids: [Text], left_over: [Size], entries: [Entry]) -> Bool {
+  ids.all_distinct(id => id)
+    and (every id in ids {
+      any entry in entries { entry.record.id == id }
+    })
+    and every position, entry in entries {
+      ids.has(entry.record.id) == (entry.breaks_a_rule() and left_over.has(position))
+    }
+}
+
+proof fn breakers_are_named(plan: Plan, needed: [Size], ledger: Ledger) {
+  spec cut = plan.picks.size
+
+  require is_selection(needed, ledger), is_start_of(plan.picks, needed, ledger)
+  require match plan.outcome {
+    :enough => cut == needed.size
+    :out_of_budget(shortfall) =>
+      are_breakers_among(shortfall.rule_breakers, needed[cut..], ledger.entries)
+  }
+
+  claim promises.names_breakers_left(plan, ledger.entries)
+
+  ids_stand_for_positions(plan.picks, needed[..cut], ledger)
+  prove every position in needed { needed[..cut].has(position) != needed[cut..].has(position) }
+}
+
+// The first record that didn't fit was selected for a reason, and the shortfall names that reason.
+proof fn shortfall_names_something(plan: Plan, needed: [Size], ledger: Ledger) {
+  spec cut = plan.picks.size
+
+  require is_selection(needed, ledger), is_start_of(plan.picks, needed, ledger)
+  require promises.names_totals_outside(plan, ledger.survey.totals, ledger.entries)
+  require promises.names_breakers_left(plan, ledger.entries)
+
+  claim if cut < needed.size and plan.outcome is :out_of_budget(shortfall) {
+    shortfall.totals.size + shortfall.rule_breakers.size > 0
+  }
+
+  if cut < needed.size {
+    next = ledger.entries[needed[cut]]
+    ids_stand_for_positions(plan.picks, needed[..cut], ledger)
+    effects_left_agree(plan.picks, needed[..cut], ledger)
+    prove not is_listed(next, plan.picks)
+    prove next.breaks_a_rule() or any total in ledger.survey.totals {
+      promises.is_outside(total, plan.picks, ledger.entries)
+    }
+  }
+}
