@@ -45,12 +45,25 @@ pub type Review {
 }
 
 pub fn Review.new(take survey: Survey, budget: Size) -> Review fails Problem {
+  claim if succeeds {
+    result.budget == budget
+      and identical(result.ledger.survey, old survey)
+      and result.ledger.entries.is_empty()
+  }
+
   Review { budget, ledger: Ledger(survey) }
 }
 
 // Takes in a record. One that arrives after reviews have begun competes for what's left of the
 // budget.
-pub fn Review.add(edit self, take record: Record) fails Problem { @ledger.add(record) }
+pub fn Review.add(edit self, take record: Record) fails Problem {
+  claim if fails { identical(self, old self) }
+  claim if succeeds {
+    @ledger.has_added(old record, old @ledger) and @budget == old @budget
+  }
+
+  @ledger.add(record)
+}
 
 // Ranks the records as they stand now, and lists as many as are needed or the budget has left.
 pub fn Review.plan(self) -> Plan {
@@ -72,38 +85,64 @@ pub fn Review.plan(self) -> Plan {
 }
 
 // Notes that a person checked the record, and found it right as it stands.
-pub fn Review.confirm(edit self, id: Str) fails Problem { @correct(id, []) }
+pub fn Review.confirm(edit self, id: Str) fails Problem {
+  claim if fails { identical(self, old self) }
+  claim if succeeds {
+    (old @ledger).find(id) is some(before)
+      and @ledger.has_settled(before.record, old @ledger)
+      and @budget == old @budget
+  }
+
+  @correct_record(@record(id))
+}
 
 // Notes that a person checked the record, and found it right apart from these reported values. A
 // value of none makes its variable blank.
 pub fn Review.correct(edit self, id: Str, changes: [(Str, Amount?)]) fails Problem {
   claim if fails { identical(self, old self) }
-
-  var record = @record(id)
-  for (variable, change) in changes {
-    surveys.check_variable(@ledger.survey, variable)
-    match change {
-      some(value) => record.reported[variable] = value
-      none => _ = record.reported.swap_remove(variable)
-    }
+  claim if succeeds {
+    (old @ledger).find(id) is some(before)
+      and @ledger.find(id) is some(after)
+      and after.record.is_correction_of(before.record, changes)
+      and @ledger.has_settled(after.record, old @ledger)
+      and @budget == old @budget
   }
 
-  @correct_record(record)
+  record = @record(id)
+  for (variable, _) in changes { surveys.check_variable(@ledger.survey, variable) }
+  @correct_record(record.with_changes(changes))
 }
 
 // Like `correct`, but replaces the whole record with this id, for when a weight or a group was
 // wrong.
 pub fn Review.correct_record(edit self, take record: Record) fails Problem {
+  claim if fails { identical(self, old self) }
+  claim if succeeds {
+    @ledger.has_settled(old record, old @ledger) and @budget == old @budget
+  }
+
   @ledger.settle(record)
 }
 
 // Returns a copy of a record, with any corrections.
 pub fn Review.record(self, id: Str) -> Record fails Problem {
+  claim if @ledger.find(id) is some(entry) {
+    succeeds and identical(result, entry.record)
+  } else {
+    fails
+  }
+
   @ledger.entries[@ledger.position_of(id)].record
 }
 
 // Returns a record's effect on every total that it could move, whether or not it's on the list.
 pub fn Review.effects(self, id: Str) -> List<Effect> fails Problem {
+  claim if @ledger.find(id) is some(entry) {
+    succeeds and promises.are_effects_of(result, entry, @ledger.survey.totals)
+  } else {
+    fails
+  }
+
   plans.effects(@ledger.entries[@ledger.position_of(id)], @ledger.survey)
 }
 

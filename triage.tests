@@ -35,6 +35,12 @@ test "a record that's corrected twice is counted once" {
   expect review.reviews_left() == 1 and review.record("a").reported.is_empty()
 }
 
+test "of two changes to one variable, the later one counts" {
+  var review = three_shops(budget: 2)
+  review.correct("a", [("sales", none), ("sales", 7)])
+  expect review.record("a") == shop("a", "north", 7, expected: 900)
+}
+
 test "a correction is taken even if it wasn't asked for and the budget is spent" {
   var review = three_shops(budget: 0)
   review.correct("c", [("sales", 99)])

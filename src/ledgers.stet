@@ -44,12 +44,7 @@ pub fn Ledger.position_of(self, id: Str) -> Size {
 
 pub fn Ledger.add(edit self, take record: Record) {
   claim if fails { identical(self, old self) }
-  claim if succeeds {
-    @entries.last() is some(added)
-      and identical(@entries, old @entries + [added])
-      and identical(added.record, old record)
-      and not added.is_reviewed
-  }
+  claim if succeeds { @has_added(old record, old self) }
 
   if @positions.has(record.id) { fail Problem.duplicate_record(record.id) }
   entry = assess(@survey, record, is_reviewed: false)
@@ -61,16 +56,7 @@ pub fn Ledger.add(edit self, take record: Record) {
 // Puts a record that a person has checked in place of the one with its id.
 pub fn Ledger.settle(edit self, take record: Record) {
   claim if fails { identical(self, old self) }
-  claim @entries.size == old @entries.size
-  claim if succeeds {
-    every at, before in old @entries {
-      if before.record.id == old record.id {
-        identical(@entries[at].record, old record) and @entries[at].is_reviewed
-      } else {
-        identical(@entries[at], before)
-      }
-    }
-  }
+  claim if succeeds { @has_settled(old record, old self) }
 
   at = @position_of(record.id)
   entry = assess(@survey, record, is_reviewed: true)
@@ -117,4 +103,38 @@ fn Ledger.tallies_after(self, removed: Contributions, added: Contributions) -> L
   }
 
   tallies
+}
+
+// The claims above, and those of a Review, are written in these terms.
+
+pub spec fn Ledger.find(self, id: Str) -> Entry? {
+  claim if result is some(found) { found.record.id == id }
+  claim every entry in @entries {
+    if entry.record.id == id { identical(result, some(entry)) }
+  }
+
+  @entries.get(try @positions.get(id))
+}
+
+// The record is now the last one, and waits for a review. Nothing else has changed.
+pub spec fn Ledger.has_added(self, record: Record, before: Ledger) -> Bool {
+  identical(@survey, before.survey)
+    and @entries.last() is some(added)
+    and identical(@entries, before.entries + [added])
+    and identical(added.record, record)
+    and not added.is_reviewed
+}
+
+// The record has replaced the one with its id, and counts as reviewed. Nothing else has changed.
+pub spec fn Ledger.has_settled(self, record: Record, before: Ledger) -> Bool {
+  identical(@survey, before.survey)
+    and (any entry in before.entries { entry.record.id == record.id })
+    and @entries.size == before.entries.size
+    and every at, entry in before.entries {
+      if entry.record.id == record.id {
+        identical(@entries[at].record, record) and @entries[at].is_reviewed
+      } else {
+        identical(@entries[at], entry)
+      }
+    }
 }

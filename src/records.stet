@@ -22,3 +22,32 @@ pub data Record {
 pub fn Record.reported_value(self, variable: Str) -> Amount { @reported.get(variable) else 0 }
 
 pub fn Record.expected_value(self, variable: Str) -> Amount { @expected.get(variable) else 0 }
+
+// A value of none makes its variable blank.
+pub fn Record.with_changes(self, changes: [(Str, Amount?)]) -> Record {
+  claim result.is_correction_of(self, changes)
+
+  var reported = @reported
+  for at, (variable, change) in changes {
+    invariant every name: Text { reported.get(name) == @value_after(changes[..at], name) }
+
+    match change {
+      some(value) => reported[variable] = value
+      none => _ = reported.swap_remove(variable)
+    }
+  }
+
+  Record { ..self, reported }
+}
+
+// Each variable has the last value that the changes give it, and nothing else differs.
+pub spec fn Record.is_correction_of(self, before: Record, changes: [(Str, Amount?)]) -> Bool {
+  identical(self, Record { ..before, reported: @reported }) and every variable: Text {
+    @reported.get(variable) == before.value_after(changes, variable)
+  }
+}
+
+spec fn Record.value_after(self, changes: [(Str, Amount?)], variable: Text) -> Amount? {
+  (changed, value) = changes.last() else return @reported.get(variable)
+  if changed == variable { value } else { @value_after(changes[..changes.size - 1], variable) }
+}
