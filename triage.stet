@@ -45,6 +45,7 @@ pub type Review {
 }
 
 pub fn Review.new(take survey: Survey, budget: Size) -> Review fails Problem {
+  claim succeeds == (old survey).is_valid()
   claim if succeeds {
     result.budget == budget
       and identical(result.ledger.survey, old survey)
@@ -57,6 +58,7 @@ pub fn Review.new(take survey: Survey, budget: Size) -> Review fails Problem {
 // Takes in a record. One that arrives after reviews have begun competes for what's left of the
 // budget.
 pub fn Review.add(edit self, take record: Record) fails Problem {
+  claim succeeds == (old @ledger).can_add(old record)
   claim if fails { identical(self, old self) }
   claim if succeeds {
     @ledger.has_added(old record, old @ledger) and @budget == old @budget
@@ -86,6 +88,8 @@ pub fn Review.plan(self) -> Plan {
 
 // Notes that a person checked the record, and found it right as it stands.
 pub fn Review.confirm(edit self, id: Str) fails Problem {
+  claim succeeds
+    == ((old @ledger).find(id) is some(before) and (old @ledger).can_settle(before.record))
   claim if fails { identical(self, old self) }
   claim if succeeds {
     (old @ledger).find(id) is some(before)
@@ -99,6 +103,10 @@ pub fn Review.confirm(edit self, id: Str) fails Problem {
 // Notes that a person checked the record, and found it right apart from these reported values. A
 // value of none makes its variable blank.
 pub fn Review.correct(edit self, id: Str, changes: [(Str, Amount?)]) fails Problem {
+  claim succeeds
+    == ((old @ledger).find(id) is some(before)
+      and (every change in changes { @ledger.survey.variables.has(change.0) })
+      and (old @ledger).can_settle(before.record.with_changes(changes)))
   claim if fails { identical(self, old self) }
   claim if succeeds {
     (old @ledger).find(id) is some(before)
@@ -116,6 +124,7 @@ pub fn Review.correct(edit self, id: Str, changes: [(Str, Amount?)]) fails Probl
 // Like `correct`, but replaces the whole record with this id, for when a weight or a group was
 // wrong.
 pub fn Review.correct_record(edit self, take record: Record) fails Problem {
+  claim succeeds == (old @ledger).can_settle(old record)
   claim if fails { identical(self, old self) }
   claim if succeeds {
     @ledger.has_settled(old record, old @ledger) and @budget == old @budget

@@ -1,5 +1,6 @@
 // A record, with all that the ranking needs to know about it.
 
+import ./figures
 import ./problems { Problem }
 import ./records { Magnitude, Record }
 import ./rules { broken_rules }
@@ -22,6 +23,11 @@ pub data Entry {
 }
 
 pub fn assess(survey: Survey, take record: Record, is_reviewed: Bool) -> Entry {
+  claim succeeds
+    == (survey.has_names_in(old record) and every total in survey.totals {
+      figures.effect(total, old record, is_reviewed) <= Int.max_value()
+    })
+
   claim if succeeds { result.is_assessed_for(survey) }
   claim if succeeds {
     identical(result.record, old record) and result.is_reviewed == is_reviewed

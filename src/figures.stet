@@ -44,6 +44,10 @@ pub spec fn exact_expected_sum(total: Total, entries: [Entry]) -> Int {
   entries.sum(entry => exact_expected(total, entry.record, entry.is_reviewed))
 }
 
+pub spec fn summed_effects(total: Total, entries: [Entry]) -> Int {
+  entries.sum(entry => effect(total, entry.record, entry.is_reviewed))
+}
+
 // It's the nearest Amount to the sum, or the even one if two are as near.
 pub spec fn is_estimate_of(estimate: Amount, exact_sum: Int) -> Bool {
   twice_off = 2 * distance(estimate.units * exact_per_unit - exact_sum)
@@ -59,4 +63,23 @@ pub spec fn allowance(tolerance: Tolerance, exact_sum: Int) -> Int {
 
 pub spec fn tolerance_of(total: Total, entries: [Entry]) -> Int {
   allowance(total.tolerance, exact_expected_sum(total, entries))
+}
+
+// Each figure of a total with these sums fits in an Amount, once it's rounded.
+pub spec fn can_be_shown(tolerance: Tolerance, reported: Int, expected: Int, effects: Int) -> Bool {
+  half = exact_per_unit / 2
+  Int.min_value() * exact_per_unit - half <= reported < Int.max_value() * exact_per_unit + half
+    and distance(expected) / exact_per_unit <= Int.max_value()
+    and allowance(tolerance, expected) <= Int.max_value()
+    and effects <= Int.max_value()
+}
+
+// The total could still be shown, if it had this record as well as the others.
+pub spec fn has_room(total: Total, record: Record, is_reviewed: Bool, others: [Entry]) -> Bool {
+  can_be_shown(
+    total.tolerance,
+    exact_reported_sum(total, others) + exact_reported(total, record),
+    exact_expected_sum(total, others) + exact_expected(total, record, is_reviewed),
+    summed_effects(total, others) + effect(total, record, is_reviewed),
+  )
 }

@@ -4,6 +4,7 @@ import ./entries { Contributions, Entry, assess, contribution_to }
 import ./figures
 import ./problems { Problem }
 import ./records { Record }
+import ./rules { broken_rules }
 import ./surveys { Survey, check_survey }
 import ./tallies { Tally }
 
@@ -30,6 +31,9 @@ pub type Ledger {
   claim every at, total in @survey.totals {
     @tallies[at].sum.expected == figures.exact_expected_sum(total, @entries)
   }
+  claim every at, total in @survey.totals {
+    @tallies[at].sum.effect.units == figures.summed_effects(total, @entries)
+  }
   claim every at, total in @survey.totals { @tallies[at].is_current(total.tolerance) }
 
 pub fn Ledger.new(take survey: Survey) -> Ledger {
@@ -44,6 +48,7 @@ pub fn Ledger.position_of(self, id: Str) -> Size {
 
 pub fn Ledger.add(edit self, take record: Record) {
   claim if fails { identical(self, old self) }
+  claim succeeds == (old self).can_add(old record)
   claim if succeeds { @has_added(old record, old self) }
 
   if @positions.has(record.id) { fail Problem.duplicate_record(record.id) }
@@ -56,6 +61,7 @@ pub fn Ledger.add(edit self, take record: Record) {
 // Puts a record that a person has checked in place of the one with its id.
 pub fn Ledger.settle(edit self, take record: Record) {
   claim if fails { identical(self, old self) }
+  claim succeeds == (old self).can_settle(old record)
   claim if succeeds { @has_settled(old record, old self) }
 
   at = @position_of(record.id)
@@ -67,6 +73,14 @@ pub fn Ledger.settle(edit self, take record: Record) {
 
 // Works on a copy, so that the ledger is unchanged if a later total turns out to be too large.
 fn Ledger.tallies_after(self, removed: Contributions, added: Contributions) -> List<Tally> {
+  claim succeeds == every at, total in @survey.totals {
+    @tallies[at].can_exchange(
+      contribution_to(removed, at),
+      contribution_to(added, at),
+      total.tolerance,
+    )
+  }
+
   claim if succeeds { result.size == @tallies.size }
   claim if succeeds {
     every at, tally in @tallies {
@@ -136,5 +150,20 @@ pub spec fn Ledger.has_settled(self, record: Record, before: Ledger) -> Bool {
       } else {
         identical(@entries[at], entry)
       }
+    }
+}
+
+pub spec fn Ledger.can_add(self, record: Record) -> Bool {
+  @find(record.id) is none
+    and @survey.has_names_in(record)
+    and every total in @survey.totals { figures.has_room(total, record, false, @entries) }
+}
+
+pub spec fn Ledger.can_settle(self, record: Record) -> Bool {
+  at = @positions.get(record.id) else return false
+  @survey.has_names_in(record)
+    and broken_rules(@survey.rules, record).is_empty()
+    and every total in @survey.totals {
+      figures.has_room(total, record, true, @entries.without(at))
     }
 }

@@ -101,7 +101,7 @@ pub spec fn shows_current_figures(plan: Plan, totals: [Total], entries: [Entry])
     standing.total == total.name
       and figures.is_estimate_of(standing.estimate, figures.exact_reported_sum(total, entries))
       and standing.tolerance.units == figures.tolerance_of(total, entries)
-      and standing.effect_now.units == entries.sum(entry => effect(total, entry))
+      and standing.effect_now.units == figures.summed_effects(total, entries)
       and standing.effect_after.units == unlisted_effect(total, plan.picks, entries)
   }
 }

@@ -16,6 +16,8 @@ pub data Survey {
 
 // Fails if a total or a rule uses a name that isn't declared, or if two totals share a name.
 pub fn check_survey(survey: Survey) {
+  claim succeeds == survey.is_valid()
+
   var names = Set<Text>()
   for total in survey.totals {
     if not names.add(total.name) { fail Problem.duplicate_total(total.name) }
@@ -30,6 +32,8 @@ pub fn check_survey(survey: Survey) {
 
 // Fails if the record uses a name that isn't declared.
 pub fn check_record(survey: Survey, record: Record) {
+  claim succeeds == survey.has_names_in(record)
+
   for variable, _ in record.reported { check_variable(survey, variable) }
   for variable, _ in record.expected { check_variable(survey, variable) }
   for group in record.groups { check_group(survey, group) }
@@ -41,4 +45,22 @@ pub fn check_variable(survey: Survey, name: Text) {
 
 fn check_group(survey: Survey, name: Text) {
   if not survey.groups.has(name) { fail Problem.unknown_group(name) }
+}
+
+// The claims above are written in these terms.
+
+pub spec fn Survey.is_valid(self) -> Bool {
+  @totals.all_distinct(total => total.name)
+    and (every total in @totals {
+      @variables.has(total.variable) and every group in total.groups { @groups.has(group) }
+    })
+    and every rule in @rules {
+      every variable in rule.condition.variables() { @variables.has(variable) }
+    }
+}
+
+pub spec fn Survey.has_names_in(self, record: Record) -> Bool {
+  (every variable, _ in record.reported { @variables.has(variable) })
+    and (every variable, _ in record.expected { @variables.has(variable) })
+    and every group in record.groups { @groups.has(group) }
 }

@@ -31,6 +31,7 @@ pub spec fn Contribution.is_exchange(
 pub fn contribution(total: Total, record: Record, is_reviewed: Bool) -> Contribution? {
   require total.covers(record)
   claim if result is some(made) { made.is_of(total, record, is_reviewed) }
+  claim (result is none) == (figures.effect(total, record, is_reviewed) > Int.max_value())
 
   reported = i128(record.weight.units) * record.reported_value(total.variable).units
 
@@ -46,6 +47,21 @@ pub data Tally { sum: Contribution, estimate: Amount, tolerance: Magnitude }
 pub spec fn Tally.is_current(self, tolerance: Tolerance) -> Bool {
   figures.is_estimate_of(@estimate, @sum.reported)
     and @tolerance.units == figures.allowance(tolerance, @sum.expected)
+    and figures.can_be_shown(tolerance, @sum.reported, @sum.expected, @sum.effect.units)
+}
+
+pub spec fn Tally.can_exchange(
+  self,
+  removed: Contribution,
+  added: Contribution,
+  tolerance: Tolerance,
+) -> Bool {
+  figures.can_be_shown(
+    tolerance,
+    @sum.reported - removed.reported + added.reported,
+    @sum.expected - removed.expected + added.expected,
+    @sum.effect.units - removed.effect.units + added.effect.units,
+  )
 }
 
 pub fn Tally.empty(tolerance: Tolerance) -> Tally {
@@ -63,6 +79,7 @@ pub fn Tally.exchange(
   tolerance: Tolerance,
 ) -> Tally? {
   require removed.effect <= @sum.effect
+  claim (result is not none) == @can_exchange(removed, added, tolerance)
   claim if result is some(tally) {
     tally.sum.is_exchange(@sum, removed, added) and tally.is_current(tolerance)
   }
@@ -78,6 +95,8 @@ pub fn Tally.exchange(
 
 fn Tally.of_sum(sum: Contribution, tolerance: Tolerance) -> Tally? {
   claim if result is some(tally) { tally.sum == sum and tally.is_current(tolerance) }
+  claim (result is not none)
+    == figures.can_be_shown(tolerance, sum.reported, sum.expected, sum.effect.units)
 
   if to_amount(sum.expected.abs(), :down) is none { return none }
   allowed = match tolerance {
