@@ -63,6 +63,16 @@ pub fn plan(ledger: Ledger, reviews_left: Size) -> Plan {
   claim promises.names_totals_outside(result, survey.totals, entries)
   claim promises.names_breakers_left(result, entries)
 
+  // The budget only says where the selection is cut.
+  spec selection = select(entries, ledger.tallies)
+  claim result.picks.size == min(selection.size, reviews_left)
+  claim every rank, pick in result.picks { pick.id == entries[selection[rank]].record.id }
+  claim if result.outcome is :out_of_budget(shortfall) {
+    shortfall.more_reviews > 0 and reviews_left + shortfall.more_reviews == selection.size
+  } else {
+    selection.size <= reviews_left
+  }
+
   // Whatever the other records say, none that's off the list can move a total by more than is
   // stated.
   claim every entry in entries {

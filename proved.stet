@@ -1,0 +1,53 @@
+// What a user can conclude from a plan, and how two plans compare.
+
+import ./src/entries { Entry }
+import ./src/figures { exact_expected, exact_reported }
+import ./src/ledgers { Ledger }
+import ./src/plans { Pick, plan }
+import ./src/promises { is_listed, unlisted_effect }
+import ./src/totals { Total }
+
+// Suppose that some records which nobody checks are wrong, and their expected values are the true
+// ones. Whichever they are, a total that the plan didn't name is off by no more than its tolerance.
+pub proof fn no_error_hides(ledger: Ledger, reviews_left: Size, at: Size, wrong_ids: [Text]) {
+  require at < ledger.survey.totals.size
+
+  spec total = ledger.survey.totals[at]
+  spec limit = figures.tolerance_of(total, ledger.entries) * figures.exact_per_unit
+
+  claim if plan(ledger, reviews_left) returns made {
+    (made.outcome is :out_of_budget(shortfall) and shortfall.totals.has(total.name))
+      or -limit <= exact_error(total, made.picks, ledger.entries, wrong_ids) <= limit
+  }
+}
+
+// It takes just the extra reviews that a shortfall asks for: they're enough, and no fewer are.
+pub proof fn more_reviews_is_exact(ledger: Ledger, smaller: Size, larger: Size) {
+  claim if plan(ledger, smaller) returns short and plan(ledger, larger) returns long {
+    if short.outcome is :out_of_budget(shortfall) {
+      (long.outcome is :enough) == (larger >= smaller + shortfall.more_reviews)
+    }
+  }
+}
+
+// Raising the budget only adds to the end of the list.
+pub proof fn larger_budget_keeps_the_list(ledger: Ledger, smaller: Size, larger: Size) {
+  require smaller <= larger
+  claim if plan(ledger, smaller) returns short and plan(ledger, larger) returns long {
+    short.picks.size <= long.picks.size
+      and every rank, pick in short.picks { long.picks[rank].id == pick.id }
+  }
+}
+
+spec fn exact_error(total: Total, picks: [Pick], entries: [Entry], wrong_ids: [Text]) -> Int {
+  spec limit = unlisted_effect(total, picks, entries) * figures.exact_per_unit
+  claim -limit <= result <= limit
+
+  entries.sum(entry => {
+    if entry.is_reviewed or is_listed(entry, picks) or not wrong_ids.has(entry.record.id) {
+      0
+    } else {
+      exact_reported(total, entry.record) - exact_expected(total, entry.record, is_reviewed: false)
+    }
+  })
+}
