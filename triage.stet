@@ -6,6 +6,9 @@
 
 pub module
 
+// Weights and amounts come from outside, so every sum and index has to be proved safe.
+must only panic explicitly
+
 import ./src/ledgers { Ledger }
 import ./src/plans
 import ./src/problems
@@ -45,6 +48,7 @@ pub type Review {
 }
 
 pub fn Review.new(take survey: Survey, budget: Size) -> Review fails Problem {
+  claim never panics
   claim succeeds == (old survey).is_valid()
   claim if succeeds {
     result.budget == budget

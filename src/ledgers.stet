@@ -73,6 +73,11 @@ pub fn Ledger.settle(edit self, take record: Record) {
 
 // Works on a copy, so that the ledger is unchanged if a later total turns out to be too large.
 fn Ledger.tallies_after(self, removed: Contributions, added: Contributions) -> List<Tally> {
+  proved require every at, _ in added { at < @tallies.size }
+  proved require every at, contribution in removed {
+    at < @tallies.size and contribution.effect <= @tallies[at].sum.effect
+  }
+
   claim succeeds == every at, total in @survey.totals {
     @tallies[at].can_exchange(
       contribution_to(removed, at),

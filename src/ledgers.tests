@@ -1,4 +1,4 @@
-import ./records { Amount }
+import ./records { Amount, Weight }
 import ./shops { shop, shop_survey }
 
 fn two_shops() -> Ledger {
@@ -33,4 +33,13 @@ test "whatever is refused changes nothing" {
   expect ledger.settle(shop("a", "north", -1)) fails :breaks_rules(["not negative"])
   expect ledger.settle(shop("a", "north", huge)) fails :too_large("all")
   expect ledger == two_shops()
+}
+
+test "the most extreme weights and values are refused, and don't overflow" {
+  var ledger = two_shops()
+  ends = [Int.min_value(), Int.max_value()]
+  var record = shop("a", "north", Amount.units(Int.max_value()), Amount.units(each(ends)))
+  record.weight = Weight.units(each(ends))
+  expect ledger.settle(record) fails :too_large("all")
+  expect ledger.add(Record { ..record, id: "c" }) fails :too_large("all")
 }

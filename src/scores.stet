@@ -51,7 +51,13 @@ pub inline fn Score.compare(self, other: Score) -> Int {
 fn rough_sum(terms: [Term]) -> i128 {
   claim result == terms.sum(rough_value)
 
-  terms.sum(term => i128(term.effect) * rough_scale / term.tolerance)
+  var sum: i128 = 0
+  for term in terms {
+    value = i128(term.effect) * rough_scale / term.tolerance
+    sum = sum.checked_add(value) else panic("no record counts toward more than 2^32 totals")
+  }
+
+  sum
 }
 
 fn compare_exactly(left: [Term], right: [Term]) -> Int {

@@ -42,7 +42,7 @@ pub fn select(entries: [Entry], tallies: [Tally]) -> List<Size> {
     }
 
     if entry.breaks_a_rule() { continue }
-    urgency = score(entry, tallies, total => remaining[total] > tallies[total].tolerance)
+    urgency = score(entry, tallies, total => is_outside(total, tallies, remaining))
     queue.push(Candidate { position, score: urgency }, ranks_above)
   }
 
@@ -75,7 +75,7 @@ pub fn select(entries: [Entry], tallies: [Tally]) -> List<Size> {
     // has lost none, it really is the best, and the others needn't be worked out again.
     var best = take first
     prove is_scored_for(best, entries, tallies, remaining)
-    has_fallen = best.score.narrow(total => remaining[total] > tallies[total].tolerance)
+    has_fallen = best.score.narrow(total => is_outside(total, tallies, remaining))
     prove is_scored_for(best, entries, tallies, remaining)
     prove if best.score.terms.is_empty() {
       not could_help(entries[best.position], tallies, remaining)
@@ -118,6 +118,10 @@ pub fn remaining_after(chosen: [Size], entries: [Entry], tallies: [Tally]) -> Li
 }
 
 fn deduct(edit remaining: List<Amount>, entry: Entry) {
+  proved require every total, _ in entry.contributions {
+    total < remaining.size and remaining[total] >= 0
+  }
+
   claim remaining.size == old remaining.size
   claim every total, effect in remaining {
     effect == (old remaining)[total] - entry.effect_on(total)
@@ -134,6 +138,7 @@ fn deduct(edit remaining: List<Amount>, entry: Entry) {
 
 // These need a review even if every total fits, so they're ranked by their effects on all totals.
 fn rule_breakers(entries: [Entry], tallies: [Tally]) -> List<Size> {
+  proved require are_in_step(entries, tallies)
   claim is_choice(result, entries)
   claim every position, entry in entries { result.has(position) == entry.breaks_a_rule() }
 
@@ -158,8 +163,17 @@ fn rule_breakers(entries: [Entry], tallies: [Tally]) -> List<Size> {
   breakers.map(breaker => breaker.position)
 }
 
+fn is_outside(total: Size, tallies: [Tally], remaining: [Amount]) -> Bool {
+  if total >= tallies.size or total >= remaining.size {
+    panic("a score has only the survey's totals")
+  }
+
+  remaining[total] > tallies[total].tolerance
+}
+
 // Has a term for each total that counts, and that the entry has an effect on.
 fn score(entry: Entry, tallies: [Tally], counts: pure fn(Size) -> Bool) -> Score {
+  proved require every total, _ in entry.contributions { total < tallies.size }
   claim every term in result.terms {
     term.total < tallies.size and entry.effect_on(term.total) > 0
   }
@@ -218,9 +232,12 @@ pub spec fn effect_left(chosen: [Size], entries: [Entry], total: Size) -> Int {
 }
 
 pub spec fn are_in_step(entries: [Entry], tallies: [Tally]) -> Bool {
-  every total, tally in tallies {
-    tally.sum.effect.units == entries.sum(entry => entry.effect_on(total).units)
-  }
+  (every entry in entries {
+    every total, _ in entry.contributions { total < tallies.size }
+  })
+    and every total, tally in tallies {
+      tally.sum.effect.units == entries.sum(entry => entry.effect_on(total).units)
+    }
 }
 
 // Each position is that of an entry, and none comes twice.

@@ -6,6 +6,9 @@ import ./totals { Tolerance, Total, weight_scale }
 
 const hundred_percent = Amount(100).units
 
+// The smallest weighted sum that's too large for an Amount, even when it's rounded down.
+const weighted_limit = (i128(Int.max_value()) + 1) * weight_scale
+
 // What one record adds to one total. The two i128s are exact products of the units of a Weight and
 // an Amount, so taking a contribution out again leaves no trace of it.
 pub data Contribution { reported: i128 = 0, expected: i128 = 0, effect: Magnitude = 0 }
@@ -79,14 +82,15 @@ pub fn Tally.exchange(
   tolerance: Tolerance,
 ) -> Tally? {
   require removed.effect <= @sum.effect
+  proved require @is_current(tolerance)
   claim (result is not none) == @can_exchange(removed, added, tolerance)
   claim if result is some(tally) {
     tally.sum.is_exchange(@sum, removed, added) and tally.is_current(tolerance)
   }
 
   sum = Contribution {
-    reported: @sum.reported - removed.reported + added.reported,
-    expected: @sum.expected - removed.expected + added.expected,
+    reported: try @sum.reported.checked_add(try added.reported.checked_sub(removed.reported)),
+    expected: try @sum.expected.checked_add(try added.expected.checked_sub(removed.expected)),
     effect: try (@sum.effect - removed.effect).checked_add(added.effect),
   }
 
@@ -98,7 +102,7 @@ fn Tally.of_sum(sum: Contribution, tolerance: Tolerance) -> Tally? {
   claim (result is not none)
     == figures.can_be_shown(tolerance, sum.reported, sum.expected, sum.effect.units)
 
-  if to_amount(sum.expected.abs(), :down) is none { return none }
+  if not (-weighted_limit < sum.expected < weighted_limit) { return none }
   allowed = match tolerance {
     :absolute(amount) => amount
     // This is of the expected total, since a huge error would inflate the reported one.
