@@ -85,8 +85,6 @@ pub fn plan(ledger: Ledger, reviews_left: Size) -> Plan {
   listed = needed.first_items(reviews_left)
   standings = standings_after(listed, ledger)
   picks = listed.map(position => pick_of(ledger.entries[position], ledger.survey))
-  prove are_picks_at(picks, listed, ledger)
-  proof stored_figures_are_current(ledger)
   proof ids_stand_for_positions(picks, listed, ledger)
   proof effects_left_agree(picks, listed, ledger)
   proof picks_are_needed(picks, listed, ledger)

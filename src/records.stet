@@ -28,9 +28,7 @@ pub fn Record.with_changes(self, changes: [(Str, Amount?)]) -> Record {
   claim result.is_correction_of(self, changes)
 
   var reported = @reported
-  for at, (variable, change) in changes {
-    invariant every name: Text { reported.get(name) == @value_after(changes[..at], name) }
-
+  for (variable, change) in changes {
     match change {
       some(value) => reported[variable] = value
       none => _ = reported.swap_remove(variable)

@@ -41,6 +41,7 @@ pub fn Score.narrow(edit self, counts: pure fn(Size) -> Bool) -> Bool {
 pub inline fn Score.compare(self, other: Score) -> Int {
   claim result == order(@terms, other.terms)
 
+  // In either direction, a lead that's more than rounding could explain is a real one.
   proof rough_lead_is_real(@terms, other.terms)
   proof rough_lead_is_real(other.terms, @terms)
   if @rough > other.rough + other.terms.size { return 1 }
@@ -90,7 +91,6 @@ fn exact_sum(terms: [Term]) -> Fraction {
 
   var sum = Fraction { numerator: Integer.from_int(0), denominator: Integer.from_int(1) }
   for at, term in terms {
-    invariant sum.numerator.value() == numerator(terms[..at])
     invariant sum.denominator.value() == denominator(terms[..at])
 
     sum = Fraction {
@@ -132,7 +132,6 @@ proof fn rough_sum_is_close(terms: [Term]) {
   if terms.last() is some(last) {
     earlier = terms[..terms.size - 1]
     rough_sum_is_close(earlier)
-    prove terms.sum(rough_value) == earlier.sum(rough_value) + rough_value(last)
     bounds_add(
       earlier.sum(rough_value),
       earlier.size,

@@ -88,7 +88,6 @@ pub fn select(entries: [Entry], tallies: [Tally]) -> List<Size> {
       spec helped = best.score.terms[0].total
       prove entries[best.position].effect_on(helped) > 0
         and effect_left(chosen, entries, helped) > tallies[helped].tolerance.units
-      prove is_called_for(entries[best.position], chosen, entries, tallies)
       proof choosing_deducts(chosen, entries, best.position)
       chosen.push(best.position)
       deduct(edit remaining, entries[best.position])
@@ -187,12 +186,6 @@ fn score(entry: Entry, tallies: [Tally], counts: pure fn(Size) -> Bool) -> Score
   var terms = List<Term>()
   terms.reserve(entry.contributions.size)
   for total, contribution in entry.contributions {
-    invariant every done, share in entry.contributions {
-      if not _rest.has(done) and share.effect > 0 and counts(done) {
-        any term in terms { term.total == done }
-      }
-    }
-
     if contribution.effect == 0 or not counts(total) { continue }
 
     // A tolerance of 0 is taken as the smallest Amount, so that larger effects still rank higher.

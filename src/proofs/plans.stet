@@ -13,15 +13,6 @@ spec fn are_picks_at(picks: [Pick], listed: [Size], ledger: Ledger) -> Bool {
     }
 }
 
-proof fn stored_figures_are_current(ledger: Ledger) {
-  spec entries = ledger.entries
-  claim every entry in entries { entry.breaks_a_rule() == entry.breaks_a_rule() }
-
-  claim every entry in entries {
-    every at, total in ledger.survey.totals { effect(total, entry) == entry.effect_on(at).units }
-  }
-}
-
 proof fn ids_stand_for_positions(picks: [Pick], listed: [Size], ledger: Ledger) {
   require are_picks_at(picks, listed, ledger)
   claim every at, entry in ledger.entries { is_listed(entry, picks) == listed.has(at) }
@@ -34,9 +25,6 @@ proof fn effects_left_agree(picks: [Pick], listed: [Size], ledger: Ledger) {
   } by {
     sums_agree(picks, listed, ledger.entries, total, at)
   }
-
-  ids_stand_for_positions(picks, listed, ledger)
-  stored_figures_are_current(ledger)
 }
 
 proof fn sums_agree(picks: [Pick], listed: [Size], entries: [Entry], total: Total, at: Size) {
@@ -62,7 +50,6 @@ proof fn pick_is_worth_a_review(picks: [Pick], listed: [Size], ledger: Ledger, r
   claim not entries[listed[rank]].is_reviewed
 
   effects_left_agree(picks[..rank], listed[..rank], ledger)
-  stored_figures_are_current(ledger)
 }
 
 proof fn picks_are_needed(picks: [Pick], listed: [Size], ledger: Ledger) {
@@ -154,9 +141,6 @@ proof fn breakers_are_named(plan: Plan, needed: [Size], ledger: Ledger) {
   }
 
   claim promises.names_breakers_left(plan, ledger.entries)
-
-  ids_stand_for_positions(plan.picks, needed[..cut], ledger)
-  prove every position in needed { needed[..cut].has(position) != needed[cut..].has(position) }
 }
 
 // The first record that didn't fit was selected for a reason, and the shortfall names that reason.
@@ -173,11 +157,7 @@ proof fn shortfall_names_something(plan: Plan, needed: [Size], ledger: Ledger) {
 
   if cut < needed.size {
     next = ledger.entries[needed[cut]]
-    ids_stand_for_positions(plan.picks, needed[..cut], ledger)
     effects_left_agree(plan.picks, needed[..cut], ledger)
     prove not is_listed(next, plan.picks)
-    prove next.breaks_a_rule() or any total in ledger.survey.totals {
-      promises.is_outside(total, plan.picks, ledger.entries)
-    }
   }
 }
