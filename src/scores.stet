@@ -6,7 +6,7 @@
 import big { Integer }
 
 // The units in a rough score of 1. It only affects how often the exact sum is needed.
-const rough_scale = 1 << 32
+const rough_scale = 1 << 52
 
 pub type Positive = Int where it >= 1
 
@@ -16,9 +16,10 @@ pub data Term { total: Size, effect: Positive, tolerance: Positive }
 pub type Score {
   pub readonly terms: List<Term>,
   // The sum of the terms, with each rounded down. So it's short by less than a unit for each term.
-  rough: i128,
+  // It's none if it doesn't fit, which takes thousands of huge terms.
+  rough: i128?,
 }
-  claim @rough == @terms.sum(rough_value)
+  claim if @rough is some(sum) { sum == @terms.sum(rough_value) }
 
 pub fn Score.new(take terms: List<Term>) -> Score { Score { rough: rough_sum(terms), terms } }
 
@@ -44,18 +45,20 @@ pub inline fn Score.compare(self, other: Score) -> Int {
   // In either direction, a lead that's more than rounding could explain is a real one.
   proof rough_lead_is_real(@terms, other.terms)
   proof rough_lead_is_real(other.terms, @terms)
-  if @rough > other.rough + other.terms.size { return 1 }
-  if other.rough > @rough + @terms.size { return -1 }
+  if @rough is some(ours) and other.rough is some(theirs) {
+    if ours - theirs > other.terms.size { return 1 }
+    if theirs - ours > @terms.size { return -1 }
+  }
+
   compare_exactly(@terms, other.terms)
 }
 
-fn rough_sum(terms: [Term]) -> i128 {
-  claim result == terms.sum(rough_value)
+fn rough_sum(terms: [Term]) -> i128? {
+  claim if result is some(rough) { rough == terms.sum(rough_value) }
 
   var sum: i128 = 0
   for term in terms {
-    value = i128(term.effect) * rough_scale / term.tolerance
-    sum = sum.checked_add(value) else panic("no record counts toward more than 2^32 totals")
+    sum = try sum.checked_add(i128(term.effect) * rough_scale / term.tolerance)
   }
 
   sum

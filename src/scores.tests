@@ -28,3 +28,10 @@ test "a score falls when a total stops counting" {
   expect score.narrow(total => total == 1)
   expect score.compare(sum_of([(1, 2)])) == 0
 }
+
+test "a score that's too large for a rough sum is still compared" {
+  huge: (Positive, Positive) = (Int.max_value(), 1)
+  score = sum_of(List.filled(5000, huge))
+  expect score.rough is none
+  expect score.compare(sum_of(List.filled(each(1, 4999), huge))) == 1
+}
