@@ -17,10 +17,10 @@
 
 ## Other rules that a user would notice
 - Every reviewed record uses one review of the budget, whether or not it was listed, and however often it's corrected.
-- A correction is still taken once the budget is spent.
+- A correction is still taken once the budget is spent. A shortfall's `more_reviews` then includes the reviews that went over.
 - A review vouches for the whole record, and not only for the values that it changed.
 - A weight may be 0 or negative, as calibrated weights can be. It has six decimal places.
 - A total that covers no record fits. A variable or a group that the survey doesn't declare is refused, and names are compared exactly.
-- A tolerance in percent is taken of the expected total without its sign, and is rounded down. Near 0, as for a net profit, it allows almost nothing, so an absolute one suits better.
+- A tolerance in percent is taken of the exact expected total without its sign, and is then rounded down. Near 0, as for a net profit, it allows almost nothing, so an absolute one suits better.
 - For ranking, a tolerance of 0 is taken as 0.0001.
 - An estimate is added up exactly, and then rounded to four places, with ties going to the even digit.

@@ -70,7 +70,7 @@ demo/main.stet is a longer example, which also prints why each record was picked
 A plan has three parts:
 - `picks` are the records to check, most urgent first, each with its broken rules and its effects.
 - `standings` give each total's estimate and tolerance, and the effect that's left on it now and after the picks.
-- `outcome` is `:enough` or `:out_of_budget(shortfall)`. A shortfall has the `totals` that are still outside their tolerances, the `rule_breakers` that didn't fit on the list, and how many `more_reviews` it would take.
+- `outcome` is `:enough` or `:out_of_budget(shortfall)`. A shortfall has the `totals` that are still outside their tolerances, the `rule_breakers` that didn't fit on the list, and how many `more_reviews` the budget would need.
 
 A rule's condition is one of `:required(variable)`, `:at_least(variable, amount)`, `:at_most(variable, amount)`, `:no_more_than(part, whole)`, `:add_up_to(parts, whole)` and `:custom(holds)`, where `holds` is your own `fn(Record) -> Bool`.
 
@@ -82,23 +82,39 @@ The package saves nothing. To resume a round, add the records again and repeat t
 1. A record's **effect** on a total is |weight × (reported − expected)| if it's in all of that total's groups. A blank counts as 0, and a reviewed record has no effect left.
 2. A total **fits** when the sum of those effects is no more than its tolerance. A tolerance in percent is of the total of the expected values, with checked values in their place as they come in. So an unchecked error can't widen it, and a review can make the list longer or shorter.
 3. Records that break a hard rule come first, ranked by the sum of effect ÷ tolerance over all totals.
-4. Then comes the record with the largest such sum over the totals that don't fit yet, and so on until they all do. Ties go to the record that was added first.
+4. Then comes the record with the largest such sum over the totals that don't fit yet, and so on until they all do. The sums are compared exactly, and in both steps a tie goes to the record that was added first.
 5. The list is cut to what's left of the budget.
 
 With one total, no shorter list would do. With several that overlap, one sometimes would, since the choice is greedy. An error that leaves a value close to the expected one can only be caught by a hard rule.
 
-With 10,000 records and 1,365 totals, loading took 0.2 s and a rerank 20 ms. With 500,000 records, they took 8 s and 1.3 s.
+With 10,000 records and 1,365 totals, loading took 0.1 s and a rerank 8 ms. With 500,000 records, they took 5 s and 0.8 s. Ties cost more: 10,000 records that nearly all tied with others, over five totals, took 20 ms to rerank.
 
 ## What's proved
-These hold for every input, for calls that return:
-- An effect is the weighted gap without its sign, rounded up to four places. What a plan says is left on a total after the picks is the sum of the current effects of the records that are neither reviewed nor listed. So opposite deviations never cancel.
-- A plan names exactly the totals that its picks leave outside the tolerances that it shows. Working out those tolerances is only tested.
-- A record that was found to break a hard rule is ahead of every pick that wasn't, and is either on the list or named in the shortfall. What each kind of rule accepts is only tested.
-- The list never asks for more reviews than the budget has left, never has a record twice, and never has a reviewed one. The budget is only said to have run out when the list uses all that's left.
-- The selection takes a record that breaks no rule only if it has an effect on a total that those before it leave outside.
-- A refused record or correction changes nothing.
+These hold for every input, for calls that return. They're judged by the survey and the records as they stand, after any series of calls. The claims are on the public calls in triage.stet, and in proved.stet. src/figures.stet and src/promises.stet define the terms for a plan.
+
+**A plan**
+- It names every total that its picks leave outside its tolerance, and no other. So if it names none, they all fit.
+- Opposite deviations and rounding hide nothing. Whichever unlisted, unreviewed records should really have had their expected values, a total that isn't named is off by no more than its present tolerance.
+- Every estimate, tolerance and effect that it shows is as defined above. An estimate is rounded to the nearest Amount, a tolerance down and each effect up.
+- A record that was found to break a hard rule is ahead of every pick that wasn't. A shortfall's `rule_breakers` are exactly those of them that aren't listed, once each. Those findings are never stale.
+- The list stops when the totals fit. A pick that breaks no rule has an effect on a total that the picks before it leave outside.
+- The list never asks for more reviews than the budget has left, never has a record twice, and never has a reviewed one. The budget is only said to have run out when the list uses all that's left, and there's a total or a record to name.
+- Raising the budget by `more_reviews` makes the outcome `:enough`, and raising it by less doesn't. A larger budget only adds to the end of the list.
+- Making a plan always ends.
+
+**The other calls**
+- `add` adds its record as unreviewed. `confirm` marks a record as reviewed, `correct` also gives each variable the last value that you pass for it, and `correct_record` replaces it. None changes another record, the survey or the budget.
+- A survey, a record or a correction is refused if and only if a name or an id is unknown, a total's name or a new record's id is already taken, a reviewed record is found to break a rule, or a figure wouldn't fit in an Amount. A refusal changes nothing.
+- `record` and `effects` answer for every record that was added, as it stands.
+
+No sum overflows, and no index is out of range.
 
 ## What's only tested
-The ranking apart from rule breakers coming first, the estimates, the effects that are shown beside a pick, `effect_now` and `more_reviews` are compared with a slow model, over random surveys and corrections. That the list is the shortest for one total is checked by trying every other list on small surveys. How `correct` applies its changes, and which inputs are refused, are tested by examples. test/full_size.stet runs a whole round on 10,000 returns.
+tests/model.tests compares the package with a slow model after each of a random series of calls. It draws every call and kind of rule, changes of budget, refusals, and weights and values that need rounding. That model and the examples are all that check:
+- The ranking, apart from rule breakers coming first, and the order of a shortfall and of a pick's effects. It's proved that two scores are compared exactly, but not that the highest is taken, or the earliest of a tie.
+- What each kind of rule accepts, which variables it names, and which rules are named as broken.
+- Which `Problem` a refusal gives.
 
-It isn't proved that every call ends. Indexes and sums that the compiler couldn't prove safe are checked at run time.
+That the list is the shortest for one total is checked by trying every other list on small surveys. test/full_size.stet runs a whole round on 10,000 returns.
+
+One check is left for run time: that a score is made up only of the survey's totals. Nothing is proved about your own `:custom` rule. If it panics or never returns, so does the call that adds or reviews the record.

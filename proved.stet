@@ -9,19 +9,19 @@ import ./src/totals { Total }
 
 // Suppose that some records which nobody checks are wrong, and their expected values are the true
 // ones. Whichever they are, a total that the plan didn't name is off by no more than its tolerance.
-pub proof fn no_error_hides(ledger: Ledger, reviews_left: Size, at: Size, wrong_ids: [Text]) {
+pub proof fn no_error_hides(ledger: Ledger, budget: Size, at: Size, wrong_ids: [Text]) {
   require at < ledger.survey.totals.size
 
   spec total = ledger.survey.totals[at]
   spec limit = figures.tolerance_of(total, ledger.entries) * figures.exact_per_unit
 
-  claim if plan(ledger, reviews_left) returns made {
+  claim if plan(ledger, budget) returns made {
     (made.outcome is :out_of_budget(shortfall) and shortfall.totals.has(total.name))
       or -limit <= exact_error(total, made.picks, ledger.entries, wrong_ids) <= limit
   }
 }
 
-// It takes just the extra reviews that a shortfall asks for: they're enough, and no fewer are.
+// Raising the budget by a shortfall's `more_reviews` is enough, and raising it by less isn't.
 pub proof fn more_reviews_is_exact(ledger: Ledger, smaller: Size, larger: Size) {
   claim if plan(ledger, smaller) returns short and plan(ledger, larger) returns long {
     if short.outcome is :out_of_budget(shortfall) {

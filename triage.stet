@@ -87,7 +87,7 @@ pub fn Review.plan(self) -> Plan {
   claim promises.names_totals_outside(result, survey.totals, entries)
   claim promises.names_breakers_left(result, entries)
 
-  plans.plan(@ledger, @reviews_left())
+  plans.plan(@ledger, @budget)
 }
 
 // Notes that a person checked the record, and found it right as it stands.
@@ -161,6 +161,4 @@ pub fn Review.effects(self, id: Str) -> List<Effect> fails Problem {
 
 // A record counts once, however often it's corrected. Corrections are still taken when this is 0,
 // since refusing one would leave a known error in the totals.
-pub fn Review.reviews_left(self) -> Size {
-  max(@budget - @ledger.entries.count(entry => entry.is_reviewed), 0)
-}
+pub fn Review.reviews_left(self) -> Size { max(@budget - @ledger.reviews_done(), 0) }

@@ -81,3 +81,13 @@ test "a caller can read a tolerance from its settings" {
   expect read_percent("0.5") == :percent(0.5)
   expect read_percent("-0.5") is none
 }
+
+test "raising the budget by a shortfall's more_reviews is enough, even after it was overspent" {
+  var review = three_shops(budget: 0)
+  review.confirm("c")
+  :out_of_budget(shortfall) = review.plan().outcome else panic("there's no budget")
+  review.budget += shortfall.more_reviews - 1
+  expect review.plan().outcome is :out_of_budget(_)
+  review.budget += 1
+  expect review.plan().outcome == :enough
+}

@@ -46,6 +46,8 @@ pub fn Ledger.position_of(self, id: Str) -> Size {
   @positions.get(id) else fail Problem.unknown_record(id)
 }
 
+pub fn Ledger.reviews_done(self) -> Size { @entries.count(entry => entry.is_reviewed) }
+
 pub fn Ledger.add(edit self, take record: Record) {
   claim if fails { identical(self, old self) }
   claim succeeds == (old self).can_add(old record)

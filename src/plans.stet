@@ -50,9 +50,11 @@ pub data Shortfall {
   more_reviews: Size,
 }
 
-pub fn plan(ledger: Ledger, reviews_left: Size) -> Plan {
+pub fn plan(ledger: Ledger, budget: Size) -> Plan {
   spec entries = ledger.entries
   spec survey = ledger.survey
+  spec balance = budget - entries.count(entry => entry.is_reviewed)
+  spec reviews_left = max(balance, 0)
 
   claim promises.keeps_to_budget(result, reviews_left)
   claim promises.asks_for_nothing_twice(result.picks, entries)
@@ -68,7 +70,7 @@ pub fn plan(ledger: Ledger, reviews_left: Size) -> Plan {
   claim result.picks.size == min(selection.size, reviews_left)
   claim every rank, pick in result.picks { pick.id == entries[selection[rank]].record.id }
   claim if result.outcome is :out_of_budget(shortfall) {
-    shortfall.more_reviews > 0 and reviews_left + shortfall.more_reviews == selection.size
+    shortfall.more_reviews > 0 and balance + shortfall.more_reviews == selection.size
   } else {
     selection.size <= reviews_left
   }
@@ -82,7 +84,8 @@ pub fn plan(ledger: Ledger, reviews_left: Size) -> Plan {
   }
 
   needed = select(ledger.entries, ledger.tallies)
-  listed = needed.first_items(reviews_left)
+  done = ledger.reviews_done()
+  listed = needed.first_items(max(budget - done, 0))
   standings = standings_after(listed, ledger)
   picks = listed.map(position => pick_of(ledger.entries[position], ledger.survey))
   proof ids_stand_for_positions(picks, listed, ledger)
@@ -91,7 +94,12 @@ pub fn plan(ledger: Ledger, reviews_left: Size) -> Plan {
   proof breakers_stay_first(picks, needed, ledger)
   made = Plan {
     picks,
-    outcome: outcome(needed[listed.size..], ledger.entries, standings),
+    outcome: outcome(
+      needed[listed.size..],
+      ledger.entries,
+      standings,
+      overspent: max(done - budget, 0),
+    ),
     standings,
   }
 
@@ -132,13 +140,14 @@ fn standings_after(listed: [Size], ledger: Ledger) -> List<Standing> {
   })
 }
 
-fn outcome(left_over: [Size], entries: [Entry], standings: [Standing]) -> Outcome {
+fn outcome(left_over: [Size], entries: [Entry], standings: [Standing], overspent: Size) -> Outcome {
+  proved require overspent <= entries.size
   proved require is_choice(left_over, entries), entries.all_distinct(entry => entry.record.id)
   claim (result is :enough) == left_over.is_empty()
   claim if result is :out_of_budget(shortfall) {
     are_names_outside(shortfall.totals, standings)
       and are_breakers_among(shortfall.rule_breakers, left_over, entries)
-      and shortfall.more_reviews == left_over.size
+      and shortfall.more_reviews == left_over.size + overspent
   }
 
   if left_over.is_empty() { return :enough }
@@ -147,6 +156,7 @@ fn outcome(left_over: [Size], entries: [Entry], standings: [Standing]) -> Outcom
   :out_of_budget(Shortfall {
     totals: outside.map(standing => standing.total),
     rule_breakers: breakers.map(position => entries[position].record.id),
-    more_reviews: left_over.size,
+    // A larger budget first has to cover any reviews that went beyond this one.
+    more_reviews: left_over.size + overspent,
   })
 }

@@ -118,7 +118,7 @@ fn model_plan(rows: [Row], survey: Survey, budget: Int) -> Plan {
   shortfall = Shortfall {
     totals: outside(rows, listed, totals).map(total => total.name),
     rule_breakers: left_over.filter(row => row.is_broken(survey)).map(row => row.record.id),
-    more_reviews: left_over.size,
+    more_reviews: max(rows.count(row => row.is_done) + listed.size + left_over.size - budget, 0),
   }
 
   is_enough = shortfall.totals.is_empty() and shortfall.rule_breakers.is_empty()
