@@ -135,6 +135,8 @@ proof fn rough_sum_is_close(terms: [Term]) {
   if terms.last() is some(last) {
     earlier = terms[..terms.size - 1]
     rough_sum_is_close(earlier)
+
+    // Rounding the last term down loses less than one more unit.
     bounds_add(
       earlier.sum(rough_value),
       earlier.size,
