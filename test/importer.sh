@@ -1,7 +1,6 @@
 #!/bin/sh
-# Does what a newcomer would: adds the package to a new project, pastes in README.md's example, and
-# releases it. An importer proves again each claim that it relies on, and can fail where
-# `stet prove` passes here.
+# Adds the package to a new project, and releases programs that import it. An importer proves again
+# each claim that it relies on, and can fail where `stet prove` passes here.
 set -eu
 
 package=$PWD
@@ -17,3 +16,29 @@ stet release
 # The example's comments say what it prints.
 sed -n 's|^ *show(review)  // ||p' src/main.stet > expected.txt
 out/main | diff expected.txt -
+
+# Which claims are proved again depends on what's called, so this makes every call.
+cat > src/main.stet <<'END'
+must only panic explicitly
+
+import stats/triage { Record, Review, Rule, Survey, Total }
+
+fn is_weighted(record: Record) -> Bool { record.weight != 0 }
+
+fn main() {
+  survey = Survey {
+    variables: ["sales"],
+    totals: [Total { name: "sales", variable: "sales", tolerance: :percent(2) }],
+    rules: [Rule { name: "is weighted", condition: :custom(is_weighted) }],
+  }
+
+  var review = Review(survey, budget: 2)
+  review.add(Record { id: "kiosk", reported: Map(), expected: Map() })
+  review.confirm("kiosk")
+  review.correct("kiosk", [("sales", 4)])
+  review.correct_record(review.record("kiosk"))
+  Console.print("{review.plan().picks.size} {review.effects("kiosk").size} {review.reviews_left()}")
+}
+END
+stet release
+test "$(out/main)" = "0 0 1"
