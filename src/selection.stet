@@ -208,20 +208,22 @@ pub spec fn effect_left(chosen: [Size], entries: [Entry], total: Size) -> Int {
   claim result >= 0
   claim if chosen.size == 0 { result == entries.sum(entry => entry.effect_on(total).units) }
   claim every position, entry in entries {
-    chosen.has(position) or entry.effect_on(total).units <= result
+    is_chosen(position, chosen) or entry.effect_on(total).units <= result
   }
 
-  claim result == 0
-    or any position, entry in entries { not chosen.has(position) and entry.effect_on(total) > 0 }
+  claim result == 0 or any position, entry in entries {
+    not is_chosen(position, chosen) and entry.effect_on(total) > 0
+  }
 
   last = entries.last() else return 0
   earlier = entries[..entries.size - 1]
   effect_left(chosen, earlier, total)
-    + if any position in chosen { position == earlier.size } {
-      0
-    } else {
-      last.effect_on(total).units
-    }
+    + if is_chosen(earlier.size, chosen) { 0 } else { last.effect_on(total).units }
+}
+
+// This stands in for `has`, which can't take a position in a proof's list, since that has no limit.
+spec fn is_chosen(position: Int, chosen: [Size]) -> Bool {
+  any other in chosen { other == position }
 }
 
 pub spec fn are_in_step(entries: [Entry], tallies: [Tally]) -> Bool {
@@ -298,7 +300,7 @@ spec fn times_queued(queue: [Candidate], position: Int) -> Int {
 }
 
 proof fn choosing_deducts(chosen: [Size], entries: [Entry], position: Size) {
-  require not chosen.has(position)
+  require entries.size <= Size.max_items(), not chosen.has(position)
   claim every total: Size {
     effect_left(chosen + [position], entries, total)
       == effect_left(chosen, entries, total)
