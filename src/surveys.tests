@@ -23,6 +23,12 @@ test "two totals can't share a name" {
   expect check_survey(survey) fails :duplicate_total("north")
 }
 
+test "a region and an industry can't share a name, since they'd become one group" {
+  regions: List<Text> = ["north", "other"]
+  industries: List<Text> = ["food", "other"]
+  expect check_survey(Survey { ..shops(), groups: regions + industries }) fails _
+}
+
 test "a rule with a misspelled variable is refused" {
   conditions: List<Condition> = [
     :required("slaes"),
