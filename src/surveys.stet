@@ -50,7 +50,9 @@ fn check_group(survey: Survey, name: Text) {
 // The claims above are written in these terms.
 
 pub spec fn Survey.is_valid(self) -> Bool {
-  @totals.all_distinct(total => total.name)
+  @variables.all_distinct(name => name)
+    and @groups.all_distinct(name => name)
+    and @totals.all_distinct(total => total.name)
     and (every total in @totals {
       @variables.has(total.variable) and every group in total.groups { @groups.has(group) }
     })
