@@ -74,7 +74,9 @@ A plan has three parts:
 
 A rule's condition is one of `:required(variable)`, `:at_least(variable, amount)`, `:at_most(variable, amount)`, `:no_more_than(part, whole)`, `:add_up_to(parts, whole)` and `:custom(holds)`, where `holds` is your own `fn(Record) -> Bool`.
 
-A call fails with a `Problem`, and changes nothing, if a name is unknown or used twice, a reviewed record still breaks a rule, or a total is too large. An `Amount` is an exact decimal with four places, up to about 9 × 10¹⁴. Make one from your data with `Amount.read(text)` or `Amount.from_float(x, :half_even)`. A tolerance can't be negative, so pass an amount that you've read through `Magnitude.of`.
+A call fails with a `Problem`, and changes nothing, if a name is unknown or used twice, a reviewed record still breaks a rule, or a total is too large. Only rules may share a name. Groups of every kind go in one list, so if a region and an industry have the same code, call them "region 11" and "industry 11".
+
+An `Amount` is an exact decimal with four places, up to about 9 × 10¹⁴. Make one from your data with `Amount.read(text)` or `Amount.from_float(x, :half_even)`. A tolerance can't be negative, so pass an amount that you've read through `Magnitude.of`.
 
 The package saves nothing. To resume a round, add the records again and repeat the corrections.
 
@@ -104,7 +106,7 @@ These hold for every input, for calls that return. They're judged by the survey 
 
 **The other calls**
 - `add` adds its record as unreviewed. `confirm` marks a record as reviewed, `correct` also gives each variable the last value that you pass for it, and `correct_record` replaces it. None changes another record, the survey or the budget.
-- A survey, a record or a correction is refused if and only if a name or an id is unknown, a total's name or a new record's id is already taken, a reviewed record is found to break a rule, or a figure wouldn't fit in an Amount. A refusal changes nothing.
+- A survey, a record or a correction is refused if and only if a name or an id is unknown, two variables, two groups or two totals share a name, a new record's id is already taken, a reviewed record is found to break a rule, or a figure wouldn't fit in an Amount. A refusal changes nothing.
 - `record` and `effects` answer for every record that was added, as it stands.
 
 No sum overflows, and no index is out of range.

@@ -4,6 +4,8 @@ pub type Problem =
   | unknown_variable(Text)
   | unknown_group(Text)
   | unknown_record(Text)
+  | duplicate_variable(Text)
+  | duplicate_group(Text)
   | duplicate_total(Text)
   | duplicate_record(Text)
   // A reviewed record would break the hard rules with these names.
@@ -17,6 +19,8 @@ Problem is Shown {
       :unknown_variable(name) => "the survey has no variable named \"{name}\""
       :unknown_group(name) => "the survey has no group named \"{name}\""
       :unknown_record(id) => "no record has the id \"{id}\""
+      :duplicate_variable(name) => "two variables are named \"{name}\""
+      :duplicate_group(name) => "two groups are named \"{name}\""
       :duplicate_total(name) => "two totals are named \"{name}\""
       :duplicate_record(id) => "there's already a record with the id \"{id}\""
       :breaks_rules(names) => "a reviewed record can't break a hard rule: {names.join(", ")}"

@@ -14,11 +14,21 @@ pub data Survey {
   rules: List<Rule> = [],
 }
 
-// Fails if a total or a rule uses a name that isn't declared, or if two totals share a name.
+// Fails if a total or a rule uses a name that isn't declared, or if two variables, two groups or
+// two totals share a name. A region and an industry that were both called "other" would be one
+// group.
 pub fn check_survey(survey: Survey) {
   claim succeeds == survey.is_valid()
 
-  var names = Set<Text>()
+  var variables = Set<Text>(), groups = Set<Text>(), names = Set<Text>()
+  for name in survey.variables {
+    if not variables.add(name) { fail Problem.duplicate_variable(name) }
+  }
+
+  for name in survey.groups {
+    if not groups.add(name) { fail Problem.duplicate_group(name) }
+  }
+
   for total in survey.totals {
     if not names.add(total.name) { fail Problem.duplicate_total(total.name) }
     check_variable(survey, total.variable)

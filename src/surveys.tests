@@ -26,7 +26,13 @@ test "two totals can't share a name" {
 test "a region and an industry can't share a name, since they'd become one group" {
   regions: List<Text> = ["north", "other"]
   industries: List<Text> = ["food", "other"]
-  expect check_survey(Survey { ..shops(), groups: regions + industries }) fails _
+  survey = Survey { ..shops(), groups: regions + industries }
+  expect check_survey(survey) fails :duplicate_group("other")
+}
+
+test "two variables can't share a name" {
+  survey = Survey { ..shops(), variables: ["sales", "wages", "sales"] }
+  expect check_survey(survey) fails :duplicate_variable("sales")
 }
 
 test "a rule with a misspelled variable is refused" {
