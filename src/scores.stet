@@ -64,53 +64,89 @@ fn rough_sum(terms: [Term]) -> i128? {
   sum
 }
 
+// For each tolerance, one score's effects minus the other's.
+type Leads = Map<Positive, i128>
+
+// Where answers are counts, or yes and no, most scores tie with many others. So what two scores
+// have in common is canceled first, and big numbers are only needed for what's left.
 fn compare_exactly(left: [Term], right: [Term]) -> Int {
   claim result == order(left, right)
 
-  // Most ties have the same terms, or just one tolerance. Those need no big numbers.
-  if left == right { return 0 }
-  tolerance = left.first()?.tolerance else 1
-  if all_have(left, tolerance) and all_have(right, tolerance) {
-    proof one_tolerance_cancels(left, right, tolerance)
-    return Int((summed_effects(left) - summed_effects(right)).sign())
+  if are_same_fractions(left, right) {
+    proof same_fractions_tie(left, right)
+    return 0
   }
 
-  a = exact_sum(left)
-  b = exact_sum(right)
-  a.numerator.mul(b.denominator).compare(b.numerator.mul(a.denominator))
-}
+  // The proof counts every fraction in parts of this denominator.
+  spec common = denominator(left) * denominator(right)
+  proof order_is_of_parts(left, right, common)
 
-fn all_have(terms: [Term], tolerance: Int) -> Bool {
-  terms.all(term => term.tolerance == tolerance)
-}
-
-fn summed_effects(terms: [Term]) -> i128 { terms.sum(term => i128(term.effect)) }
-
-data Fraction { numerator: Integer, denominator: Integer }
-
-fn exact_sum(terms: [Term]) -> Fraction {
-  claim result.numerator.value() == numerator(terms)
-  claim result.denominator.value() == denominator(terms)
-
-  var sum = Fraction { numerator: Integer.from_int(0), denominator: Integer.from_int(1) }
-  for at, term in terms {
-    invariant sum.denominator.value() == denominator(terms[..at])
-
-    sum = Fraction {
-      numerator: sum.numerator.mul_int(term.tolerance).add(sum.denominator.mul_int(term.effect)),
-      denominator: sum.denominator.mul_int(term.tolerance),
+  var leads = Leads()
+  for at, term in left {
+    invariant every tolerance, lead in leads {
+      common % tolerance == 0 and 0 <= lead <= at * Int.max_value()
     }
+
+    invariant parts_of_leads(leads.entry_list(), common) == parts(left[..at], common)
+
+    add_to_lead(edit leads, term.tolerance, term.effect, proof_only(Common { value: common }))
   }
 
-  sum
+  for at, term in right {
+    invariant every tolerance, lead in leads {
+      common % tolerance == 0 and lead >= -at * Int.max_value()
+    }
+
+    invariant parts_of_leads(leads.entry_list(), common)
+      == parts(left, common) - parts(right[..at], common)
+
+    add_to_lead(edit leads, term.tolerance, -term.effect, proof_only(Common { value: common }))
+  }
+
+  sign_of_sum(leads, proof_only(Common { value: common }))
+}
+
+// Records with the same answers often have these, even if they're in different subgroups.
+fn are_same_fractions(left: [Term], right: [Term]) -> Bool {
+  left.size == right.size and every at, term in left {
+    term.effect == right[at].effect and term.tolerance == right[at].tolerance
+  }
+}
+
+fn add_to_lead(edit leads: Leads, tolerance: Positive, effect: Int, common: ProofOnly<Common>) {
+  claim parts_of_leads(leads.entry_list(), common.value)
+    == parts_of_leads((old leads).entry_list(), common.value)
+      + in_parts(effect, tolerance, common.value)
+
+  leads.get_or_insert(tolerance, 0) += effect
+}
+
+fn sign_of_sum(leads: Leads, common: ProofOnly<Common>) -> Int {
+  proved require common.value >= 1, every tolerance, _ in leads { common.value % tolerance == 0 }
+  claim result == sign(parts_of_leads(leads.entry_list(), common.value))
+
+  entries = leads.entry_list()
+  var top = Integer.from_int(0), bottom = Integer.from_int(1)
+  for at, lead in entries {
+    invariant bottom.value() >= 1
+    invariant top.value() * common.value
+      == parts_of_leads(entries[..at], common.value) * bottom.value()
+
+    if lead.value == 0 { continue }
+    spec earlier = parts_of_leads(entries[..at], common.value)
+    proof fractions_add(top.value(), bottom.value(), earlier, lead.value, lead.key, common.value)
+    top = top.mul_int(lead.key).add(bottom.mul(Integer.from_i128(lead.value)))
+    bottom = bottom.mul_int(lead.key)
+  }
+
+  top.sign()
 }
 
 // The claims above are written in these terms.
 
 // The sign of one sum of fractions minus the other.
 spec fn order(left: [Term], right: [Term]) -> Int {
-  difference = numerator(left) * denominator(right) - numerator(right) * denominator(left)
-  if difference > 0 { 1 } else if difference < 0 { -1 } else { 0 }
+  sign(numerator(left) * denominator(right) - numerator(right) * denominator(left))
 }
 
 spec fn numerator(terms: [Term]) -> Int {
@@ -162,20 +198,96 @@ proof fn rough_lead_is_real(left: [Term], right: [Term]) {
   rough_sum_is_close(right)
 }
 
-proof fn one_tolerance_cancels(left: [Term], right: [Term], tolerance: Positive) {
-  require every term in left { term.tolerance == tolerance }
-  require every term in right { term.tolerance == tolerance }
+// A common denominator, which may be too large for an Int.
+spec data Common { value: Int }
 
-  spec lead = left.sum(term => term.effect) - right.sum(term => term.effect)
-  claim order(left, right) == if lead > 0 { 1 } else if lead < 0 { -1 } else { 0 }
-
-  effects_add_up(left, tolerance)
-  effects_add_up(right, tolerance)
+// A fraction, as a number of parts of a common denominator.
+spec fn in_parts(effect: Int, tolerance: Positive, common: Int) -> Int {
+  effect * (common / tolerance)
 }
 
-proof fn effects_add_up(terms: [Term], tolerance: Positive) {
-  require every term in terms { term.tolerance == tolerance }
-  claim numerator(terms) * tolerance == terms.sum(term => term.effect) * denominator(terms)
+spec fn parts(terms: [Term], common: Int) -> Int {
+  terms.sum(term => in_parts(term.effect, term.tolerance, common))
+}
 
-  if terms.size > 0 { effects_add_up(terms[..terms.size - 1], tolerance) }
+spec fn parts_of_leads(leads: [MapEntry<Positive, i128>], common: Int) -> Int {
+  leads.sum(lead => in_parts(lead.value, lead.key, common))
+}
+
+spec fn sign(n: Int) -> Int {
+  if n > 0 { 1 } else if n < 0 { -1 } else { 0 }
+}
+
+proof fn has_every_tolerance(terms: [Term], factor: Int) {
+  require factor >= 1
+  claim every term in terms { (denominator(terms) * factor) % term.tolerance == 0 }
+
+  if terms.last() is some(last) {
+    earlier = terms[..terms.size - 1]
+    has_every_tolerance(earlier, factor * last.tolerance)
+    division_is_unique(
+      denominator(terms) * factor,
+      last.tolerance,
+      denominator(earlier) * factor,
+      0,
+    )
+  }
+}
+
+proof fn fractions_add(
+  top: Int,
+  bottom: Int,
+  sum: Int,
+  effect: Int,
+  tolerance: Positive,
+  common: Int,
+) {
+  require common % tolerance == 0, top * common == sum * bottom
+  claim (top * tolerance + bottom * effect) * common
+    == (sum + in_parts(effect, tolerance, common)) * (bottom * tolerance)
+}
+
+proof fn parts_add_up(terms: [Term], common: Int) {
+  require every term in terms { common % term.tolerance == 0 }
+  claim numerator(terms) * common == parts(terms, common) * denominator(terms)
+
+  if terms.last() is some(last) {
+    earlier = terms[..terms.size - 1]
+    parts_add_up(earlier, common)
+    fractions_add(
+      numerator(earlier),
+      denominator(earlier),
+      parts(earlier, common),
+      last.effect,
+      last.tolerance,
+      common,
+    )
+  }
+}
+
+proof fn order_is_of_parts(left: [Term], right: [Term], common: Int) {
+  require common == denominator(left) * denominator(right)
+  claim every term in left { common % term.tolerance == 0 }
+  claim every term in right { common % term.tolerance == 0 }
+  claim order(left, right) == sign(parts(left, common) - parts(right, common))
+
+  has_every_tolerance(left, denominator(right))
+  has_every_tolerance(right, denominator(left))
+  parts_add_up(left, common)
+  parts_add_up(right, common)
+  prove parts(left, common) == numerator(left) * denominator(right)
+  prove parts(right, common) == numerator(right) * denominator(left)
+}
+
+proof fn same_fractions_tie(left: [Term], right: [Term]) {
+  require left.size == right.size
+  require every at, term in left {
+    term.effect == right[at].effect and term.tolerance == right[at].tolerance
+  }
+
+  claim numerator(left) == numerator(right) and denominator(left) == denominator(right)
+
+  if left.size > 0 {
+    same_fractions_tie(left[..left.size - 1], right[..right.size - 1])
+  }
 }
