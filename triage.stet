@@ -121,7 +121,7 @@ pub fn Review.correct(edit self, id: Str, changes: [(Str, Amount?)]) fails Probl
   }
 
   record = @record(id)
-  for (variable, _) in changes { surveys.check_variable(@ledger.survey, variable) }
+  for (variable, _) in changes { @ledger.names.check_variable(variable) }
   @correct_record(record.with_changes(changes))
 }
 

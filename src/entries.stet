@@ -4,7 +4,7 @@ import ./figures
 import ./problems { Problem }
 import ./records { Magnitude, Record }
 import ./rules { broken_rules }
-import ./surveys { Survey, check_record }
+import ./surveys { Names, Survey }
 import ./tallies { Contribution, contribution }
 
 // Keyed by a total's position in the survey. It has only the totals that cover the record, which in
@@ -22,7 +22,8 @@ pub data Entry {
   contributions: Contributions,
 }
 
-pub fn assess(survey: Survey, take record: Record, is_reviewed: Bool) -> Entry {
+pub fn assess(survey: Survey, names: Names, take record: Record, is_reviewed: Bool) -> Entry {
+  proved require names.are_of(survey)
   claim succeeds
     == (survey.has_names_in(old record) and every total in survey.totals {
       figures.effect(total, old record, is_reviewed) <= Int.max_value()
@@ -33,7 +34,7 @@ pub fn assess(survey: Survey, take record: Record, is_reviewed: Bool) -> Entry {
     identical(result.record, old record) and result.is_reviewed == is_reviewed
   }
 
-  check_record(survey, record)
+  names.check_record(record)
   var contributions = Contributions()
   for at, total in survey.totals {
     invariant every done, _ in contributions { done < at }

@@ -5,11 +5,12 @@ import ./figures
 import ./problems { Problem }
 import ./records { Record }
 import ./rules { broken_rules }
-import ./surveys { Survey, check_survey }
+import ./surveys { Names, Survey, check_survey }
 import ./tallies { Tally }
 
 pub type Ledger {
   pub readonly survey: Survey,
+  pub readonly names: Names,
   // In the order that they were added.
   pub readonly entries: List<Entry> = [],
   // One for each of the survey's totals.
@@ -17,6 +18,7 @@ pub type Ledger {
   // Where each record's id is in the entries.
   positions: Map<Text, Size> = Map(),
 }
+  claim @names.are_of(@survey)
   claim @tallies.size == @survey.totals.size
   claim every at, entry in @entries { @positions.get(entry.record.id) == at }
   claim every id, at in @positions { at < @entries.size and @entries[at].record.id == id }
@@ -37,9 +39,9 @@ pub type Ledger {
   claim every at, total in @survey.totals { @tallies[at].is_current(total.tolerance) }
 
 pub fn Ledger.new(take survey: Survey) -> Ledger {
-  check_survey(survey)
+  names = check_survey(survey)
   tallies = survey.totals.map(total => Tally.empty(total.tolerance))
-  Ledger { survey, tallies }
+  Ledger { survey, names, tallies }
 }
 
 pub fn Ledger.position_of(self, id: Str) -> Size {
@@ -54,7 +56,7 @@ pub fn Ledger.add(edit self, take record: Record) {
   claim if succeeds { @has_added(old record, old self) }
 
   if @positions.has(record.id) { fail Problem.duplicate_record(record.id) }
-  entry = assess(@survey, record, is_reviewed: false)
+  entry = assess(@survey, @names, record, is_reviewed: false)
   @tallies = @tallies_after(Contributions(), entry.contributions)
   @positions[entry.record.id] = @entries.size
   @entries.push(entry)
@@ -67,7 +69,7 @@ pub fn Ledger.settle(edit self, take record: Record) {
   claim if succeeds { @has_settled(old record, old self) }
 
   at = @position_of(record.id)
-  entry = assess(@survey, record, is_reviewed: true)
+  entry = assess(@survey, @names, record, is_reviewed: true)
   if entry.breaks_a_rule() { fail Problem.breaks_rules(entry.broken_rules) }
   @tallies = @tallies_after(@entries[at].contributions, entry.contributions)
   @entries[at] = entry

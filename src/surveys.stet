@@ -14,47 +14,62 @@ pub data Survey {
   rules: List<Rule> = [],
 }
 
+// A survey's variables and groups, as sets, since there may be thousands of each.
+pub type Names { variables: Set<Text>, groups: Set<Text> }
+
 // Fails if a total or a rule uses a name that isn't declared, or if two variables, two groups or
 // two totals share a name. A region and an industry that were both called "other" would be one
 // group.
-pub fn check_survey(survey: Survey) {
+pub fn check_survey(survey: Survey) -> Names {
   claim succeeds == survey.is_valid()
+  claim if succeeds { result.are_of(survey) }
 
-  var variables = Set<Text>(), groups = Set<Text>(), names = Set<Text>()
-  for name in survey.variables {
-    if not variables.add(name) { fail Problem.duplicate_variable(name) }
-  }
+  if first_repeat(survey.variables) is some(name) { fail Problem.duplicate_variable(name) }
+  if first_repeat(survey.groups) is some(name) { fail Problem.duplicate_group(name) }
 
-  for name in survey.groups {
-    if not groups.add(name) { fail Problem.duplicate_group(name) }
-  }
-
+  names = Names { variables: Set.of(survey.variables), groups: Set.of(survey.groups) }
+  var totals = Set<Text>()
   for total in survey.totals {
-    if not names.add(total.name) { fail Problem.duplicate_total(total.name) }
-    check_variable(survey, total.variable)
-    for group in total.groups { check_group(survey, group) }
+    if not totals.add(total.name) { fail Problem.duplicate_total(total.name) }
+    names.check_variable(total.variable)
+    for group in total.groups { names.check_group(group) }
   }
 
   for rule in survey.rules {
-    for variable in rule.condition.variables() { check_variable(survey, variable) }
+    for variable in rule.condition.variables() { names.check_variable(variable) }
   }
+
+  names
+}
+
+fn first_repeat(names: [Text]) -> Text? {
+  claim (result is none) == names.all_distinct(name => name)
+
+  var seen = Set<Text>()
+  for name in names {
+    if not seen.add(name) { return name }
+  }
+
+  none
 }
 
 // Fails if the record uses a name that isn't declared.
-pub fn check_record(survey: Survey, record: Record) {
-  claim succeeds == survey.has_names_in(record)
+pub fn Names.check_record(self, record: Record) {
+  claim every survey: Survey {
+    if @are_of(survey) { succeeds == survey.has_names_in(record) }
+  }
 
-  for variable, _ in record.reported { check_variable(survey, variable) }
-  for variable, _ in record.expected { check_variable(survey, variable) }
-  for group in record.groups { check_group(survey, group) }
+  for variable, _ in record.reported { @check_variable(variable) }
+  for variable, _ in record.expected { @check_variable(variable) }
+  for group in record.groups { @check_group(group) }
 }
 
-pub fn check_variable(survey: Survey, name: Text) {
-  if not survey.variables.has(name) { fail Problem.unknown_variable(name) }
+pub fn Names.check_variable(self, name: Text) {
+  if not @variables.has(name) { fail Problem.unknown_variable(name) }
 }
 
-fn check_group(survey: Survey, name: Text) {
-  if not survey.groups.has(name) { fail Problem.unknown_group(name) }
+fn Names.check_group(self, name: Text) {
+  if not @groups.has(name) { fail Problem.unknown_group(name) }
 }
 
 // The claims above are written in these terms.
@@ -75,4 +90,11 @@ pub spec fn Survey.has_names_in(self, record: Record) -> Bool {
   (every variable, _ in record.reported { @variables.has(variable) })
     and (every variable, _ in record.expected { @variables.has(variable) })
     and every group in record.groups { @groups.has(group) }
+}
+
+pub spec fn Names.are_of(self, survey: Survey) -> Bool {
+  every name: Text {
+    @variables.has(name) == survey.variables.has(name)
+      and @groups.has(name) == survey.groups.has(name)
+  }
 }

@@ -10,7 +10,7 @@ fn shops() -> Survey {
 
 test "a total with a misspelled name is refused" {
   var survey = shops()
-  check_survey(survey)
+  _ = check_survey(survey)
   survey.totals[0].groups.push("nroth")
   expect check_survey(survey) fails :unknown_group("nroth")
   survey.totals[0].variable = "slaes"
@@ -52,11 +52,12 @@ test "a rule with a misspelled variable is refused" {
 
 test "a record with a misspelled name is refused" {
   var record = Record { id: "a", groups: ["north"], reported: Map(), expected: Map() }
-  check_record(shops(), record)
+  names = check_survey(shops())
+  names.check_record(record)
   record.groups.push("North")
-  expect check_record(shops(), record) fails :unknown_group("North")
+  expect names.check_record(record) fails :unknown_group("North")
   record.expected["Sales"] = 1
-  expect check_record(shops(), record) fails :unknown_variable("Sales")
+  expect names.check_record(record) fails :unknown_variable("Sales")
   record.reported["slaes"] = 1
-  expect check_record(shops(), record) fails :unknown_variable("slaes")
+  expect names.check_record(record) fails :unknown_variable("slaes")
 }
