@@ -57,7 +57,8 @@ pub fn Ledger.add(edit self, take record: Record) {
 
   if @positions.has(record.id) { fail Problem.duplicate_record(record.id) }
   entry = assess(@survey, @names, record, is_reviewed: false)
-  @tallies = @tallies_after(Contributions(), entry.contributions)
+  changed = @changed_tallies(Contributions(), entry.contributions)
+  store(edit @tallies, changed)
   @positions[entry.record.id] = @entries.size
   @entries.push(entry)
 }
@@ -71,12 +72,14 @@ pub fn Ledger.settle(edit self, take record: Record) {
   at = @position_of(record.id)
   entry = assess(@survey, @names, record, is_reviewed: true)
   if entry.breaks_a_rule() { fail Problem.breaks_rules(entry.broken_rules) }
-  @tallies = @tallies_after(@entries[at].contributions, entry.contributions)
+  changed = @changed_tallies(@entries[at].contributions, entry.contributions)
+  store(edit @tallies, changed)
   @entries[at] = entry
 }
 
-// Works on a copy, so that the ledger is unchanged if a later total turns out to be too large.
-fn Ledger.tallies_after(self, removed: Contributions, added: Contributions) -> List<Tally> {
+// Returns the tallies that would change, by position. The caller stores them, so that the ledger is
+// unchanged if a later total turns out to be too large.
+fn Ledger.changed_tallies(self, removed: Contributions, added: Contributions) -> Map<Size, Tally> {
   proved require every at, _ in added { at < @tallies.size }
   proved require every at, contribution in removed {
     at < @tallies.size and contribution.effect <= @tallies[at].sum.effect
@@ -90,45 +93,64 @@ fn Ledger.tallies_after(self, removed: Contributions, added: Contributions) -> L
     )
   }
 
-  claim if succeeds { result.size == @tallies.size }
   claim if succeeds {
-    every at, tally in @tallies {
-      result[at].sum.is_exchange(
-        tally.sum,
-        contribution_to(removed, at),
-        contribution_to(added, at),
-      ) and result[at].is_current(@survey.totals[at].tolerance)
-    }
+    every at: Size { result.has(at) == (removed.has(at) or added.has(at)) }
   }
 
-  var tallies = @tallies
+  claim if succeeds {
+    every at, tally in result { @is_tally_after(at, tally, removed, added) }
+  }
+
+  var changed = Map<Size, Tally>()
   touched = Set.of(removed.keys() + added.keys())
   for at in touched {
-    invariant every other, tally in @tallies {
-      if _rest.has(other) {
-        tallies[other] == tally
-      } else {
-        tallies[other].sum.is_exchange(
-          tally.sum,
-          contribution_to(removed, other),
-          contribution_to(added, other),
-        )
-      }
+    invariant every other: Size {
+      changed.has(other) == (touched.has(other) and not _rest.has(other))
     }
 
-    invariant every other, total in @survey.totals { tallies[other].is_current(total.tolerance) }
+    invariant every other, tally in changed { @is_tally_after(other, tally, removed, added) }
 
     total = @survey.totals[at]
     before = contribution_to(removed, at)
     after = contribution_to(added, at)
-    tallies[at] =
+    changed[at] =
       @tallies[at].exchange(before, after, total.tolerance) else fail Problem.too_large(total.name)
   }
 
-  tallies
+  changed
+}
+
+fn store(edit tallies: List<Tally>, changed: Map<Size, Tally>) {
+  proved require every at, _ in changed { at < tallies.size }
+  claim tallies.size == old tallies.size
+  claim every at, before in old tallies { tallies[at] == (changed.get(at) else before) }
+
+  for at, tally in changed {
+    invariant every other, before in old tallies {
+      tallies[other] == if _rest.has(other) { before } else { changed.get(other) else before }
+    }
+
+    tallies[at] = tally
+  }
 }
 
 // The claims above, and those of a Review, are written in these terms.
+
+spec fn Ledger.is_tally_after(
+  self,
+  at: Size,
+  tally: Tally,
+  removed: Contributions,
+  added: Contributions,
+) -> Bool {
+  at < @tallies.size
+    and tally.sum.is_exchange(
+      @tallies[at].sum,
+      contribution_to(removed, at),
+      contribution_to(added, at),
+    )
+    and tally.is_current(@survey.totals[at].tolerance)
+}
 
 pub spec fn Ledger.find(self, id: Str) -> Entry? {
   claim if result is some(found) { found.record.id == id }
