@@ -1,6 +1,7 @@
 // A record, with all that the ranking needs to know about it.
 
 import ./figures
+import ./indexes { Index }
 import ./problems { Problem }
 import ./records { Magnitude, Record }
 import ./rules { broken_rules }
@@ -22,8 +23,14 @@ pub data Entry {
   contributions: Contributions,
 }
 
-pub fn assess(survey: Survey, names: Names, take record: Record, is_reviewed: Bool) -> Entry {
-  proved require names.are_of(survey)
+pub fn assess(
+  survey: Survey,
+  names: Names,
+  index: Index,
+  take record: Record,
+  is_reviewed: Bool,
+) -> Entry {
+  proved require names.are_of(survey), index.is_of(survey.totals)
   claim succeeds
     == (survey.has_names_in(old record) and every total in survey.totals {
       figures.effect(total, old record, is_reviewed) <= Int.max_value()
@@ -36,13 +43,14 @@ pub fn assess(survey: Survey, names: Names, take record: Record, is_reviewed: Bo
 
   names.check_record(record)
   var contributions = Contributions()
-  for at, total in survey.totals {
-    invariant every done, _ in contributions { done < at }
-    invariant every done in 0..at {
-      contribution_to(contributions, done).is_of(survey.totals[done], record, is_reviewed)
+  covering = index.covering(survey.totals, record)
+  for done, at in covering {
+    invariant every other: Size { contributions.has(other) == covering[..done].has(other) }
+    invariant every other, made in contributions {
+      other < survey.totals.size and made.is_of(survey.totals[other], record, is_reviewed)
     }
 
-    if not total.covers(record) { continue }
+    total = survey.totals[at]
     contributions[at] =
       contribution(total, record, is_reviewed) else fail Problem.too_large(total.name)
   }

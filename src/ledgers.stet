@@ -2,6 +2,7 @@
 
 import ./entries { Contributions, Entry, assess, contribution_to }
 import ./figures
+import ./indexes { Index }
 import ./problems { Problem }
 import ./records { Record }
 import ./rules { broken_rules }
@@ -11,6 +12,7 @@ import ./tallies { Tally }
 pub type Ledger {
   pub readonly survey: Survey,
   pub readonly names: Names,
+  index: Index,
   // In the order that they were added.
   pub readonly entries: List<Entry> = [],
   // One for each of the survey's totals.
@@ -19,6 +21,7 @@ pub type Ledger {
   positions: Map<Text, Size> = Map(),
 }
   claim @names.are_of(@survey)
+  claim @index.is_of(@survey.totals)
   claim @tallies.size == @survey.totals.size
   claim every at, entry in @entries { @positions.get(entry.record.id) == at }
   claim every id, at in @positions { at < @entries.size and @entries[at].record.id == id }
@@ -41,7 +44,7 @@ pub type Ledger {
 pub fn Ledger.new(take survey: Survey) -> Ledger {
   names = check_survey(survey)
   tallies = survey.totals.map(total => Tally.empty(total.tolerance))
-  Ledger { survey, names, tallies }
+  Ledger { index: Index(survey.totals), survey, names, tallies }
 }
 
 pub fn Ledger.position_of(self, id: Str) -> Size {
@@ -56,7 +59,7 @@ pub fn Ledger.add(edit self, take record: Record) {
   claim if succeeds { @has_added(old record, old self) }
 
   if @positions.has(record.id) { fail Problem.duplicate_record(record.id) }
-  entry = assess(@survey, @names, record, is_reviewed: false)
+  entry = assess(@survey, @names, @index, record, is_reviewed: false)
   changed = @changed_tallies(Contributions(), entry.contributions)
   store(edit @tallies, changed)
   @positions[entry.record.id] = @entries.size
@@ -70,7 +73,7 @@ pub fn Ledger.settle(edit self, take record: Record) {
   claim if succeeds { @has_settled(old record, old self) }
 
   at = @position_of(record.id)
-  entry = assess(@survey, @names, record, is_reviewed: true)
+  entry = assess(@survey, @names, @index, record, is_reviewed: true)
   if entry.breaks_a_rule() { fail Problem.breaks_rules(entry.broken_rules) }
   changed = @changed_tallies(@entries[at].contributions, entry.contributions)
   store(edit @tallies, changed)

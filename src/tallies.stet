@@ -32,7 +32,7 @@ pub spec fn Contribution.is_exchange(
 
 // Returns none if the record's effect is too large for an Amount.
 pub fn contribution(total: Total, record: Record, is_reviewed: Bool) -> Contribution? {
-  require total.covers(record)
+  proved require total.covers(record)
   claim if result is some(made) { made.is_of(total, record, is_reviewed) }
   claim (result is none) == (figures.effect(total, record, is_reviewed) > Int.max_value())
 
