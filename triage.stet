@@ -87,6 +87,9 @@ pub fn Review.plan(self) -> Plan {
   claim promises.names_totals_outside(result, survey.totals, entries)
   claim promises.names_breakers_left(result, entries)
 
+  // The laws in proved.stet are about that function, and this carries them over.
+  claim if plans.plan(@ledger, @budget) returns made { result == made }
+
   plans.plan(@ledger, @budget)
 }
 
@@ -161,4 +164,8 @@ pub fn Review.effects(self, id: Str) -> List<Effect> fails Problem {
 
 // A record counts once, however often it's corrected. Corrections are still taken when this is 0,
 // since refusing one would leave a known error in the totals.
-pub fn Review.reviews_left(self) -> Size { max(@budget - @ledger.reviews_done(), 0) }
+pub fn Review.reviews_left(self) -> Size {
+  claim result == max(@budget - @ledger.entries.count(entry => entry.is_reviewed), 0)
+
+  max(@budget - @ledger.reviews_done(), 0)
+}

@@ -59,7 +59,12 @@ pub fn assess(
   Entry { record, is_reviewed, broken_rules: broken, contributions }
 }
 
-pub fn Entry.breaks_a_rule(self) -> Bool { not @broken_rules.is_empty() }
+pub fn Entry.breaks_a_rule(self) -> Bool {
+  // The promises call this too, so they couldn't catch a slip in it.
+  claim result == (@broken_rules.size > 0)
+
+  not @broken_rules.is_empty()
+}
 
 pub fn Entry.effect_on(self, total: Size) -> Magnitude { @contributions.get(total)?.effect else 0 }
 
