@@ -225,12 +225,6 @@ proof fn has_every_tolerance(terms: [Term], factor: Int) {
   if terms.last() is some(last) {
     earlier = terms[..terms.size - 1]
     has_every_tolerance(earlier, factor * last.tolerance)
-    division_is_unique(
-      denominator(terms) * factor,
-      last.tolerance,
-      denominator(earlier) * factor,
-      0,
-    )
   }
 }
 
@@ -275,8 +269,10 @@ proof fn order_is_of_parts(left: [Term], right: [Term], common: Int) {
   has_every_tolerance(right, denominator(left))
   parts_add_up(left, common)
   parts_add_up(right, common)
+
+  // Each side's parts are just what `order` cross-multiplies.
   prove parts(left, common) == numerator(left) * denominator(right)
-  prove parts(right, common) == numerator(right) * denominator(left)
+    and parts(right, common) == numerator(right) * denominator(left)
 }
 
 proof fn same_fractions_tie(left: [Term], right: [Term]) {

@@ -37,6 +37,7 @@ pub fn select(entries: [Entry], tallies: [Tally]) -> List<Size> {
         == if other < position and not chosen.has(other) { 1 } else { 0 }
     }
 
+    // The prover can do without this, but only by a long search, which each importer would repeat.
     invariant every candidate in queue.items() {
       is_scored_for(candidate, entries, tallies, remaining)
     }
