@@ -94,7 +94,7 @@ fn compare_exactly(left: [Term], right: [Term]) -> Int {
 
   for at, term in right {
     invariant every tolerance, lead in leads {
-      common % tolerance == 0 and lead >= -at * Int.max_value()
+      common % tolerance == 0 and -at * Int.max_value() <= lead <= left.size * Int.max_value()
     }
 
     invariant parts_of_leads(leads.entry_list(), common)
@@ -114,6 +114,8 @@ fn are_same_fractions(left: [Term], right: [Term]) -> Bool {
 }
 
 fn add_to_lead(edit leads: Leads, tolerance: Positive, effect: Int, common: ProofOnly<Common>) {
+  proved require i128.min_value() <= (leads.get(tolerance) else 0) + effect <= i128.max_value()
+  claim never panics
   claim parts_of_leads(leads.entry_list(), common.value)
     == parts_of_leads((old leads).entry_list(), common.value)
       + in_parts(effect, tolerance, common.value)

@@ -31,6 +31,8 @@ pub fn Total.effect_of(self, record: Record) -> Magnitude? {
   spec shift = if @covers(record) { record.weight.units * gap } else { 0 }
   spec distance = max(shift, -shift)
 
+  claim never panics
+
   // It's rounded up, so that many tiny effects can't vanish.
   claim if result is some(effect) {
     distance <= effect.units * weight_scale < distance + weight_scale

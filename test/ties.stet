@@ -23,6 +23,8 @@ fn Answers.draw(self, edit rng: Rng, is_blurred: Bool) -> Amount {
 
 // The questions' overall totals have this many different tolerances.
 fn regional_survey(tolerance_count: Size) -> Survey {
+  require tolerance_count >= 1
+
   var totals = List.filled_by(questions.size, at => {
     tolerance = Tolerance.absolute(Amount(50 + at % tolerance_count))
     Total { name: questions[at], variable: questions[at], tolerance }
