@@ -72,31 +72,33 @@ A plan has three parts:
 - `standings` give each total's estimate and tolerance, and the effect that's left on it now and after the picks.
 - `outcome` is `:enough` or `:out_of_budget(shortfall)`. A shortfall has the `totals` that are still outside their tolerances, the `rule_breakers` that didn't fit on the list, and how many `more_reviews` the budget would need.
 
-A rule's condition is one of `:required(variable)`, `:at_least(variable, amount)`, `:at_most(variable, amount)`, `:no_more_than(part, whole)`, `:add_up_to(parts, whole)` and `:custom(holds)`, where `holds` is your own `fn(Record) -> Bool`.
+A rule's condition is one of `:required(variable)`, `:at_least(variable, amount)`, `:at_most(variable, amount)`, `:no_more_than(part, whole)`, `:add_up_to(parts, whole)` and `:custom(holds)`, where `holds` is your own `fn(Record) -> Bool`. The names that it reads aren't checked, so a misspelled one reads as a blank.
 
 A call fails with a `Problem`, and changes nothing, if a name is unknown or used twice, a reviewed record still breaks a rule, or a total is too large. Only rules may share a name. Groups of every kind go in one list, so if a region and an industry have the same code, call them "region 11" and "industry 11".
 
-An `Amount` is an exact decimal with four places, up to about 9 × 10¹⁴. Make one from your data with `Amount.read(text)` or `Amount.from_float(x, :half_even)`. A tolerance can't be negative, so pass an amount that you've read through `Magnitude.of`.
+An `Amount` is an exact decimal with four places, up to about 9 × 10¹⁴. Weighted totals and effects have to fit too, so choose a unit that leaves room for wild errors. Make one from your data with `Amount.read(text)` or `Amount.from_float(x, :half_even)`. A tolerance can't be negative, so pass an amount that you've read through `Magnitude.of`.
 
 The package saves nothing. To resume a round, add the records again and repeat the corrections.
 
 ## How records are chosen
 1. A record's **effect** on a total is |weight × (reported − expected)| if it's in all of that total's groups. A blank counts as 0, and a reviewed record has no effect left.
-2. A total **fits** when the sum of those effects is no more than its tolerance. A tolerance in percent is of the total of the expected values, with checked values in their place as they come in. So an unchecked error can't widen it, and a review can make the list longer or shorter.
+2. A total **fits** when the sum of those effects is no more than its tolerance. A tolerance in percent is of the total of the expected values, with checked values in their place as they come in. So a wrong reported value can't widen it, though a wrong weight, group or expected value can.
 3. Records that break a hard rule come first, ranked by the sum of effect ÷ tolerance over all totals.
 4. Then comes the record with the largest such sum over the totals that don't fit yet, and so on until they all do. The sums are compared exactly, and in both steps a tie goes to the record that was added first.
 5. The list is cut to what's left of the budget.
 
-With one total, no shorter list would do. With several that overlap, one sometimes would, since the choice is greedy. An error that leaves a value close to the expected one can only be caught by a hard rule.
+**Ask for a new plan after the last review, before you publish.** `:enough` is judged by today's tolerances, and a review can change one that's in percent. If a large business turns out to have closed, the tolerance shrinks, and more records may need a look. A round is done when a plan is `:enough` and has no picks.
 
-With 10,000 records and 1,365 totals, loading took 0.1 s and a rerank 8 ms. With 500,000 records, they took 5 s and 0.8 s. Ties cost more: 10,000 records that nearly all tied with others, over five totals, took 20 ms to rerank.
+With one total, no shorter list would do. With several that overlap, one sometimes would, since the choice is greedy. An error that leaves a value close to the expected one, such as a wrong weight, can only be caught by a hard rule.
+
+With 10,000 records and 1,365 totals, loading took 0.04 s and a rerank 8 to 16 ms. With 500,000 records, they took 1.4 s and 1.1 s, or 3 s and 1.3 s with 315,105 totals. The time grows with the number of totals that each record is in.
 
 ## What's proved
 These hold for every input, for calls that return. They're judged by the survey and the records as they stand, after any series of calls. The claims are on the public calls in triage.stet, and in proved.stet. src/figures.stet and src/promises.stet define the terms for a plan.
 
 **A plan**
 - It names every total that its picks leave outside its tolerance, and no other. So if it names none, they all fit.
-- Opposite deviations and rounding hide nothing. Whichever unlisted, unreviewed records should really have had their expected values, a total that isn't named is off by no more than its present tolerance.
+- Opposite deviations and rounding hide nothing. Whichever unlisted, unreviewed records should really have had their expected values, a total that isn't named is off by no more than its present tolerance. That takes the weights and groups as right.
 - Every estimate, tolerance and effect that it shows is as defined above. An estimate is rounded to the nearest Amount, a tolerance down and each effect up.
 - A record that was found to break a hard rule is ahead of every pick that wasn't. A shortfall's `rule_breakers` are exactly those of them that aren't listed, once each. Those findings are never stale.
 - The list stops when the totals fit. A pick that breaks no rule has an effect on a total that the picks before it leave outside.
@@ -107,7 +109,7 @@ These hold for every input, for calls that return. They're judged by the survey 
 **The other calls**
 - `add` adds its record as unreviewed. `confirm` marks a record as reviewed, `correct` also gives each variable the last value that you pass for it, and `correct_record` replaces it. None changes another record, the survey or the budget.
 - A survey, a record or a correction is refused if and only if a name or an id is unknown, two variables, two groups or two totals share a name, a new record's id is already taken, a reviewed record is found to break a rule, or a figure wouldn't fit in an Amount. A refusal changes nothing.
-- `record` and `effects` answer for every record that was added, as it stands.
+- `record` and `effects` answer for every record that was added, as it stands. `reviews_left` is the budget less the records reviewed, or 0.
 
 No sum overflows, and no index is out of range.
 
@@ -117,6 +119,6 @@ tests/model.tests compares the package with a slow model after each of a random 
 - What each kind of rule accepts, which variables it names, and which rules are named as broken.
 - Which `Problem` a refusal gives.
 
-That the list is the shortest for one total is checked by trying every other list on small surveys. test/full_size.stet runs a whole round on 10,000 returns.
+That the list is the shortest for one total is checked by trying every other list on small surveys. test/full_size.stet runs a whole round on 10,000 returns. The other scripts in test/ check that ties and detailed tables don't slow the calls down, and that a program which imports the package, such as the example above, can be released.
 
 One check is left for run time: that a score is made up only of the survey's totals. Nothing is proved about your own `:custom` rule. If it panics or never returns, so does the call that adds or reviews the record.
