@@ -120,7 +120,19 @@ fn add_to_lead(edit leads: Leads, tolerance: Positive, effect: Int, common: Proo
     == parts_of_leads((old leads).entry_list(), common.value)
       + in_parts(effect, tolerance, common.value)
 
-  leads.get_or_insert(tolerance, 0) += effect
+  before = leads.get(tolerance) else 0
+
+  // Without these, the proof takes a long search, which each importer would repeat.
+  proof map_sum_with(
+    leads.entry_list(),
+    tolerance,
+    before + effect,
+    lead => in_parts(lead.value, lead.key, common.value),
+  )
+  prove in_parts(before + effect, tolerance, common.value)
+    == in_parts(before, tolerance, common.value) + in_parts(effect, tolerance, common.value)
+
+  leads[tolerance] = before + effect
 }
 
 fn sign_of_sum(leads: Leads, common: ProofOnly<Common>) -> Int {
