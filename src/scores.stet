@@ -122,13 +122,15 @@ fn add_to_lead(edit leads: Leads, tolerance: Positive, effect: Int, common: Proo
 
   before = leads.get(tolerance) else 0
 
-  // Without these, the proof takes a long search, which each importer would repeat.
+  // Without these steps, the proof takes a long search, which each importer would repeat.
   proof map_sum_with(
     leads.entry_list(),
     tolerance,
     before + effect,
     lead => in_parts(lead.value, lead.key, common.value),
   )
+
+  // Fractions over one tolerance add up by their effects.
   prove in_parts(before + effect, tolerance, common.value)
     == in_parts(before, tolerance, common.value) + in_parts(effect, tolerance, common.value)
 
