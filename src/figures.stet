@@ -5,7 +5,7 @@
 // entry or a tally has stored, or the code's own arithmetic, since one slip would then change both.
 
 import ./entries { Entry }
-import ./records { Amount, Record }
+import ./records { Amount, Magnitude, Record }
 import ./totals { Tolerance, Total }
 
 // A weight times an amount has ten places, which is six more than an Amount.
@@ -54,10 +54,15 @@ pub spec fn is_estimate_of(estimate: Amount, exact_sum: Int) -> Bool {
   twice_off < exact_per_unit or (twice_off == exact_per_unit and estimate.units % 2 == 0)
 }
 
+pub spec fn percent_allowance(percent: Magnitude, exact_sum: Int) -> Int {
+  distance(exact_sum) * percent.units / (units_in_100 * exact_per_unit)
+}
+
 pub spec fn allowance(tolerance: Tolerance, exact_sum: Int) -> Int {
   match tolerance {
     :absolute(amount) => amount.units
-    :percent(percent) => distance(exact_sum) * percent.units / (units_in_100 * exact_per_unit)
+    :percent(percent) => percent_allowance(percent, exact_sum)
+    :percent_with_floor(percent, floor) => max(percent_allowance(percent, exact_sum), floor.units)
   }
 }
 

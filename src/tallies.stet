@@ -107,6 +107,7 @@ fn Tally.of_sum(sum: Contribution, tolerance: Tolerance) -> Tally? {
     :absolute(amount) => amount
     // This is of the expected total, since a huge error would inflate the reported one.
     :percent(percent) => try percent_of(sum.expected.abs(), percent)
+    :percent_with_floor(percent, floor) => max(try percent_of(sum.expected.abs(), percent), floor)
   }
 
   Tally { sum, estimate: try to_amount(sum.reported, :half_even), tolerance: allowed }

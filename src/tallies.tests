@@ -63,6 +63,21 @@ test "a tolerance in percent is only rounded once" {
   expect tally_of([Contribution { expected: 1_900_000 }], :percent(60))?.tolerance == 0.0001
 }
 
+test "a percent with a floor is rounded as a plain one is" {
+  tolerance = Tolerance.percent_with_floor(60, floor: each(0, 0.0001))
+
+  // 60% of 0.00049 is 0.000294.
+  expect tally_of([Contribution { expected: 4_900_000 }], tolerance)?.tolerance == 0.0002
+}
+
+test "a floor changes nothing about what's too large" {
+  large: Amount = 200_000_000_000_000
+  floor: Magnitude = each(0, Amount.units(Int.max_value()))
+  expect tally_of([shop(large, large); 2], :percent_with_floor(10, floor)) is not none
+  expect tally_of([shop(large, large * 2); 2], :percent_with_floor(0, floor)) is none
+  expect tally_of([shop(large, large)], :percent_with_floor(300, floor)) is none
+}
+
 test "the largest percent of the largest total is too large, and doesn't overflow" {
   huge = Amount.units(Int.max_value())
   half = huge.div(2, :down)

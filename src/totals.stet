@@ -7,7 +7,11 @@ pub const weight_scale = 1_000_000
 
 // How much unreviewed error a total may carry, in its own unit or as a percent of its expected
 // size.
-pub type Tolerance = absolute(Magnitude) | percent(Magnitude)
+pub type Tolerance =
+  | absolute(Magnitude)
+  | percent(Magnitude)
+  // Whichever is larger. The floor is in the total's own unit.
+  | percent_with_floor(percent: Magnitude, floor: Magnitude)
 
 // The weighted sum of one variable.
 pub data Total {

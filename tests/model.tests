@@ -49,6 +49,10 @@ fn estimate(rows: [Row], total: Total) -> Amount {
   Amount.units(if goes_up { below + 1 } else { below })
 }
 
+fn share(size: Int, percent: Amount) -> Amount {
+  Amount.units(Int(i128(size.abs()) * percent.units / (million * million)))
+}
+
 fn tolerance(rows: [Row], total: Total) -> Amount {
   size = rows.sum(row => {
     row.weighted(total, if row.is_done { row.record.reported } else { row.record.expected })
@@ -56,7 +60,12 @@ fn tolerance(rows: [Row], total: Total) -> Amount {
 
   match total.tolerance {
     :absolute(amount) => amount
-    :percent(percent) => Amount.units(Int(i128(size.abs()) * percent.units / (million * million)))
+    :percent(percent) => share(size, percent)
+    :percent_with_floor(percent, floor) => if share(size, percent) < floor {
+      floor
+    } else {
+      share(size, percent)
+    }
   }
 }
 
@@ -273,6 +282,9 @@ fn random_survey(edit rng: Rng, grain: Grain, total_count: Size) -> Survey {
     :percent(0.5),
     :percent(40),
     :percent(130),
+    :percent_with_floor(40, floor: 0),
+    :percent_with_floor(40, floor: grain.amount * 10),
+    :percent_with_floor(130, floor: grain.amount * 30),
   ]
   totals = List.filled_by(total_count, number => Total {
     name: "total {number}",
