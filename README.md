@@ -35,6 +35,12 @@ fn main() {
     groups: ["north", "south"],
     totals: [
       Total { name: "all sales", variable: "sales", tolerance: :percent(2) },
+      Total {
+        name: "north sales",
+        variable: "sales",
+        groups: ["north"],
+        tolerance: :percent_with_floor(10, floor: 1000),
+      },
       Total { name: "south sales", variable: "sales", groups: ["south"], tolerance: :absolute(50) },
     ],
     rules: [Rule { name: "sales can't be negative", condition: :at_least("sales", 0) }],
@@ -54,6 +60,17 @@ fn main() {
 ```
 
 demo/main.stet is a longer example, which also prints why each record was picked.
+
+## Choosing a tolerance
+| Tolerance | What it allows |
+|-|-|
+| `:absolute(50)` | 50, in the total's own unit. |
+| `:percent(2)` | 2% of the expected total, as returns arrive and are corrected. |
+| `:percent_with_floor(10, floor: 1000)` | 10% or 1,000, whichever is larger at the time. |
+
+**Use a floor for detailed tables, and for totals near 0,** such as a net profit. A plain percent allows nothing in a subgroup with nothing expected, so any new business there can outrank the worst errors in the survey. The floor is in the total's own unit, and is for the sum of its effects, not for each record. It never excuses a record that breaks a hard rule.
+
+If your own code has a `match` on a `Tolerance`, it has to cover all three kinds.
 
 ## The calls
 | Call | What it does |
@@ -76,30 +93,37 @@ A rule's condition is one of `:required(variable)`, `:at_least(variable, amount)
 
 A call fails with a `Problem`, and changes nothing, if a name is unknown or used twice, a reviewed record still breaks a rule, or a total is too large. Only rules may share a name. Groups of every kind go in one list, so if a region and an industry have the same code, call them "region 11" and "industry 11".
 
-An `Amount` is an exact decimal with four places, up to about 9 × 10¹⁴. Weighted totals and effects have to fit too, so choose a unit that leaves room for wild errors. Make one from your data with `Amount.read(text)` or `Amount.from_float(x, :half_even)`. A tolerance can't be negative, so pass an amount that you've read through `Magnitude.of`.
+An `Amount` is an exact decimal with four places, up to about 9 × 10¹⁴. Weighted totals and effects have to fit too, so choose a unit that leaves room for wild errors. Make one from your data with `Amount.read(text)` or `Amount.from_float(x, :half_even)`. A tolerance or a floor can't be negative, so pass an amount that you've read through `Magnitude.of`.
+
+**Have a person look at any `:too_large` refusal.** A record that `add` refuses is never listed, even if it breaks a hard rule. It may also be an ordinary one, and the cause a huge record that was added earlier and only just fit.
 
 The package saves nothing. To resume a round, add the records again and repeat the corrections.
 
 ## How records are chosen
 1. A record's **effect** on a total is |weight × (reported − expected)| if it's in all of that total's groups. A blank counts as 0, and a reviewed record has no effect left.
-2. A total **fits** when the sum of those effects is no more than its tolerance. A tolerance in percent is of the total of the expected values, with checked values in their place as they come in. So a wrong reported value can't widen it, though a wrong weight, group or expected value can.
+2. A total **fits** when the sum of those effects is no more than its tolerance. A tolerance in percent is of the total of the expected values, with checked values in their place as they come in. So a wrong reported value can't widen it, though a wrong weight, group or expected value can. With a floor, the larger of the two is the tolerance, here and in the steps below.
 3. Records that break a hard rule come first, ranked by the sum of effect ÷ tolerance over all totals.
 4. Then comes the record with the largest such sum over the totals that don't fit yet, and so on until they all do. The sums are compared exactly, and in both steps a tie goes to the record that was added first.
 5. The list is cut to what's left of the budget.
 
 **Ask for a new plan after the last review, before you publish.** `:enough` is judged by today's tolerances, and a review can change one that's in percent. If a large business turns out to have closed, the tolerance shrinks, and more records may need a look. A round is done when a plan is `:enough` and has no picks.
 
-With one total, no shorter list would do. With several that overlap, one sometimes would, since the choice is greedy. An error that leaves a value close to the expected one, such as a wrong weight, can only be caught by a hard rule.
+With one total, no shorter list would do. With several that overlap, one sometimes would, since the choice is greedy. So the budget can run out when another list would fit. In return, a larger budget only adds to the end of the list.
+
+An error that leaves a value close to the expected one can only be caught by a hard rule. A weight is never doubted, since it comes from the sample design, but a `:custom` rule can check it.
+
+A review vouches for the whole record, even if it corrects only one value. A second error in that record stays in its totals, and is no longer counted as in doubt.
 
 With 10,000 records and 1,365 totals, loading took 0.04 s and a rerank 8 to 16 ms. With 500,000 records, they took 1.4 s and 1.1 s, or 3 s and 1.3 s with 315,105 totals. The time grows with the number of totals that each record is in.
 
 ## What's proved
-These hold for every input, for calls that return. They're judged by the survey and the records as they stand, after any series of calls. The claims are on the public calls in triage.stet, and in proved.stet. src/figures.stet and src/promises.stet define the terms for a plan.
+These hold for every input, for calls that return. They're judged by the survey and the records as they stand, after any series of calls, and cover all three kinds of tolerance. The claims are on the public calls in triage.stet, and in proved.stet. src/figures.stet and src/promises.stet define the terms for a plan.
 
 **A plan**
 - It names every total that its picks leave outside its tolerance, and no other. So if it names none, they all fit.
 - Opposite deviations and rounding hide nothing. Whichever unlisted, unreviewed records should really have had their expected values, a total that isn't named is off by no more than its present tolerance. That takes the weights and groups as right.
 - Every estimate, tolerance and effect that it shows is as defined above. An estimate is rounded to the nearest Amount, a tolerance down and each effect up.
+- A tolerance with a floor is never below its floor or what the plain percent would allow, and is always one of the two.
 - A record that was found to break a hard rule is ahead of every pick that wasn't. A shortfall's `rule_breakers` are exactly those of them that aren't listed, once each. Those findings are never stale.
 - The list stops when the totals fit. A pick that breaks no rule has an effect on a total that the picks before it leave outside.
 - The list never asks for more reviews than the budget has left, never has a record twice, and never has a reviewed one. The budget is only said to have run out when the list uses all that's left, and there's a total or a record to name.
@@ -108,7 +132,7 @@ These hold for every input, for calls that return. They're judged by the survey 
 
 **The other calls**
 - `add` adds its record as unreviewed. `confirm` marks a record as reviewed, `correct` also gives each variable the last value that you pass for it, and `correct_record` replaces it. None changes another record, the survey or the budget.
-- A survey, a record or a correction is refused if and only if a name or an id is unknown, two variables, two groups or two totals share a name, a new record's id is already taken, a reviewed record is found to break a rule, or a figure wouldn't fit in an Amount. A refusal changes nothing.
+- A survey, a record or a correction is refused if and only if a name or an id is unknown, two variables, two groups or two totals share a name, a new record's id is already taken, a reviewed record is found to break a rule, or a figure wouldn't fit in an Amount. A refusal changes nothing. A total has room for the same records with a floor as without.
 - `record` and `effects` answer for every record that was added, as it stands. `reviews_left` is the budget less the records reviewed, or 0.
 
 No sum overflows, and no index is out of range.
@@ -119,6 +143,6 @@ tests/model.tests compares the package with a slow model after each of a random 
 - What each kind of rule accepts, which variables it names, and which rules are named as broken.
 - Which `Problem` a refusal gives.
 
-That the list is the shortest for one total is checked by trying every other list on small surveys. test/full_size.stet runs a whole round on 10,000 returns. The other scripts in test/ check that ties and detailed tables don't slow the calls down, and that a program which imports the package, such as the example above, can be released.
+That the list is the shortest for one total is checked by trying every other list on small surveys. test/full_size.stet runs a whole round on 10,000 returns, and test/new_businesses.stet checks that a floor keeps the worst errors on the list for a detailed table. The other scripts in test/ check that ties and detailed tables don't slow the calls down, and that a program which imports the package, such as the example above, can be released.
 
 One check is left for run time: that a score is made up only of the survey's totals. Nothing is proved about your own `:custom` rule. If it panics or never returns, so does the call that adds or reviews the record.
