@@ -143,6 +143,6 @@ tests/model.tests compares the package with a slow model after each of a random 
 - What each kind of rule accepts, which variables it names, and which rules are named as broken.
 - Which `Problem` a refusal gives.
 
-That the list is the shortest for one total is checked by trying every other list on small surveys. test/full_size.stet runs a whole round on 10,000 returns, and test/new_businesses.stet checks that a floor keeps the worst errors on the list for a detailed table. The other scripts in test/ check that ties and detailed tables don't slow the calls down, and that a program which imports the package, such as the example above, can be released.
+That the list is the shortest for one total is checked by trying every other list on small surveys. test/full_size.stet runs a whole round on 10,000 returns, and test/new_businesses.stet checks that a floor keeps the worst errors on the list for a detailed table. The other scripts in test/ check that ties and detailed tables don't slow the calls down. slow/importer.sh, which is run by hand, checks that a program which imports the package, such as the example above, can be released.
 
 One check is left for run time: that a score is made up only of the survey's totals. Nothing is proved about your own `:custom` rule. If it panics or never returns, so does the call that adds or reviews the record.
