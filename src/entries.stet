@@ -33,7 +33,7 @@ pub fn assess(
   proved require names.are_of(survey), index.is_of(survey.totals)
   claim succeeds
     == (survey.has_names_in(old record) and every total in survey.totals {
-      figures.effect(total, old record, is_reviewed) <= Int.max_value()
+      figures.gap(total, old record, is_reviewed) <= Int.max_value()
     })
 
   claim if succeeds { result.is_assessed_for(survey) }
@@ -66,7 +66,7 @@ pub fn Entry.breaks_a_rule(self) -> Bool {
   not @broken_rules.is_empty()
 }
 
-pub fn Entry.effect_on(self, total: Size) -> Magnitude { @contributions.get(total)?.effect else 0 }
+pub fn Entry.gap_on(self, total: Size) -> Magnitude { @contributions.get(total)?.gap else 0 }
 
 // The entry's broken rules and its contributions are those of its record as it stands now.
 pub spec fn Entry.is_assessed_for(self, survey: Survey) -> Bool {

@@ -31,9 +31,9 @@ pub spec fn exact_expected(total: Total, record: Record, is_reviewed: Bool) -> I
   if is_reviewed { exact_reported(total, record) } else { weighted(total, record, record.expected) }
 }
 
-pub spec fn effect(total: Total, record: Record, is_reviewed: Bool) -> Int {
-  gap = exact_reported(total, record) - exact_expected(total, record, is_reviewed)
-  distance(gap).ceil_div(exact_per_unit)
+pub spec fn gap(total: Total, record: Record, is_reviewed: Bool) -> Int {
+  shift = exact_reported(total, record) - exact_expected(total, record, is_reviewed)
+  distance(shift).ceil_div(exact_per_unit)
 }
 
 pub spec fn exact_reported_sum(total: Total, entries: [Entry]) -> Int {
@@ -44,8 +44,8 @@ pub spec fn exact_expected_sum(total: Total, entries: [Entry]) -> Int {
   entries.sum(entry => exact_expected(total, entry.record, entry.is_reviewed))
 }
 
-pub spec fn summed_effects(total: Total, entries: [Entry]) -> Int {
-  entries.sum(entry => effect(total, entry.record, entry.is_reviewed))
+pub spec fn summed_gaps(total: Total, entries: [Entry]) -> Int {
+  entries.sum(entry => gap(total, entry.record, entry.is_reviewed))
 }
 
 // It's the nearest Amount to the sum, or the even one if two are as near.
@@ -71,12 +71,12 @@ pub spec fn tolerance_of(total: Total, entries: [Entry]) -> Int {
 }
 
 // Each figure of a total with these sums fits in an Amount, once it's rounded.
-pub spec fn can_be_shown(tolerance: Tolerance, reported: Int, expected: Int, effects: Int) -> Bool {
+pub spec fn can_be_shown(tolerance: Tolerance, reported: Int, expected: Int, gaps: Int) -> Bool {
   half = exact_per_unit / 2
   Int.min_value() * exact_per_unit - half <= reported < Int.max_value() * exact_per_unit + half
     and distance(expected) / exact_per_unit <= Int.max_value()
     and allowance(tolerance, expected) <= Int.max_value()
-    and effects <= Int.max_value()
+    and gaps <= Int.max_value()
 }
 
 // The total could still be shown, if it had this record as well as the others.
@@ -85,6 +85,6 @@ pub spec fn has_room(total: Total, record: Record, is_reviewed: Bool, others: [E
     total.tolerance,
     exact_reported_sum(total, others) + exact_reported(total, record),
     exact_expected_sum(total, others) + exact_expected(total, record, is_reviewed),
-    summed_effects(total, others) + effect(total, record, is_reviewed),
+    summed_gaps(total, others) + gap(total, record, is_reviewed),
   )
 }

@@ -28,7 +28,7 @@ pub type Ledger {
   claim every entry in @entries { entry.is_assessed_for(@survey) }
   claim every entry in @entries { not (entry.is_reviewed and entry.breaks_a_rule()) }
   claim every total, tally in @tallies {
-    tally.sum.effect.units == @entries.sum(entry => entry.effect_on(total).units)
+    tally.sum.gap.units == @entries.sum(entry => entry.gap_on(total).units)
   }
   claim every at, total in @survey.totals {
     @tallies[at].sum.reported == figures.exact_reported_sum(total, @entries)
@@ -37,7 +37,7 @@ pub type Ledger {
     @tallies[at].sum.expected == figures.exact_expected_sum(total, @entries)
   }
   claim every at, total in @survey.totals {
-    @tallies[at].sum.effect.units == figures.summed_effects(total, @entries)
+    @tallies[at].sum.gap.units == figures.summed_gaps(total, @entries)
   }
   claim every at, total in @survey.totals { @tallies[at].is_current(total.tolerance) }
 
@@ -85,7 +85,7 @@ pub fn Ledger.settle(edit self, take record: Record) {
 fn Ledger.changed_tallies(self, removed: Contributions, added: Contributions) -> Map<Size, Tally> {
   proved require every at, _ in added { at < @tallies.size }
   proved require every at, contribution in removed {
-    at < @tallies.size and contribution.effect <= @tallies[at].sum.effect
+    at < @tallies.size and contribution.gap <= @tallies[at].sum.gap
   }
 
   claim succeeds == every at, total in @survey.totals {

@@ -9,7 +9,7 @@ fn two_shops() -> Ledger {
 }
 
 fn Ledger.estimates_and_effects(self) -> List<(Amount, Amount)> {
-  @tallies.map(tally => (tally.estimate, tally.sum.effect))
+  @tallies.map(tally => (tally.estimate, tally.sum.gap))
 }
 
 test "a record counts toward the overall total and its own subgroup's" {

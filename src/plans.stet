@@ -78,9 +78,8 @@ pub fn plan(ledger: Ledger, budget: Size) -> Plan {
   // Whatever the other records say, none that's off the list can move a total by more than is
   // stated.
   claim every entry in entries {
-    is_listed(entry, result.picks) or every total, standing in result.standings {
-      entry.effect_on(total) <= standing.effect_after
-    }
+    is_listed(entry, result.picks)
+      or every total, standing in result.standings { entry.gap_on(total) <= standing.effect_after }
   }
 
   needed = select(ledger.entries, ledger.tallies)
@@ -116,7 +115,7 @@ pub fn effects(entry: Entry, survey: Survey) -> List<Effect> {
 
   totals = survey.totals
   entry.contributions
-    .map((total, contribution) => Effect { total: totals[total].name, size: contribution.effect })
+    .map((total, contribution) => Effect { total: totals[total].name, size: contribution.gap })
     .filter(effect => effect.size > 0)
 }
 
@@ -135,7 +134,7 @@ fn standings_after(listed: [Size], ledger: Ledger) -> List<Standing> {
     total: ledger.survey.totals[total].name,
     estimate: ledger.tallies[total].estimate,
     tolerance: ledger.tallies[total].tolerance,
-    effect_now: ledger.tallies[total].sum.effect,
+    effect_now: ledger.tallies[total].sum.gap,
     effect_after: remaining[total],
   })
 }

@@ -14,7 +14,7 @@ pub spec fn is_listed(entry: Entry, picks: [Pick]) -> Bool {
 }
 
 pub spec fn effect(total: Total, entry: Entry) -> Int {
-  figures.effect(total, entry.record, entry.is_reviewed)
+  figures.gap(total, entry.record, entry.is_reviewed)
 }
 
 pub spec fn unlisted_effect(total: Total, picks: [Pick], entries: [Entry]) -> Int {
@@ -101,7 +101,7 @@ pub spec fn shows_current_figures(plan: Plan, totals: [Total], entries: [Entry])
     standing.total == total.name
       and figures.is_estimate_of(standing.estimate, figures.exact_reported_sum(total, entries))
       and standing.tolerance.units == figures.tolerance_of(total, entries)
-      and standing.effect_now.units == figures.summed_effects(total, entries)
+      and standing.effect_now.units == figures.summed_gaps(total, entries)
       and standing.effect_after.units == unlisted_effect(total, plan.picks, entries)
   }
 }

@@ -87,7 +87,7 @@ pub fn select(entries: [Entry], tallies: [Tally]) -> List<Size> {
       queue.push(best, ranks_above)
     } else {
       spec helped = best.score.terms[0].total
-      prove entries[best.position].effect_on(helped) > 0
+      prove entries[best.position].gap_on(helped) > 0
         and effect_left(chosen, entries, helped) > tallies[helped].tolerance.units
       proof choosing_deducts(chosen, entries, best.position)
       chosen.push(best.position)
@@ -104,7 +104,7 @@ pub fn remaining_after(chosen: [Size], entries: [Entry], tallies: [Tally]) -> Li
   claim result.size == tallies.size
   claim every total, effect in result { effect.units == effect_left(chosen, entries, total) }
 
-  var remaining: List<Amount> = tallies.map(tally => tally.sum.effect)
+  var remaining: List<Amount> = tallies.map(tally => tally.sum.gap)
   for rank, position in chosen {
     invariant every total, effect in remaining {
       effect.units == effect_left(chosen[..rank], entries, total)
@@ -123,16 +123,14 @@ fn deduct(edit remaining: List<Amount>, entry: Entry) {
   }
 
   claim remaining.size == old remaining.size
-  claim every total, effect in remaining {
-    effect == (old remaining)[total] - entry.effect_on(total)
-  }
+  claim every total, effect in remaining { effect == (old remaining)[total] - entry.gap_on(total) }
 
   for total, contribution in entry.contributions {
     invariant every at, before in old remaining {
-      remaining[at] == if _rest.has(at) { before } else { before - entry.effect_on(at) }
+      remaining[at] == if _rest.has(at) { before } else { before - entry.gap_on(at) }
     }
 
-    remaining[total] -= contribution.effect
+    remaining[total] -= contribution.gap
   }
 }
 
@@ -174,12 +172,10 @@ fn is_outside(total: Size, tallies: [Tally], remaining: [Amount]) -> Bool {
 // Has a term for each total that counts, and that the entry has an effect on.
 fn score(entry: Entry, tallies: [Tally], counts: pure fn(Size) -> Bool) -> Score {
   proved require every total, _ in entry.contributions { total < tallies.size }
-  claim every term in result.terms {
-    term.total < tallies.size and entry.effect_on(term.total) > 0
-  }
+  claim every term in result.terms { term.total < tallies.size and entry.gap_on(term.total) > 0 }
 
   claim every total, contribution in entry.contributions {
-    if contribution.effect > 0 and counts(total) {
+    if contribution.gap > 0 and counts(total) {
       any term in result.terms { term.total == total }
     }
   }
@@ -187,11 +183,11 @@ fn score(entry: Entry, tallies: [Tally], counts: pure fn(Size) -> Bool) -> Score
   var terms = List<Term>()
   terms.reserve(entry.contributions.size)
   for total, contribution in entry.contributions {
-    if contribution.effect == 0 or not counts(total) { continue }
+    if contribution.gap == 0 or not counts(total) { continue }
 
     // A tolerance of 0 is taken as the smallest Amount, so that larger effects still rank higher.
     tolerance = max(tallies[total].tolerance.units, 1)
-    terms.push(Term { total, effect: contribution.effect.units, tolerance })
+    terms.push(Term { total, effect: contribution.gap.units, tolerance })
   }
 
   Score(terms)
@@ -207,19 +203,19 @@ fn ranks_above(a: Candidate, b: Candidate) -> Bool {
 // The summed effects, on one total, of the entries that aren't chosen.
 pub spec fn effect_left(chosen: [Size], entries: [Entry], total: Size) -> Int {
   claim result >= 0
-  claim if chosen.size == 0 { result == entries.sum(entry => entry.effect_on(total).units) }
+  claim if chosen.size == 0 { result == entries.sum(entry => entry.gap_on(total).units) }
   claim every position, entry in entries {
-    is_chosen(position, chosen) or entry.effect_on(total).units <= result
+    is_chosen(position, chosen) or entry.gap_on(total).units <= result
   }
 
   claim result == 0 or any position, entry in entries {
-    not is_chosen(position, chosen) and entry.effect_on(total) > 0
+    not is_chosen(position, chosen) and entry.gap_on(total) > 0
   }
 
   last = entries.last() else return 0
   earlier = entries[..entries.size - 1]
   effect_left(chosen, earlier, total)
-    + if is_chosen(earlier.size, chosen) { 0 } else { last.effect_on(total).units }
+    + if is_chosen(earlier.size, chosen) { 0 } else { last.gap_on(total).units }
 }
 
 // This stands in for `has`, which can't take a position in a proof's list, since that has no limit.
@@ -232,7 +228,7 @@ pub spec fn are_in_step(entries: [Entry], tallies: [Tally]) -> Bool {
     every total, _ in entry.contributions { total < tallies.size }
   })
     and every total, tally in tallies {
-      tally.sum.effect.units == entries.sum(entry => entry.effect_on(total).units)
+      tally.sum.gap.units == entries.sum(entry => entry.gap_on(total).units)
     }
 }
 
@@ -260,7 +256,7 @@ pub spec fn is_called_for(
   tallies: [Tally],
 ) -> Bool {
   entry.breaks_a_rule() or any total, tally in tallies {
-    entry.effect_on(total) > 0 and effect_left(earlier, entries, total) > tally.tolerance.units
+    entry.gap_on(total) > 0 and effect_left(earlier, entries, total) > tally.tolerance.units
   }
 }
 
@@ -268,7 +264,7 @@ spec fn could_help(entry: Entry, tallies: [Tally], remaining: [Amount]) -> Bool 
   any total, contribution in entry.contributions {
     total < remaining.size
       and total < tallies.size
-      and contribution.effect > 0
+      and contribution.gap > 0
       and remaining[total] > tallies[total].tolerance
   }
 }
@@ -284,12 +280,10 @@ spec fn is_scored_for(
   entry = entries.get(candidate.position) else return false
   terms = candidate.score.terms
   remaining.size == tallies.size
-    and (every term in terms {
-      term.total < tallies.size and entry.effect_on(term.total) > 0
-    })
+    and (every term in terms { term.total < tallies.size and entry.gap_on(term.total) > 0 })
     and every total, contribution in entry.contributions {
       if total < tallies.size
-          and contribution.effect > 0
+          and contribution.gap > 0
           and remaining[total] > tallies[total].tolerance {
         any term in terms { term.total == total }
       }
@@ -305,7 +299,7 @@ proof fn choosing_deducts(chosen: [Size], entries: [Entry], position: Size) {
   claim every total: Size {
     effect_left(chosen + [position], entries, total)
       == effect_left(chosen, entries, total)
-        - if position < entries.size { entries[position].effect_on(total).units } else { 0 }
+        - if position < entries.size { entries[position].gap_on(total).units } else { 0 }
   }
 
   if entries.size > 0 {

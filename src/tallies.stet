@@ -11,12 +11,12 @@ const weighted_limit = (i128(Int.max_value()) + 1) * weight_scale
 
 // What one record adds to one total. The two i128s are exact products of the units of a Weight and
 // an Amount, so taking a contribution out again leaves no trace of it.
-pub data Contribution { reported: i128 = 0, expected: i128 = 0, effect: Magnitude = 0 }
+pub data Contribution { reported: i128 = 0, expected: i128 = 0, gap: Magnitude = 0 }
 
 pub spec fn Contribution.is_of(self, total: Total, record: Record, is_reviewed: Bool) -> Bool {
   @reported == figures.exact_reported(total, record)
     and @expected == figures.exact_expected(total, record, is_reviewed)
-    and @effect.units == figures.effect(total, record, is_reviewed)
+    and @gap.units == figures.gap(total, record, is_reviewed)
 }
 
 pub spec fn Contribution.is_exchange(
@@ -27,21 +27,21 @@ pub spec fn Contribution.is_exchange(
 ) -> Bool {
   @reported == before.reported - removed.reported + added.reported
     and @expected == before.expected - removed.expected + added.expected
-    and @effect == before.effect - removed.effect + added.effect
+    and @gap == before.gap - removed.gap + added.gap
 }
 
-// Returns none if the record's effect is too large for an Amount.
+// Returns none if the record's gap is too large for an Amount.
 pub fn contribution(total: Total, record: Record, is_reviewed: Bool) -> Contribution? {
   proved require total.covers(record)
   claim if result is some(made) { made.is_of(total, record, is_reviewed) }
-  claim (result is none) == (figures.effect(total, record, is_reviewed) > Int.max_value())
+  claim (result is none) == (figures.gap(total, record, is_reviewed) > Int.max_value())
 
   reported = i128(record.weight.units) * record.reported_value(total.variable).units
 
   // Once a person has checked a value, it's a better guide than any earlier period.
   if is_reviewed { return Contribution { reported, expected: reported } }
   expected = i128(record.weight.units) * record.expected_value(total.variable).units
-  Contribution { reported, expected, effect: try total.effect_of(record) }
+  Contribution { reported, expected, gap: try total.gap_of(record) }
 }
 
 pub data Tally { sum: Contribution, estimate: Amount, tolerance: Magnitude }
@@ -50,7 +50,7 @@ pub data Tally { sum: Contribution, estimate: Amount, tolerance: Magnitude }
 pub spec fn Tally.is_current(self, tolerance: Tolerance) -> Bool {
   figures.is_estimate_of(@estimate, @sum.reported)
     and @tolerance.units == figures.allowance(tolerance, @sum.expected)
-    and figures.can_be_shown(tolerance, @sum.reported, @sum.expected, @sum.effect.units)
+    and figures.can_be_shown(tolerance, @sum.reported, @sum.expected, @sum.gap.units)
 }
 
 pub spec fn Tally.can_exchange(
@@ -63,7 +63,7 @@ pub spec fn Tally.can_exchange(
     tolerance,
     @sum.reported - removed.reported + added.reported,
     @sum.expected - removed.expected + added.expected,
-    @sum.effect.units - removed.effect.units + added.effect.units,
+    @sum.gap.units - removed.gap.units + added.gap.units,
   )
 }
 
@@ -81,7 +81,7 @@ pub fn Tally.exchange(
   added: Contribution,
   tolerance: Tolerance,
 ) -> Tally? {
-  require removed.effect <= @sum.effect
+  require removed.gap <= @sum.gap
   proved require @is_current(tolerance)
   claim (result is not none) == @can_exchange(removed, added, tolerance)
   claim if result is some(tally) {
@@ -91,7 +91,7 @@ pub fn Tally.exchange(
   sum = Contribution {
     reported: try @sum.reported.checked_add(try added.reported.checked_sub(removed.reported)),
     expected: try @sum.expected.checked_add(try added.expected.checked_sub(removed.expected)),
-    effect: try (@sum.effect - removed.effect).checked_add(added.effect),
+    gap: try (@sum.gap - removed.gap).checked_add(added.gap),
   }
 
   Tally.of_sum(sum, tolerance)
@@ -100,7 +100,7 @@ pub fn Tally.exchange(
 fn Tally.of_sum(sum: Contribution, tolerance: Tolerance) -> Tally? {
   claim if result is some(tally) { tally.sum == sum and tally.is_current(tolerance) }
   claim (result is not none)
-    == figures.can_be_shown(tolerance, sum.reported, sum.expected, sum.effect.units)
+    == figures.can_be_shown(tolerance, sum.reported, sum.expected, sum.gap.units)
 
   if not (-weighted_limit < sum.expected < weighted_limit) { return none }
   allowed = match tolerance {

@@ -7,7 +7,7 @@ fn shop(reported: Amount, expected: Amount, is_reviewed: Bool = false) -> Contri
     expected: Map.of_pairs([("sales", expected)]),
   }
 
-  contribution(total, record, is_reviewed) else panic("the effect fits")
+  contribution(total, record, is_reviewed) else panic("the gap fits")
 }
 
 fn tally_of(shops: [Contribution], tolerance: Tolerance = :percent(10)) -> Tally? {
@@ -19,9 +19,9 @@ fn tally_of(shops: [Contribution], tolerance: Tolerance = :percent(10)) -> Tally
   tally
 }
 
-test "opposite deviations cancel in the estimate, and add up in the effect" {
+test "opposite deviations cancel in the estimate, and add up in the gap" {
   tally = tally_of([shop(150, 100), shop(50, 100)])
-  expect tally?.estimate == 400 and tally?.sum.effect == 200
+  expect tally?.estimate == 400 and tally?.sum.gap == 200
 }
 
 test "a huge error doesn't widen a tolerance in percent" {
@@ -37,10 +37,10 @@ test "an absolute tolerance stays as it was given" {
   expect tally_of([shop(1, 100)], :absolute(7))?.tolerance == 7
 }
 
-test "a reviewed value replaces the expected one, and has no effect left" {
+test "a reviewed value replaces the expected one, and has no gap left" {
   before = tally_of([shop(100, 9000)]) else panic("it fits")
   after = before.exchange(shop(100, 9000), shop(110, 9000, is_reviewed: true), :percent(10))
-  expect after?.estimate == 220 and after?.tolerance == 22 and after?.sum.effect == 0
+  expect after?.estimate == 220 and after?.tolerance == 22 and after?.sum.gap == 0
 }
 
 test "each figure that's too large for an Amount is noticed" {

@@ -30,16 +30,16 @@ pub fn Total.covers(self, record: Record) -> Bool {
 
 // How far the total would move if the record's expected value turned out to be the true one.
 // Returns none if that's too large for an Amount.
-pub fn Total.effect_of(self, record: Record) -> Magnitude? {
-  spec gap = record.reported_value(@variable).units - record.expected_value(@variable).units
-  spec shift = if @covers(record) { record.weight.units * gap } else { 0 }
+pub fn Total.gap_of(self, record: Record) -> Magnitude? {
+  spec change = record.reported_value(@variable).units - record.expected_value(@variable).units
+  spec shift = if @covers(record) { record.weight.units * change } else { 0 }
   spec distance = max(shift, -shift)
 
   claim never panics
 
-  // It's rounded up, so that many tiny effects can't vanish.
-  claim if result is some(effect) {
-    distance <= effect.units * weight_scale < distance + weight_scale
+  // It's rounded up, so that many tiny gaps can't vanish.
+  claim if result is some(gap) {
+    distance <= gap.units * weight_scale < distance + weight_scale
   } else {
     distance > Int.max_value() * weight_scale
   }

@@ -32,7 +32,7 @@ proof fn sums_agree(picks: [Pick], listed: [Size], entries: [Entry], total: Tota
     is_listed(entry, picks) == any other in listed { other == position }
   }
 
-  require every entry in entries { effect(total, entry) == entry.effect_on(at).units }
+  require every entry in entries { effect(total, entry) == entry.gap_on(at).units }
   claim unlisted_effect(total, picks, entries) == effect_left(listed, entries, at)
 
   if entries.size > 0 {
