@@ -5,6 +5,7 @@
 // entry or a tally has stored, or the code's own arithmetic, since one slip would then change both.
 
 import ./entries { Entry }
+import ./ranges { Range }
 import ./records { Amount, Magnitude, Record }
 import ./totals { Tolerance, Total }
 
@@ -14,9 +15,12 @@ const units_in_100 = 1_000_000
 
 spec fn distance(n: Int) -> Int { max(n, -n) }
 
+pub spec fn is_in_all(record: Record, groups: [Text]) -> Bool {
+  every group in groups { record.groups.has(group) }
+}
+
 spec fn weighted(total: Total, record: Record, values: Map<Text, Amount>) -> Int {
-  is_covered = every group in total.groups { record.groups.has(group) }
-  if is_covered {
+  if is_in_all(record, total.groups) {
     record.weight.units * (values.get(total.variable) else 0).units
   } else {
     0
@@ -87,4 +91,33 @@ pub spec fn has_room(total: Total, record: Record, is_reviewed: Bool, others: [E
     exact_expected_sum(total, others) + exact_expected(total, record, is_reviewed),
     summed_gaps(total, others) + gap(total, record, is_reviewed),
   )
+}
+
+// A value's change, in the units of a percent, is this divided by `change_divisor`.
+pub spec fn scaled_change(variable: Text, record: Record) -> Int {
+  reported = record.reported.get(variable) else 0
+  expected = record.expected.get(variable) else 0
+  units_in_100 * (reported.units - expected.units)
+}
+
+pub spec fn change_divisor(variable: Text, record: Record) -> Int {
+  distance((record.expected.get(variable) else 0).units)
+}
+
+pub spec fn is_within(range: Range, record: Record) -> Bool {
+  reported = record.reported.get(range.variable) else return false
+  divisor = change_divisor(range.variable, record)
+  if divisor == 0 { return 0 <= reported.units <= range.limit.units }
+  divisor * range.lowest.units
+    <= scaled_change(range.variable, record)
+    <= divisor * range.highest.units
+}
+
+pub spec fn is_range_for(range: Range, variable: Text, record: Record) -> Bool {
+  range.variable == variable and is_in_all(record, range.groups)
+}
+
+pub spec fn is_in_first_range(ranges: [Range], variable: Text, record: Record) -> Bool {
+  ranges.find_where(range => is_range_for(range, variable, record)) is some(first)
+    and is_within(ranges[first], record)
 }

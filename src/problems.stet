@@ -1,4 +1,4 @@
-// Why a survey, a record or a correction was refused.
+// Why a survey, a record, a correction or a list of ranges was refused.
 
 pub type Problem =
   | unknown_variable(Text)
@@ -12,6 +12,8 @@ pub type Problem =
   | breaks_rules(List<Text>)
   // A figure of the total with this name wouldn't fit in an Amount.
   | too_large(Text)
+  // The range at this position in the list has its lowest change above its highest.
+  | reversed_range(Size)
 
 Problem is Shown {
   fn text(self) -> Text {
@@ -25,6 +27,7 @@ Problem is Shown {
       :duplicate_record(id) => "there's already a record with the id \"{id}\""
       :breaks_rules(names) => "a reviewed record can't break a hard rule: {names.join(", ")}"
       :too_large(name) => "the total \"{name}\" is too large for an Amount, so use a larger unit"
+      :reversed_range(at) => "the range at position {at} has its lowest change above its highest"
     }
   }
 }

@@ -3,6 +3,9 @@
 // Amounts are exact, so whether a total fits never depends on the order in which it was added up.
 pub type Amount = Decimal(4)
 
+// A percent is an Amount too.
+pub const hundred_percent = Amount(100).units
+
 // The size of a difference, without its direction.
 pub type Magnitude = Amount where it >= 0
 
@@ -22,6 +25,12 @@ pub data Record {
 pub fn Record.reported_value(self, variable: Str) -> Amount { @reported.get(variable) else 0 }
 
 pub fn Record.expected_value(self, variable: Str) -> Amount { @expected.get(variable) else 0 }
+
+pub fn Record.is_in(self, groups: [Text]) -> Bool {
+  claim result == every group in groups { @groups.has(group) }
+
+  groups.all(group => @groups.has(group))
+}
 
 // A value of none makes its variable blank.
 pub fn Record.with_changes(self, changes: [(Str, Amount?)]) -> Record {

@@ -68,7 +68,7 @@ pub fn Names.check_variable(self, name: Text) {
   if not @variables.has(name) { fail Problem.unknown_variable(name) }
 }
 
-fn Names.check_group(self, name: Text) {
+pub fn Names.check_group(self, name: Text) {
   if not @groups.has(name) { fail Problem.unknown_group(name) }
 }
 
@@ -84,6 +84,10 @@ pub spec fn Survey.is_valid(self) -> Bool {
     and every rule in @rules {
       every variable in rule.condition.variables() { @variables.has(variable) }
     }
+}
+
+pub spec fn Survey.declares(self, variable: Text, groups: [Text]) -> Bool {
+  @variables.has(variable) and every group in groups { @groups.has(group) }
 }
 
 pub spec fn Survey.has_names_in(self, record: Record) -> Bool {

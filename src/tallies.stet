@@ -1,10 +1,8 @@
 // The running figures of one total, which follow each record that's added or corrected.
 
 import ./figures
-import ./records { Amount, Magnitude, Record }
+import ./records { Amount, Magnitude, Record, hundred_percent }
 import ./totals { Tolerance, Total, weight_scale }
-
-const hundred_percent = Amount(100).units
 
 // The smallest weighted sum that's too large for an Amount, even when it's rounded down.
 const weighted_limit = (i128(Int.max_value()) + 1) * weight_scale

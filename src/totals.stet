@@ -25,7 +25,7 @@ pub data Total {
 pub fn Total.covers(self, record: Record) -> Bool {
   claim result == every group in @groups { record.groups.has(group) }
 
-  @groups.all(group => record.groups.has(group))
+  record.is_in(@groups)
 }
 
 // How far the total would move if the record's expected value turned out to be the true one.

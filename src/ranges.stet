@@ -1,0 +1,68 @@
+// Ranges of ordinary change, and which of a record's values are within them.
+
+import ./figures
+import ./problems { Problem }
+import ./records { Amount, Magnitude, Record, hundred_percent }
+import ./surveys { Names, Survey }
+
+// How far one variable ordinarily moves from its expected value.
+pub data Range {
+  variable: Text,
+  // It's for the records that are in all of these groups.
+  groups: List<Text> = [],
+  // Both are in percent of the expected value without its sign, and are part of the range.
+  lowest: Amount,
+  highest: Amount,
+  // Where the expected value is blank or 0, a value from 0 to this amount is ordinary.
+  limit: Magnitude = 0,
+}
+
+fn Range.admits(self, record: Record) -> Bool {
+  claim result == figures.is_within(self, record)
+
+  reported = record.reported.get(@variable) else return false
+  expected = record.expected_value(@variable)
+  if expected == 0 { return 0 <= reported <= @limit }
+
+  // The ends are multiplied out, since a division would have to be rounded.
+  size = i128(expected.units).abs()
+  change = (i128(reported.units) - expected.units) * hundred_percent
+  size * @lowest.units <= change <= size * @highest.units
+}
+
+// Fails if a range uses a name that isn't declared, or has its lowest above its highest.
+pub fn check_ranges(ranges: [Range], names: Names) {
+  claim every survey: Survey {
+    if names.are_of(survey) { succeeds == are_valid(ranges, survey) }
+  }
+
+  for at, range in ranges {
+    names.check_variable(range.variable)
+    for group in range.groups { names.check_group(group) }
+    if range.lowest > range.highest { fail Problem.reversed_range(at) }
+  }
+}
+
+// For each variable that has a range for this record, says whether its value is in the first one.
+pub fn verdicts(ranges: [Range], record: Record) -> Map<Text, Bool> {
+  claim every variable: Text {
+    (result.get(variable) else false) == figures.is_in_first_range(ranges, variable, record)
+  }
+
+  var found = Map<Text, Bool>()
+  for range in ranges {
+    if record.is_in(range.groups) and not found.has(range.variable) {
+      found[range.variable] = range.admits(record)
+    }
+  }
+
+  found
+}
+
+// The claims above are written in these terms.
+
+pub spec fn are_valid(ranges: [Range], survey: Survey) -> Bool {
+  every range in ranges {
+    survey.declares(range.variable, range.groups) and range.lowest <= range.highest
+  }
+}
