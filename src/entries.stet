@@ -3,10 +3,12 @@
 import ./figures
 import ./indexes { Index }
 import ./problems { Problem }
+import ./ranges { Range, verdicts }
 import ./records { Magnitude, Record }
 import ./rules { broken_rules }
 import ./surveys { Names, Survey }
 import ./tallies { Contribution, contribution }
+import ./totals { Total }
 
 // Keyed by a total's position in the survey. It has only the totals that cover the record, which in
 // a detailed table are few of them.
@@ -21,12 +23,16 @@ pub data Entry {
   is_reviewed: Bool,
   broken_rules: List<Text>,
   contributions: Contributions,
+  // The positions of the totals on which it has a gap from an ordinary value. Whether they trust it
+  // isn't stored, since any other record can change their tolerances.
+  ordinary: Set<Size> = Set(),
 }
 
 pub fn assess(
   survey: Survey,
   names: Names,
   index: Index,
+  ranges: [Range],
   take record: Record,
   is_reviewed: Bool,
 ) -> Entry {
@@ -36,7 +42,10 @@ pub fn assess(
       figures.gap(total, old record, is_reviewed) <= Int.max_value()
     })
 
-  claim if succeeds { result.is_assessed_for(survey) }
+  claim if succeeds {
+    result.is_assessed_for(survey) and result.is_judged_by(ranges, survey.totals)
+  }
+
   claim if succeeds {
     identical(result.record, old record) and result.is_reviewed == is_reviewed
   }
@@ -56,7 +65,26 @@ pub fn assess(
   }
 
   broken = broken_rules(survey.rules, record)
-  Entry { record, is_reviewed, broken_rules: broken, contributions }
+  var entry = Entry { record, is_reviewed, broken_rules: broken, contributions }
+  entry.ordinary = entry.ordinary_under(ranges, survey.totals)
+  entry
+}
+
+// Returns what `ordinary` should be, with these ranges.
+pub fn Entry.ordinary_under(self, ranges: [Range], totals: [Total]) -> Set<Size> {
+  proved require every at, _ in @contributions { at < totals.size }
+  claim every at, total in totals { result.has(at) == @has_ordinary_gap(at, total, ranges) }
+
+  var ordinary = Set<Size>()
+  if ranges.is_empty() or @breaks_a_rule() { return ordinary }
+  is_ordinary = verdicts(ranges, @record)
+  for at, contribution in @contributions {
+    if contribution.gap > 0 and (is_ordinary.get(totals[at].variable) else false) {
+      ordinary.add(at)
+    }
+  }
+
+  ordinary
 }
 
 pub fn Entry.breaks_a_rule(self) -> Bool {
@@ -75,4 +103,12 @@ pub spec fn Entry.is_assessed_for(self, survey: Survey) -> Bool {
     and every at, total in survey.totals {
       contribution_to(@contributions, at).is_of(total, @record, @is_reviewed)
     }
+}
+
+pub spec fn Entry.is_judged_by(self, ranges: [Range], totals: [Total]) -> Bool {
+  every at, total in totals { @ordinary.has(at) == @has_ordinary_gap(at, total, ranges) }
+}
+
+spec fn Entry.has_ordinary_gap(self, at: Size, total: Total, ranges: [Range]) -> Bool {
+  @gap_on(at) > 0 and figures.is_ordinary(total, self, ranges)
 }

@@ -1,8 +1,9 @@
 // What each figure of a plan means, for the claims to use. All are in the units of an Amount,
 // unless they're called exact.
 //
-// These read only the survey, the records and which of them were reviewed. They mustn't use what an
-// entry or a tally has stored, or the code's own arithmetic, since one slip would then change both.
+// These read only the survey, the ranges, the records, and which of them were reviewed or break a
+// rule. They mustn't use the figures that an entry or a tally has stored, or the code's own
+// arithmetic, since one slip would then change both.
 
 import ./entries { Entry }
 import ./ranges { Range }
@@ -120,4 +121,8 @@ pub spec fn is_range_for(range: Range, variable: Text, record: Record) -> Bool {
 pub spec fn is_in_first_range(ranges: [Range], variable: Text, record: Record) -> Bool {
   ranges.find_where(range => is_range_for(range, variable, record)) is some(first)
     and is_within(ranges[first], record)
+}
+
+pub spec fn is_ordinary(total: Total, entry: Entry, ranges: [Range]) -> Bool {
+  entry.broken_rules.size == 0 and is_in_first_range(ranges, total.variable, entry.record)
 }

@@ -4,6 +4,7 @@ import ./entries { Contributions, Entry, assess, contribution_to }
 import ./figures
 import ./indexes { Index }
 import ./problems { Problem }
+import ./ranges { Range, are_valid, check_ranges }
 import ./records { Record }
 import ./rules { broken_rules }
 import ./surveys { Names, Survey, check_survey }
@@ -13,6 +14,7 @@ pub type Ledger {
   pub readonly survey: Survey,
   pub readonly names: Names,
   index: Index,
+  pub readonly ranges: List<Range> = [],
   // In the order that they were added.
   pub readonly entries: List<Entry> = [],
   // One for each of the survey's totals.
@@ -26,6 +28,7 @@ pub type Ledger {
   claim every at, entry in @entries { @positions.get(entry.record.id) == at }
   claim every id, at in @positions { at < @entries.size and @entries[at].record.id == id }
   claim every entry in @entries { entry.is_assessed_for(@survey) }
+  claim every entry in @entries { entry.is_judged_by(@ranges, @survey.totals) }
   claim every entry in @entries { not (entry.is_reviewed and entry.breaks_a_rule()) }
   claim every total, tally in @tallies {
     tally.sum.gap.units == @entries.sum(entry => entry.gap_on(total).units)
@@ -59,7 +62,7 @@ pub fn Ledger.add(edit self, take record: Record) {
   claim if succeeds { @has_added(old record, old self) }
 
   if @positions.has(record.id) { fail Problem.duplicate_record(record.id) }
-  entry = assess(@survey, @names, @index, record, is_reviewed: false)
+  entry = assess(@survey, @names, @index, @ranges, record, is_reviewed: false)
   changed = @changed_tallies(Contributions(), entry.contributions)
   store(edit @tallies, changed)
   @positions[entry.record.id] = @entries.size
@@ -73,11 +76,25 @@ pub fn Ledger.settle(edit self, take record: Record) {
   claim if succeeds { @has_settled(old record, old self) }
 
   at = @position_of(record.id)
-  entry = assess(@survey, @names, @index, record, is_reviewed: true)
+  entry = assess(@survey, @names, @index, @ranges, record, is_reviewed: true)
   if entry.breaks_a_rule() { fail Problem.breaks_rules(entry.broken_rules) }
   changed = @changed_tallies(@entries[at].contributions, entry.contributions)
   store(edit @tallies, changed)
   @entries[at] = entry
+}
+
+// Judges every record again. The tallies are of the gaps, so they stay as they are.
+pub fn Ledger.set_ranges(edit self, take ranges: List<Range>) {
+  claim if fails { identical(self, old self) }
+  claim succeeds == are_valid(old ranges, @survey)
+  claim if succeeds { @has_set_ranges(old ranges, old self) }
+
+  check_ranges(ranges, @names)
+  for edit entry in @entries {
+    entry.ordinary = entry.ordinary_under(ranges, @survey.totals)
+  }
+
+  @ranges = ranges
 }
 
 // Returns the tallies that would change, by position. The caller stores them, so that the ledger is
@@ -167,6 +184,7 @@ pub spec fn Ledger.find(self, id: Str) -> Entry? {
 // The record is now the last one, and waits for a review. Nothing else has changed.
 pub spec fn Ledger.has_added(self, record: Record, before: Ledger) -> Bool {
   identical(@survey, before.survey)
+    and @ranges == before.ranges
     and @entries.last() is some(added)
     and identical(@entries, before.entries + [added])
     and identical(added.record, record)
@@ -176,6 +194,7 @@ pub spec fn Ledger.has_added(self, record: Record, before: Ledger) -> Bool {
 // The record has replaced the one with its id, and counts as reviewed. Nothing else has changed.
 pub spec fn Ledger.has_settled(self, record: Record, before: Ledger) -> Bool {
   identical(@survey, before.survey)
+    and @ranges == before.ranges
     and (any entry in before.entries { entry.record.id == record.id })
     and @entries.size == before.entries.size
     and every at, entry in before.entries {
@@ -185,6 +204,20 @@ pub spec fn Ledger.has_settled(self, record: Record, before: Ledger) -> Bool {
         identical(@entries[at], entry)
       }
     }
+}
+
+// These are now the ranges. No record, review or tally has changed.
+pub spec fn Ledger.has_set_ranges(self, ranges: [Range], before: Ledger) -> Bool {
+  identical(@survey, before.survey)
+    and @ranges == ranges
+    and @tallies == before.tallies
+    and are_same_but_for_ranges(@entries, before.entries)
+}
+
+spec fn are_same_but_for_ranges(entries: [Entry], others: [Entry]) -> Bool {
+  entries.size == others.size and every at, other in others {
+    identical(entries[at], Entry { ..other, ordinary: entries[at].ordinary })
+  }
 }
 
 pub spec fn Ledger.can_add(self, record: Record) -> Bool {

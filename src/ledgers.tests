@@ -43,3 +43,33 @@ test "the most extreme weights and values are refused, and don't overflow" {
   expect ledger.settle(record) fails :too_large("all")
   expect ledger.add(Record { ..record, id: "c" }) fails :too_large("all")
 }
+
+fn up_to(highest: Amount) -> Range { Range { variable: "sales", lowest: 0, highest } }
+
+fn Ledger.ordinary_gaps(self) -> List<List<Size>> { @entries.map(entry => entry.ordinary.keys()) }
+
+test "new ranges judge the records that are there, and those that come later" {
+  var ledger = two_shops()
+  ledger.set_ranges([up_to(30)])
+  ledger.add(shop("c", "south", 110))
+  expect ledger.ordinary_gaps() == [[0, 1], [], [0, 2]]
+  ledger.set_ranges([up_to(10)])
+  expect ledger.ordinary_gaps() == [[], [], [0, 2]]
+}
+
+test "neither a reviewed record nor one that breaks a rule has an ordinary gap" {
+  var ledger = two_shops()
+  ledger.set_ranges([up_to(100)])
+  ledger.settle(shop("a", "north", 130))
+  ledger.add(shop("c", "south", -1, expected: -2))
+  expect ledger.ordinary_gaps() == [[], [], []]
+}
+
+test "ranges that are refused, or taken away again, leave no trace" {
+  var ledger = two_shops()
+  expect ledger.set_ranges([up_to(30), up_to(-1)]) fails :reversed_range(1)
+  expect ledger == two_shops()
+  ledger.set_ranges([up_to(30)])
+  ledger.set_ranges([])
+  expect ledger == two_shops()
+}
