@@ -4,19 +4,21 @@ import ./src/entries { Entry }
 import ./src/figures { exact_expected, exact_reported, has_room }
 import ./src/ledgers { Ledger }
 import ./src/plans { Pick, plan }
-import ./src/promises { is_listed, unlisted_effect }
+import ./src/promises { is_listed }
 import ./src/records { Magnitude, Record }
 import ./src/totals { Total }
 
 // Suppose that some records which nobody checks are wrong, and their expected values are the true
-// ones. Whichever they are, a total that the plan didn't name is off by no more than its tolerance.
+// ones. Whichever they are, a total that the plan didn't name is off by no more than its tolerance
+// plus what it trusts.
 pub proof fn no_error_hides(ledger: Ledger, budget: Size, at: Size, wrong_ids: [Text]) {
   require at < ledger.survey.totals.size
 
   spec total = ledger.survey.totals[at]
-  spec limit = figures.tolerance_of(total, ledger.entries) * figures.exact_per_unit
+  spec tolerance = figures.tolerance_of(total, ledger.entries)
 
   claim if plan(ledger, budget) returns made {
+    limit = (tolerance + made.standings[at].trusted.units) * figures.exact_per_unit
     (made.outcome is :out_of_budget(shortfall) and shortfall.totals.has(total.name))
       or -limit <= exact_error(total, made.picks, ledger.entries, wrong_ids) <= limit
   }
@@ -74,7 +76,7 @@ pub proof fn larger_budget_keeps_the_list(ledger: Ledger, smaller: Size, larger:
 }
 
 spec fn exact_error(total: Total, picks: [Pick], entries: [Entry], wrong_ids: [Text]) -> Int {
-  spec limit = unlisted_effect(total, picks, entries) * figures.exact_per_unit
+  spec limit = unlisted_gaps(total, picks, entries) * figures.exact_per_unit
   claim -limit <= result <= limit
 
   entries.sum(entry => {
@@ -83,5 +85,11 @@ spec fn exact_error(total: Total, picks: [Pick], entries: [Entry], wrong_ids: [T
     } else {
       exact_reported(total, entry.record) - exact_expected(total, entry.record, is_reviewed: false)
     }
+  })
+}
+
+spec fn unlisted_gaps(total: Total, picks: [Pick], entries: [Entry]) -> Int {
+  entries.sum(entry => {
+    if is_listed(entry, picks) { 0 } else { figures.gap(total, entry.record, entry.is_reviewed) }
   })
 }

@@ -13,6 +13,7 @@ import ./src/ledgers { Ledger }
 import ./src/plans
 import ./src/problems
 import ./src/promises
+import ./src/ranges
 import ./src/records
 import ./src/rules
 import ./src/surveys
@@ -28,6 +29,7 @@ pub type Total = totals.Total
 pub type Tolerance = totals.Tolerance
 pub type Rule = rules.Rule
 pub type Condition = rules.Condition
+pub type Range = ranges.Range
 
 pub type Plan = plans.Plan
 pub type Pick = plans.Pick
@@ -53,6 +55,7 @@ pub fn Review.new(take survey: Survey, budget: Size) -> Review fails Problem {
   claim if succeeds {
     result.budget == budget
       and identical(result.ledger.survey, old survey)
+      and result.ledger.ranges.is_empty()
       and result.ledger.entries.is_empty()
   }
 
@@ -71,6 +74,18 @@ pub fn Review.add(edit self, take record: Record) fails Problem {
   @ledger.add(record)
 }
 
+// Replaces the ranges of ordinary change, and keeps the records, the reviews and the budget. A
+// value is judged only by the first range for its variable whose groups its record is all in.
+pub fn Review.set_ranges(edit self, take list: List<Range>) fails Problem {
+  claim succeeds == ranges.are_valid(old list, @ledger.survey)
+  claim if fails { identical(self, old self) }
+  claim if succeeds {
+    @ledger.has_set_ranges(old list, old @ledger) and @budget == old @budget
+  }
+
+  @ledger.set_ranges(list)
+}
+
 // Ranks the records as they stand now, and lists as many as are needed or the budget has left.
 pub fn Review.plan(self) -> Plan {
   spec entries = @ledger.entries
@@ -80,11 +95,11 @@ pub fn Review.plan(self) -> Plan {
   claim terminates
   claim promises.keeps_to_budget(result, reviews_left)
   claim promises.asks_for_nothing_twice(result.picks, entries)
-  claim promises.gives_true_reasons(result.picks, survey, entries)
+  claim promises.gives_true_reasons(result.picks, survey, @ledger.ranges, entries)
   claim promises.puts_breakers_first(result.picks, entries)
-  claim promises.stops_when_totals_fit(result.picks, survey, entries)
-  claim promises.shows_current_figures(result, survey.totals, entries)
-  claim promises.names_totals_outside(result, survey.totals, entries)
+  claim promises.stops_when_totals_fit(result.picks, survey, @ledger.ranges, entries)
+  claim promises.shows_current_figures(result, survey.totals, @ledger.ranges, entries)
+  claim promises.names_totals_outside(result, survey.totals, @ledger.ranges, entries)
   claim promises.names_breakers_left(result, entries)
 
   // The laws in proved.stet are about that function, and this carries them over.
@@ -151,15 +166,19 @@ pub fn Review.record(self, id: Str) -> Record fails Problem {
   @ledger.entries[@ledger.position_of(id)].record
 }
 
-// Returns a record's effect on every total that it could move, whether or not it's on the list.
+// Returns a record's effect on every total that it could move, whether or not it's on the list. A
+// gap that a total trusts is no effect.
 pub fn Review.effects(self, id: Str) -> List<Effect> fails Problem {
   claim if @ledger.find(id) is some(entry) {
-    succeeds and promises.are_effects_of(result, entry, @ledger.survey.totals)
+    succeeds
+      and promises.are_effects_of(
+        result, entry, @ledger.survey.totals, @ledger.ranges, @ledger.entries,
+      )
   } else {
     fails
   }
 
-  plans.effects(@ledger.entries[@ledger.position_of(id)], @ledger.survey)
+  plans.effects(@ledger.position_of(id), @ledger)
 }
 
 // A record counts once, however often it's corrected. Corrections are still taken when this is 0,

@@ -73,6 +73,7 @@ pub fn assess(
 // Returns what `ordinary` should be, with these ranges.
 pub fn Entry.ordinary_under(self, ranges: [Range], totals: [Total]) -> Set<Size> {
   proved require every at, _ in @contributions { at < totals.size }
+  claim every at in result { at < totals.size }
   claim every at, total in totals { result.has(at) == @has_ordinary_gap(at, total, ranges) }
 
   var ordinary = Set<Size>()
@@ -96,6 +97,21 @@ pub fn Entry.breaks_a_rule(self) -> Bool {
 
 pub fn Entry.gap_on(self, total: Size) -> Magnitude { @contributions.get(total)?.gap else 0 }
 
+// Takes the entry's gap on that total, which a loop over the contributions needn't look up again.
+pub fn Entry.is_trusted(self, total: Size, gap: Magnitude, tolerance: Magnitude) -> Bool {
+  @ordinary.has(total) and gap <= tolerance
+}
+
+pub fn Entry.trusted_on(self, total: Size, tolerance: Magnitude) -> Magnitude {
+  gap = @gap_on(total)
+  if @is_trusted(total, gap, tolerance) { gap } else { 0 }
+}
+
+pub fn Entry.effect_on(self, total: Size, tolerance: Magnitude) -> Magnitude {
+  gap = @gap_on(total)
+  if @is_trusted(total, gap, tolerance) { 0 } else { gap }
+}
+
 // The entry's broken rules and its contributions are those of its record as it stands now.
 pub spec fn Entry.is_assessed_for(self, survey: Survey) -> Bool {
   @broken_rules == broken_rules(survey.rules, @record)
@@ -106,7 +122,8 @@ pub spec fn Entry.is_assessed_for(self, survey: Survey) -> Bool {
 }
 
 pub spec fn Entry.is_judged_by(self, ranges: [Range], totals: [Total]) -> Bool {
-  every at, total in totals { @ordinary.has(at) == @has_ordinary_gap(at, total, ranges) }
+  (every at in @ordinary { at < totals.size })
+    and every at, total in totals { @ordinary.has(at) == @has_ordinary_gap(at, total, ranges) }
 }
 
 spec fn Entry.has_ordinary_gap(self, at: Size, total: Total, ranges: [Range]) -> Bool {

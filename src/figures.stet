@@ -126,3 +126,21 @@ pub spec fn is_in_first_range(ranges: [Range], variable: Text, record: Record) -
 pub spec fn is_ordinary(total: Total, entry: Entry, ranges: [Range]) -> Bool {
   entry.broken_rules.size == 0 and is_in_first_range(ranges, total.variable, entry.record)
 }
+
+// How much of the entry's gap the total trusts, given all the entries: all of it, or none.
+pub spec fn trusted(total: Total, entry: Entry, ranges: [Range], entries: [Entry]) -> Int {
+  size = gap(total, entry.record, entry.is_reviewed)
+  if is_ordinary(total, entry, ranges) and size <= tolerance_of(total, entries) { size } else { 0 }
+}
+
+pub spec fn effect(total: Total, entry: Entry, ranges: [Range], entries: [Entry]) -> Int {
+  gap(total, entry.record, entry.is_reviewed) - trusted(total, entry, ranges, entries)
+}
+
+pub spec fn summed_trusted(total: Total, ranges: [Range], entries: [Entry]) -> Int {
+  entries.sum(entry => trusted(total, entry, ranges, entries))
+}
+
+pub spec fn summed_effects(total: Total, ranges: [Range], entries: [Entry]) -> Int {
+  entries.sum(entry => effect(total, entry, ranges, entries))
+}

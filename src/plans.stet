@@ -2,15 +2,15 @@
 
 part proofs/plans
 
+import ./balances { Balance, are_balances_of, balances_of }
 import ./entries { Entry }
+import ./figures { effect }
 import ./ledgers { Ledger }
-import ./promises { effect, is_listed, is_worth_a_review, unlisted_effect }
+import ./promises { is_listed, is_worth_a_review, unlisted_effect }
 import ./records { Amount, Magnitude }
 import ./selection {
   effect_left, has_breakers_first, is_called_for, is_choice, remaining_after, select,
 }
-import ./surveys { Survey }
-import ./totals { Total }
 
 pub data Plan {
   // The records to check, most urgent first.
@@ -34,6 +34,9 @@ pub data Standing {
   effect_now: Magnitude,
   // What will be left of that once the picks have been reviewed too.
   effect_after: Magnitude,
+  // The summed gaps that are taken for ordinary change, and so aren't effects. It includes those of
+  // the picks.
+  trusted: Magnitude = 0,
 }
 
 pub type Outcome =
@@ -53,20 +56,21 @@ pub data Shortfall {
 pub fn plan(ledger: Ledger, budget: Size) -> Plan {
   spec entries = ledger.entries
   spec survey = ledger.survey
+  spec ranges = ledger.ranges
   spec balance = budget - entries.count(entry => entry.is_reviewed)
   spec reviews_left = max(balance, 0)
 
   claim promises.keeps_to_budget(result, reviews_left)
   claim promises.asks_for_nothing_twice(result.picks, entries)
-  claim promises.gives_true_reasons(result.picks, survey, entries)
+  claim promises.gives_true_reasons(result.picks, survey, ranges, entries)
   claim promises.puts_breakers_first(result.picks, entries)
-  claim promises.stops_when_totals_fit(result.picks, survey, entries)
-  claim promises.shows_current_figures(result, survey.totals, entries)
-  claim promises.names_totals_outside(result, survey.totals, entries)
+  claim promises.stops_when_totals_fit(result.picks, survey, ranges, entries)
+  claim promises.shows_current_figures(result, survey.totals, ranges, entries)
+  claim promises.names_totals_outside(result, survey.totals, ranges, entries)
   claim promises.names_breakers_left(result, entries)
 
   // The budget only says where the selection is cut.
-  spec selection = select(entries, ledger.tallies)
+  spec selection = select(entries, balances_of(entries, ledger.tallies))
   claim result.picks.size == min(selection.size, reviews_left)
   claim every rank, pick in result.picks { pick.id == entries[selection[rank]].record.id }
   claim if result.outcome is :out_of_budget(shortfall) {
@@ -75,22 +79,24 @@ pub fn plan(ledger: Ledger, budget: Size) -> Plan {
     selection.size <= reviews_left
   }
 
-  // Whatever the other records say, none that's off the list can move a total by more than is
+  // Whatever the other records say, none that's off the list has more effect on a total than is
   // stated.
   claim every entry in entries {
-    is_listed(entry, result.picks)
-      or every total, standing in result.standings { entry.gap_on(total) <= standing.effect_after }
+    is_listed(entry, result.picks) or every total, standing in result.standings {
+      entry.effect_on(total, standing.tolerance) <= standing.effect_after
+    }
   }
 
-  needed = select(ledger.entries, ledger.tallies)
+  balances = balances_of(ledger.entries, ledger.tallies)
+  needed = select(ledger.entries, balances)
   done = ledger.reviews_done()
   listed = needed.first_items(max(budget - done, 0))
-  standings = standings_after(listed, ledger)
-  picks = listed.map(position => pick_of(ledger.entries[position], ledger.survey))
+  standings = standings_after(listed, ledger, balances)
+  picks = listed.map(position => pick_of(position, ledger))
   proof ids_stand_for_positions(picks, listed, ledger)
   proof effects_left_agree(picks, listed, ledger)
-  proof picks_are_needed(picks, listed, ledger)
-  proof breakers_stay_first(picks, needed, ledger)
+  proof picks_are_needed(picks, listed, ledger, balances)
+  proof breakers_stay_first(picks, needed, ledger, balances)
   made = Plan {
     picks,
     outcome: outcome(
@@ -102,40 +108,56 @@ pub fn plan(ledger: Ledger, budget: Size) -> Plan {
     standings,
   }
 
-  proof totals_are_named(made, needed, ledger)
-  proof breakers_are_named(made, needed, ledger)
-  proof shortfall_names_something(made, needed, ledger)
+  proof totals_are_named(made, needed, ledger, balances)
+  proof breakers_are_named(made, needed, ledger, balances)
+  proof shortfall_names_something(made, needed, ledger, balances)
   made
 }
 
-// Lists the totals that the entry could move, in the survey's order.
-pub fn effects(entry: Entry, survey: Survey) -> List<Effect> {
-  proved require entry.is_assessed_for(survey)
-  claim promises.are_effects_of(result, entry, survey.totals)
+// Lists the totals that the entry at this position has an effect on, in the survey's order.
+pub fn effects(position: Size, ledger: Ledger) -> List<Effect> {
+  spec entries = ledger.entries
 
-  totals = survey.totals
+  proved require position < entries.size
+  claim promises.are_effects_of(
+    result,
+    entries[position],
+    ledger.survey.totals,
+    ledger.ranges,
+    entries,
+  )
+
+  entry = ledger.entries[position]
   entry.contributions
-    .map((total, contribution) => Effect { total: totals[total].name, size: contribution.gap })
-    .filter(effect => effect.size > 0)
+    .map((total, _) => Effect {
+      total: ledger.survey.totals[total].name,
+      size: entry.effect_on(total, ledger.tallies[total].tolerance),
+    })
+    .filter(shown => shown.size > 0)
 }
 
-fn pick_of(entry: Entry, survey: Survey) -> Pick {
-  proved require entry.is_assessed_for(survey)
-  claim promises.is_pick_of(result, entry, survey)
+fn pick_of(position: Size, ledger: Ledger) -> Pick {
+  spec entries = ledger.entries
 
-  Pick { id: entry.record.id, broken_rules: entry.broken_rules, effects: effects(entry, survey) }
+  proved require position < entries.size
+  claim promises.is_pick_of(result, entries[position], ledger.survey, ledger.ranges, entries)
+
+  entry = ledger.entries[position]
+  Pick { id: entry.record.id, broken_rules: entry.broken_rules, effects: effects(position, ledger) }
 }
 
-fn standings_after(listed: [Size], ledger: Ledger) -> List<Standing> {
+fn standings_after(listed: [Size], ledger: Ledger, balances: [Balance]) -> List<Standing> {
   proved require is_choice(listed, ledger.entries)
+  proved require are_balances_of(balances, ledger.entries, ledger.tallies)
 
-  remaining = remaining_after(listed, ledger.entries, ledger.tallies)
+  remaining = remaining_after(listed, ledger.entries, balances)
   List.filled_by(ledger.tallies.size, total => Standing {
     total: ledger.survey.totals[total].name,
     estimate: ledger.tallies[total].estimate,
     tolerance: ledger.tallies[total].tolerance,
-    effect_now: ledger.tallies[total].sum.gap,
+    effect_now: balances[total].effect,
     effect_after: remaining[total],
+    trusted: balances[total].trusted,
   })
 }
 

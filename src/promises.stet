@@ -1,11 +1,12 @@
 // What a plan promises, for the claims to use. Like the figures, each promise is judged by the
-// survey and the records as they stand, and not by a tally or by what the plan shows. Only the
-// broken rules are read from an entry, since a caller's own rule may never return. A Ledger claims
-// that those are current.
+// survey, the ranges and the records as they stand, and not by a tally or by what the plan shows.
+// Only the broken rules are read from an entry, since a caller's own rule may never return. A
+// Ledger claims that those are current.
 
 import ./entries { Entry }
-import ./figures
+import ./figures { effect }
 import ./plans { Effect, Pick, Plan }
+import ./ranges { Range }
 import ./surveys { Survey }
 import ./totals { Total }
 
@@ -13,16 +14,16 @@ pub spec fn is_listed(entry: Entry, picks: [Pick]) -> Bool {
   any pick in picks { pick.id == entry.record.id }
 }
 
-pub spec fn effect(total: Total, entry: Entry) -> Int {
-  figures.gap(total, entry.record, entry.is_reviewed)
+pub spec fn unlisted_effect(total: Total, picks: [Pick], ranges: [Range], entries: [Entry]) -> Int {
+  entries.sum(entry => if is_listed(entry, picks) {
+    0
+  } else {
+    effect(total, entry, ranges, entries)
+  })
 }
 
-pub spec fn unlisted_effect(total: Total, picks: [Pick], entries: [Entry]) -> Int {
-  entries.sum(entry => if is_listed(entry, picks) { 0 } else { effect(total, entry) })
-}
-
-pub spec fn is_outside(total: Total, picks: [Pick], entries: [Entry]) -> Bool {
-  unlisted_effect(total, picks, entries) > figures.tolerance_of(total, entries)
+pub spec fn is_outside(total: Total, picks: [Pick], ranges: [Range], entries: [Entry]) -> Bool {
+  unlisted_effect(total, picks, ranges, entries) > figures.tolerance_of(total, entries)
 }
 
 // The budget is never overspent. It's only said to have run out when all of it is used, and there's
@@ -41,29 +42,53 @@ pub spec fn asks_for_nothing_twice(picks: [Pick], entries: [Entry]) -> Bool {
 }
 
 // Each pick is a record, with the rules that it breaks and the effects that it has.
-pub spec fn gives_true_reasons(picks: [Pick], survey: Survey, entries: [Entry]) -> Bool {
+pub spec fn gives_true_reasons(
+  picks: [Pick],
+  survey: Survey,
+  ranges: [Range],
+  entries: [Entry],
+) -> Bool {
   every pick in picks {
-    any entry in entries { is_pick_of(pick, entry, survey) }
+    any entry in entries { is_pick_of(pick, entry, survey, ranges, entries) }
   }
 }
 
-pub spec fn is_pick_of(pick: Pick, entry: Entry, survey: Survey) -> Bool {
+pub spec fn is_pick_of(
+  pick: Pick,
+  entry: Entry,
+  survey: Survey,
+  ranges: [Range],
+  entries: [Entry],
+) -> Bool {
   pick.id == entry.record.id
     and pick.broken_rules == entry.broken_rules
-    and are_effects_of(pick.effects, entry, survey.totals)
+    and are_effects_of(pick.effects, entry, survey.totals, ranges, entries)
 }
 
-pub spec fn are_effects_of(effects: [Effect], entry: Entry, totals: [Total]) -> Bool {
+pub spec fn are_effects_of(
+  effects: [Effect],
+  entry: Entry,
+  totals: [Total],
+  ranges: [Range],
+  entries: [Entry],
+) -> Bool {
   (every shown in effects {
-    shown.size > 0 and any total in totals { is_effect_on(shown, total, entry) }
+    shown.size > 0 and any total in totals { is_effect_on(shown, total, entry, ranges, entries) }
   })
     and every total in totals {
-      effect(total, entry) == 0 or any shown in effects { is_effect_on(shown, total, entry) }
+      effect(total, entry, ranges, entries) == 0
+        or any shown in effects { is_effect_on(shown, total, entry, ranges, entries) }
     }
 }
 
-pub spec fn is_effect_on(shown: Effect, total: Total, entry: Entry) -> Bool {
-  shown.total == total.name and shown.size.units == effect(total, entry)
+pub spec fn is_effect_on(
+  shown: Effect,
+  total: Total,
+  entry: Entry,
+  ranges: [Range],
+  entries: [Entry],
+) -> Bool {
+  shown.total == total.name and shown.size.units == effect(total, entry, ranges, entries)
 }
 
 // Every record that breaks a rule is ahead of any pick that doesn't.
@@ -76,10 +101,17 @@ pub spec fn puts_breakers_first(picks: [Pick], entries: [Entry]) -> Bool {
 }
 
 // A record that breaks no rule is listed only for a total that the picks before it leave outside.
-pub spec fn stops_when_totals_fit(picks: [Pick], survey: Survey, entries: [Entry]) -> Bool {
+pub spec fn stops_when_totals_fit(
+  picks: [Pick],
+  survey: Survey,
+  ranges: [Range],
+  entries: [Entry],
+) -> Bool {
   every rank, pick in picks {
     every entry in entries {
-      if entry.record.id == pick.id { is_worth_a_review(entry, picks[..rank], survey, entries) }
+      if entry.record.id == pick.id {
+        is_worth_a_review(entry, picks[..rank], survey, ranges, entries)
+      }
     }
   }
 }
@@ -88,33 +120,45 @@ pub spec fn is_worth_a_review(
   entry: Entry,
   earlier: [Pick],
   survey: Survey,
+  ranges: [Range],
   entries: [Entry],
 ) -> Bool {
   entry.breaks_a_rule() or any total in survey.totals {
-    effect(total, entry) > 0 and is_outside(total, earlier, entries)
+    effect(total, entry, ranges, entries) > 0 and is_outside(total, earlier, ranges, entries)
   }
 }
 
-pub spec fn shows_current_figures(plan: Plan, totals: [Total], entries: [Entry]) -> Bool {
+pub spec fn shows_current_figures(
+  plan: Plan,
+  totals: [Total],
+  ranges: [Range],
+  entries: [Entry],
+) -> Bool {
   plan.standings.size == totals.size and every at, total in totals {
     standing = plan.standings[at]
     standing.total == total.name
       and figures.is_estimate_of(standing.estimate, figures.exact_reported_sum(total, entries))
       and standing.tolerance.units == figures.tolerance_of(total, entries)
-      and standing.effect_now.units == figures.summed_gaps(total, entries)
-      and standing.effect_after.units == unlisted_effect(total, plan.picks, entries)
+      and standing.effect_now.units == figures.summed_effects(total, ranges, entries)
+      and standing.trusted.units == figures.summed_trusted(total, ranges, entries)
+      and standing.effect_after.units == unlisted_effect(total, plan.picks, ranges, entries)
   }
 }
 
 // Every total that the picks leave outside its tolerance is named, and no other is.
-pub spec fn names_totals_outside(plan: Plan, totals: [Total], entries: [Entry]) -> Bool {
+pub spec fn names_totals_outside(
+  plan: Plan,
+  totals: [Total],
+  ranges: [Range],
+  entries: [Entry],
+) -> Bool {
   named: [Text] = if plan.outcome is :out_of_budget(shortfall) { shortfall.totals } else { [] }
   (every total in totals {
-    named.has(total.name) or not is_outside(total, plan.picks, entries)
+    named.has(total.name) or not is_outside(total, plan.picks, ranges, entries)
   })
     and every name in named {
       any total in totals {
-        total.name == name and is_outside(total, plan.picks, entries)
+        total.name == name and is_outside(total, plan.picks, ranges, entries)
       }
     }
 }

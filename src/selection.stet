@@ -3,33 +3,33 @@
 // Finding the very fewest records that bring overlapping totals within tolerance is NP-hard, so
 // this is greedy: it takes the record that matters most to the totals that are still outside.
 
+import ./balances { Balance }
 import ./entries { Entry }
-import ./records { Amount }
+import ./records { Amount, Magnitude }
 import ./scores { Score, Term }
-import ./tallies { Tally }
 
 type Candidate { position: Size, score: Score }
 
 // Returns the positions of all the entries that need a review, most urgent first. A budget only
 // cuts this list short, so a larger one never drops a record that a smaller one had.
-pub fn select(entries: [Entry], tallies: [Tally]) -> List<Size> {
-  proved require are_in_step(entries, tallies)
+pub fn select(entries: [Entry], balances: [Balance]) -> List<Size> {
+  proved require are_in_step(entries, balances)
   claim is_choice(result, entries)
   claim every position, entry in entries {
     if entry.breaks_a_rule() { result.has(position) }
   }
 
   claim has_breakers_first(result, entries)
-  claim every total, tally in tallies {
-    effect_left(result, entries, total) <= tally.tolerance.units
+  claim every total, balance in balances {
+    effect_left(result, entries, total, balance.tolerance) <= balance.tolerance.units
   }
 
   claim every rank in 0..result.size {
-    is_called_for(entries[result[rank]], result[..rank], entries, tallies)
+    is_called_for(entries[result[rank]], result[..rank], entries, balances)
   }
 
-  var chosen = rule_breakers(entries, tallies)
-  var remaining = remaining_after(chosen, entries, tallies)
+  var chosen = rule_breakers(entries, balances)
+  var remaining = remaining_after(chosen, entries, balances)
   var queue = Heap<Candidate>()
   for position, entry in entries {
     invariant every other in 0..entries.size {
@@ -39,11 +39,11 @@ pub fn select(entries: [Entry], tallies: [Tally]) -> List<Size> {
 
     // The prover can do without this, but only by a long search, which each importer would repeat.
     invariant every candidate in queue.items() {
-      is_scored_for(candidate, entries, tallies, remaining)
+      is_scored_for(candidate, entries, balances, remaining)
     }
 
     if entry.breaks_a_rule() { continue }
-    urgency = score(entry, tallies, total => is_outside(total, tallies, remaining))
+    urgency = score(entry, balances, total => is_outside(total, balances, remaining))
     queue.push(Candidate { position, score: urgency }, ranks_above)
   }
 
@@ -53,7 +53,7 @@ pub fn select(entries: [Entry], tallies: [Tally]) -> List<Size> {
 
     // Deducting the chosen entries gives the same as adding up all the others.
     invariant every total, effect in remaining {
-      effect.units == effect_left(chosen, entries, total)
+      effect.units == effect_left(chosen, entries, total, balances[total].tolerance)
     }
 
     // Each entry that could still help is queued just once. So when the queue is empty, a total
@@ -65,21 +65,21 @@ pub fn select(entries: [Entry], tallies: [Tally]) -> List<Size> {
     invariant every position, entry in entries {
       chosen.has(position)
         or times_queued(queue.items(), position) > 0
-        or not could_help(entry, tallies, remaining)
+        or not could_help(entry, balances, remaining)
     }
 
     invariant every candidate in queue.items() {
-      is_scored_for(candidate, entries, tallies, remaining)
+      is_scored_for(candidate, entries, balances, remaining)
     }
 
     // A score only changes by losing terms, as totals come to fit. So if the best one in the queue
     // has lost none, it really is the best, and the others needn't be worked out again.
     var best = take first
-    prove is_scored_for(best, entries, tallies, remaining)
-    has_fallen = best.score.narrow(total => is_outside(total, tallies, remaining))
-    prove is_scored_for(best, entries, tallies, remaining)
+    prove is_scored_for(best, entries, balances, remaining)
+    has_fallen = best.score.narrow(total => is_outside(total, balances, remaining))
+    prove is_scored_for(best, entries, balances, remaining)
     prove if best.score.terms.is_empty() {
-      not could_help(entries[best.position], tallies, remaining)
+      not could_help(entries[best.position], balances, remaining)
     }
 
     if best.score.terms.is_empty() { continue }
@@ -87,11 +87,12 @@ pub fn select(entries: [Entry], tallies: [Tally]) -> List<Size> {
       queue.push(best, ranks_above)
     } else {
       spec helped = best.score.terms[0].total
-      prove entries[best.position].gap_on(helped) > 0
-        and effect_left(chosen, entries, helped) > tallies[helped].tolerance.units
+      spec tolerance = balances[helped].tolerance
+      prove entries[best.position].effect_on(helped, tolerance) > 0
+        and effect_left(chosen, entries, helped, tolerance) > tolerance.units
       proof choosing_deducts(chosen, entries, best.position)
       chosen.push(best.position)
-      deduct(edit remaining, entries[best.position])
+      deduct(edit remaining, entries[best.position], balances)
     }
   }
 
@@ -99,44 +100,51 @@ pub fn select(entries: [Entry], tallies: [Tally]) -> List<Size> {
 }
 
 // Returns the effect that would be left on each total once the chosen entries had been reviewed.
-pub fn remaining_after(chosen: [Size], entries: [Entry], tallies: [Tally]) -> List<Amount> {
-  proved require are_in_step(entries, tallies), is_choice(chosen, entries)
-  claim result.size == tallies.size
-  claim every total, effect in result { effect.units == effect_left(chosen, entries, total) }
+pub fn remaining_after(chosen: [Size], entries: [Entry], balances: [Balance]) -> List<Amount> {
+  proved require are_in_step(entries, balances), is_choice(chosen, entries)
+  claim result.size == balances.size
+  claim every total, effect in result {
+    effect.units == effect_left(chosen, entries, total, balances[total].tolerance)
+  }
 
-  var remaining: List<Amount> = tallies.map(tally => tally.sum.gap)
+  var remaining: List<Amount> = balances.map(balance => balance.effect)
   for rank, position in chosen {
     invariant every total, effect in remaining {
-      effect.units == effect_left(chosen[..rank], entries, total)
+      effect.units == effect_left(chosen[..rank], entries, total, balances[total].tolerance)
     }
 
     proof choosing_deducts(chosen[..rank], entries, position)
-    deduct(edit remaining, entries[position])
+    deduct(edit remaining, entries[position], balances)
   }
 
   remaining
 }
 
-fn deduct(edit remaining: List<Amount>, entry: Entry) {
+fn deduct(edit remaining: List<Amount>, entry: Entry, balances: [Balance]) {
+  proved require remaining.size == balances.size
   proved require every total, _ in entry.contributions {
     total < remaining.size and remaining[total] >= 0
   }
 
   claim remaining.size == old remaining.size
-  claim every total, effect in remaining { effect == (old remaining)[total] - entry.gap_on(total) }
+  claim every total, effect in remaining {
+    effect == (old remaining)[total] - entry.effect_on(total, balances[total].tolerance)
+  }
 
   for total, contribution in entry.contributions {
     invariant every at, before in old remaining {
-      remaining[at] == if _rest.has(at) { before } else { before - entry.gap_on(at) }
+      remaining[at]
+        == if _rest.has(at) { before } else { before - entry.effect_on(at, balances[at].tolerance) }
     }
 
+    if entry.is_trusted(total, contribution.gap, balances[total].tolerance) { continue }
     remaining[total] -= contribution.gap
   }
 }
 
 // These need a review even if every total fits, so they're ranked by their effects on all totals.
-fn rule_breakers(entries: [Entry], tallies: [Tally]) -> List<Size> {
-  proved require are_in_step(entries, tallies)
+fn rule_breakers(entries: [Entry], balances: [Balance]) -> List<Size> {
+  proved require are_in_step(entries, balances)
   claim is_choice(result, entries)
   claim every position, entry in entries { result.has(position) == entry.breaks_a_rule() }
 
@@ -154,28 +162,28 @@ fn rule_breakers(entries: [Entry], tallies: [Tally]) -> List<Size> {
     }
 
     if not entry.breaks_a_rule() { continue }
-    breakers.push(Candidate { position, score: score(entry, tallies, _ => true) })
+    breakers.push(Candidate { position, score: score(entry, balances, _ => true) })
   }
 
   breakers.sort_with(ranks_above)
   breakers.map(breaker => breaker.position)
 }
 
-fn is_outside(total: Size, tallies: [Tally], remaining: [Amount]) -> Bool {
-  if total >= tallies.size or total >= remaining.size {
+fn is_outside(total: Size, balances: [Balance], remaining: [Amount]) -> Bool {
+  if total >= balances.size or total >= remaining.size {
     panic("a score has only the survey's totals")
   }
 
-  remaining[total] > tallies[total].tolerance
+  remaining[total] > balances[total].tolerance
 }
 
 // Has a term for each total that counts, and that the entry has an effect on.
-fn score(entry: Entry, tallies: [Tally], counts: pure fn(Size) -> Bool) -> Score {
-  proved require every total, _ in entry.contributions { total < tallies.size }
-  claim every term in result.terms { term.total < tallies.size and entry.gap_on(term.total) > 0 }
+fn score(entry: Entry, balances: [Balance], counts: pure fn(Size) -> Bool) -> Score {
+  proved require every total, _ in entry.contributions { total < balances.size }
+  claim every term in result.terms { has_effect(entry, term.total, balances) }
 
-  claim every total, contribution in entry.contributions {
-    if contribution.gap > 0 and counts(total) {
+  claim every total, _ in entry.contributions {
+    if has_effect(entry, total, balances) and counts(total) {
       any term in result.terms { term.total == total }
     }
   }
@@ -184,9 +192,10 @@ fn score(entry: Entry, tallies: [Tally], counts: pure fn(Size) -> Bool) -> Score
   terms.reserve(entry.contributions.size)
   for total, contribution in entry.contributions {
     if contribution.gap == 0 or not counts(total) { continue }
+    if entry.is_trusted(total, contribution.gap, balances[total].tolerance) { continue }
 
     // A tolerance of 0 is taken as the smallest Amount, so that larger effects still rank higher.
-    tolerance = max(tallies[total].tolerance.units, 1)
+    tolerance = max(balances[total].tolerance.units, 1)
     terms.push(Term { total, effect: contribution.gap.units, tolerance })
   }
 
@@ -201,21 +210,29 @@ fn ranks_above(a: Candidate, b: Candidate) -> Bool {
 // The claims above are written in these terms.
 
 // The summed effects, on one total, of the entries that aren't chosen.
-pub spec fn effect_left(chosen: [Size], entries: [Entry], total: Size) -> Int {
+pub spec fn effect_left(
+  chosen: [Size],
+  entries: [Entry],
+  total: Size,
+  tolerance: Magnitude,
+) -> Int {
   claim result >= 0
-  claim if chosen.size == 0 { result == entries.sum(entry => entry.gap_on(total).units) }
+  claim if chosen.size == 0 {
+    result == entries.sum(entry => entry.effect_on(total, tolerance).units)
+  }
+
   claim every position, entry in entries {
-    is_chosen(position, chosen) or entry.gap_on(total).units <= result
+    is_chosen(position, chosen) or entry.effect_on(total, tolerance).units <= result
   }
 
   claim result == 0 or any position, entry in entries {
-    not is_chosen(position, chosen) and entry.gap_on(total) > 0
+    not is_chosen(position, chosen) and entry.effect_on(total, tolerance) > 0
   }
 
   last = entries.last() else return 0
   earlier = entries[..entries.size - 1]
-  effect_left(chosen, earlier, total)
-    + if is_chosen(earlier.size, chosen) { 0 } else { last.gap_on(total).units }
+  effect_left(chosen, earlier, total, tolerance)
+    + if is_chosen(earlier.size, chosen) { 0 } else { last.effect_on(total, tolerance).units }
 }
 
 // This stands in for `has`, which can't take a position in a proof's list, since that has no limit.
@@ -223,12 +240,12 @@ spec fn is_chosen(position: Int, chosen: [Size]) -> Bool {
   any other in chosen { other == position }
 }
 
-pub spec fn are_in_step(entries: [Entry], tallies: [Tally]) -> Bool {
+pub spec fn are_in_step(entries: [Entry], balances: [Balance]) -> Bool {
   (every entry in entries {
-    every total, _ in entry.contributions { total < tallies.size }
+    every total, _ in entry.contributions { total < balances.size }
   })
-    and every total, tally in tallies {
-      tally.sum.gap.units == entries.sum(entry => entry.gap_on(total).units)
+    and every total, balance in balances {
+      balance.effect.units == entries.sum(entry => entry.effect_on(total, balance.tolerance).units)
     }
 }
 
@@ -253,19 +270,23 @@ pub spec fn is_called_for(
   entry: Entry,
   earlier: [Size],
   entries: [Entry],
-  tallies: [Tally],
+  balances: [Balance],
 ) -> Bool {
-  entry.breaks_a_rule() or any total, tally in tallies {
-    entry.gap_on(total) > 0 and effect_left(earlier, entries, total) > tally.tolerance.units
+  entry.breaks_a_rule() or any total, balance in balances {
+    entry.effect_on(total, balance.tolerance) > 0
+      and effect_left(earlier, entries, total, balance.tolerance) > balance.tolerance.units
   }
 }
 
-spec fn could_help(entry: Entry, tallies: [Tally], remaining: [Amount]) -> Bool {
-  any total, contribution in entry.contributions {
+spec fn has_effect(entry: Entry, total: Size, balances: [Balance]) -> Bool {
+  total < balances.size and entry.effect_on(total, balances[total].tolerance) > 0
+}
+
+spec fn could_help(entry: Entry, balances: [Balance], remaining: [Amount]) -> Bool {
+  any total, _ in entry.contributions {
     total < remaining.size
-      and total < tallies.size
-      and contribution.gap > 0
-      and remaining[total] > tallies[total].tolerance
+      and has_effect(entry, total, balances)
+      and remaining[total] > balances[total].tolerance
   }
 }
 
@@ -274,17 +295,15 @@ spec fn could_help(entry: Entry, tallies: [Tally], remaining: [Amount]) -> Bool 
 spec fn is_scored_for(
   candidate: Candidate,
   entries: [Entry],
-  tallies: [Tally],
+  balances: [Balance],
   remaining: [Amount],
 ) -> Bool {
   entry = entries.get(candidate.position) else return false
   terms = candidate.score.terms
-  remaining.size == tallies.size
-    and (every term in terms { term.total < tallies.size and entry.gap_on(term.total) > 0 })
-    and every total, contribution in entry.contributions {
-      if total < tallies.size
-          and contribution.gap > 0
-          and remaining[total] > tallies[total].tolerance {
+  remaining.size == balances.size
+    and (every term in terms { has_effect(entry, term.total, balances) })
+    and every total, _ in entry.contributions {
+      if has_effect(entry, total, balances) and remaining[total] > balances[total].tolerance {
         any term in terms { term.total == total }
       }
     }
@@ -297,9 +316,15 @@ spec fn times_queued(queue: [Candidate], position: Int) -> Int {
 proof fn choosing_deducts(chosen: [Size], entries: [Entry], position: Size) {
   require entries.size <= Size.max_items(), not chosen.has(position)
   claim every total: Size {
-    effect_left(chosen + [position], entries, total)
-      == effect_left(chosen, entries, total)
-        - if position < entries.size { entries[position].gap_on(total).units } else { 0 }
+    every tolerance: Magnitude {
+      effect_left(chosen + [position], entries, total, tolerance)
+        == effect_left(chosen, entries, total, tolerance)
+          - if position < entries.size {
+            entries[position].effect_on(total, tolerance).units
+          } else {
+            0
+          }
+    }
   }
 
   if entries.size > 0 {

@@ -1,3 +1,4 @@
+import ./balances { balances_of }
 import ./ledgers { Ledger }
 import ./records { Magnitude, Record }
 import ./rules { Rule }
@@ -9,7 +10,8 @@ import ./totals { Total }
 fn selected(survey: Survey, records: [Record]) -> Text {
   var ledger = Ledger(survey)
   for record in records { ledger.add(record) }
-  select(ledger.entries, ledger.tallies).map(position => records[position].id).join("")
+  balances = balances_of(ledger.entries, ledger.tallies)
+  select(ledger.entries, balances).map(position => records[position].id).join("")
 }
 
 test "the largest effects are taken until the rest fit, and no further" {

@@ -21,69 +21,99 @@ proof fn ids_stand_for_positions(picks: [Pick], listed: [Size], ledger: Ledger) 
 proof fn effects_left_agree(picks: [Pick], listed: [Size], ledger: Ledger) {
   require are_picks_at(picks, listed, ledger)
   claim every at, total in ledger.survey.totals {
-    unlisted_effect(total, picks, ledger.entries) == effect_left(listed, ledger.entries, at)
+    unlisted_effect(total, picks, ledger.ranges, ledger.entries)
+      == effect_left(listed, ledger.entries, at, ledger.tallies[at].tolerance)
   } by {
-    sums_agree(picks, listed, ledger.entries, total, at)
+    sums_agree(
+      picks,
+      listed,
+      ledger.entries,
+      entry => effect(total, entry, ledger.ranges, ledger.entries),
+      at,
+      ledger.tallies[at].tolerance,
+    )
   }
 }
 
-proof fn sums_agree(picks: [Pick], listed: [Size], entries: [Entry], total: Total, at: Size) {
+proof fn sums_agree(
+  picks: [Pick],
+  listed: [Size],
+  entries: [Entry],
+  effect_of: fn(Entry) -> Int,
+  at: Size,
+  tolerance: Magnitude,
+) {
   require every position, entry in entries {
     is_listed(entry, picks) == any other in listed { other == position }
   }
 
-  require every entry in entries { effect(total, entry) == entry.gap_on(at).units }
-  claim unlisted_effect(total, picks, entries) == effect_left(listed, entries, at)
+  require every entry in entries { effect_of(entry) == entry.effect_on(at, tolerance).units }
+  claim entries.sum(entry => if is_listed(entry, picks) { 0 } else { effect_of(entry) })
+    == effect_left(listed, entries, at, tolerance)
 
   if entries.size > 0 {
-    sums_agree(picks, listed, entries[..entries.size - 1], total, at)
+    sums_agree(picks, listed, entries[..entries.size - 1], effect_of, at, tolerance)
   }
 }
 
-proof fn pick_is_worth_a_review(picks: [Pick], listed: [Size], ledger: Ledger, rank: Int) {
+proof fn pick_is_worth_a_review(
+  picks: [Pick],
+  listed: [Size],
+  ledger: Ledger,
+  balances: [Balance],
+  rank: Int,
+) {
   spec entries = ledger.entries
 
   require are_picks_at(picks, listed, ledger), 0 <= rank < listed.size
-  require is_called_for(entries[listed[rank]], listed[..rank], entries, ledger.tallies)
+  require are_balances_of(balances, entries, ledger.tallies)
+  require is_called_for(entries[listed[rank]], listed[..rank], entries, balances)
 
-  claim is_worth_a_review(entries[listed[rank]], picks[..rank], ledger.survey, entries)
+  claim is_worth_a_review(
+    entries[listed[rank]],
+    picks[..rank],
+    ledger.survey,
+    ledger.ranges,
+    entries,
+  )
   claim not entries[listed[rank]].is_reviewed
 
   effects_left_agree(picks[..rank], listed[..rank], ledger)
 }
 
-proof fn picks_are_needed(picks: [Pick], listed: [Size], ledger: Ledger) {
+proof fn picks_are_needed(picks: [Pick], listed: [Size], ledger: Ledger, balances: [Balance]) {
   spec entries = ledger.entries
 
-  require are_picks_at(picks, listed, ledger)
+  require are_picks_at(picks, listed, ledger), are_balances_of(balances, entries, ledger.tallies)
   require every rank, position in listed {
-    is_called_for(entries[position], listed[..rank], entries, ledger.tallies)
+    is_called_for(entries[position], listed[..rank], entries, balances)
   }
 
-  claim promises.stops_when_totals_fit(picks, ledger.survey, entries)
+  claim promises.stops_when_totals_fit(picks, ledger.survey, ledger.ranges, entries)
   claim promises.asks_for_nothing_twice(picks, entries)
 
   prove every rank, position in listed {
-    is_worth_a_review(entries[position], picks[..rank], ledger.survey, entries)
+    is_worth_a_review(entries[position], picks[..rank], ledger.survey, ledger.ranges, entries)
       and not entries[position].is_reviewed
   } by {
-    pick_is_worth_a_review(picks, listed, ledger, rank)
+    pick_is_worth_a_review(picks, listed, ledger, balances, rank)
   }
 }
 
 // What `select` claims of its result.
-spec fn is_selection(needed: [Size], ledger: Ledger) -> Bool {
+spec fn is_selection(needed: [Size], ledger: Ledger, balances: [Balance]) -> Bool {
   entries = ledger.entries
-  is_choice(needed, entries)
+  are_balances_of(balances, entries, ledger.tallies)
+    and is_choice(needed, entries)
     and has_breakers_first(needed, entries)
     and (every position, entry in entries {
       if entry.breaks_a_rule() { needed.has(position) }
     })
-    and (every at, tally in ledger.tallies {
-      effect_left(needed, entries, at) <= tally.tolerance.units
+    and (every at, balance in balances {
+      effect_left(needed, entries, at, balance.tolerance) <= balance.tolerance.units
     })
     and every rank in 0..needed.size {
-      is_called_for(entries[needed[rank]], needed[..rank], entries, ledger.tallies)
+      is_called_for(entries[needed[rank]], needed[..rank], entries, balances)
     }
 }
 
@@ -91,8 +121,8 @@ spec fn is_start_of(picks: [Pick], needed: [Size], ledger: Ledger) -> Bool {
   picks.size <= needed.size and are_picks_at(picks, needed[..picks.size], ledger)
 }
 
-proof fn breakers_stay_first(picks: [Pick], needed: [Size], ledger: Ledger) {
-  require is_selection(needed, ledger), is_start_of(picks, needed, ledger)
+proof fn breakers_stay_first(picks: [Pick], needed: [Size], ledger: Ledger, balances: [Balance]) {
+  require is_selection(needed, ledger, balances), is_start_of(picks, needed, ledger)
   claim promises.puts_breakers_first(picks, ledger.entries)
 }
 
@@ -107,15 +137,15 @@ spec fn are_names_outside(names: [Text], standings: [Standing]) -> Bool {
     }
 }
 
-proof fn totals_are_named(plan: Plan, needed: [Size], ledger: Ledger) {
-  require is_selection(needed, ledger), is_start_of(plan.picks, needed, ledger)
-  require promises.shows_current_figures(plan, ledger.survey.totals, ledger.entries)
+proof fn totals_are_named(plan: Plan, needed: [Size], ledger: Ledger, balances: [Balance]) {
+  require is_selection(needed, ledger, balances), is_start_of(plan.picks, needed, ledger)
+  require promises.shows_current_figures(plan, ledger.survey.totals, ledger.ranges, ledger.entries)
   require match plan.outcome {
     :enough => plan.picks.size == needed.size
     :out_of_budget(shortfall) => are_names_outside(shortfall.totals, plan.standings)
   }
 
-  claim promises.names_totals_outside(plan, ledger.survey.totals, ledger.entries)
+  claim promises.names_totals_outside(plan, ledger.survey.totals, ledger.ranges, ledger.entries)
 
   if plan.outcome is :enough { effects_left_agree(plan.picks, needed, ledger) }
 }
@@ -130,10 +160,10 @@ spec fn are_breakers_among(ids: [Text], left_over: [Size], entries: [Entry]) -> 
     }
 }
 
-proof fn breakers_are_named(plan: Plan, needed: [Size], ledger: Ledger) {
+proof fn breakers_are_named(plan: Plan, needed: [Size], ledger: Ledger, balances: [Balance]) {
   spec cut = plan.picks.size
 
-  require is_selection(needed, ledger), is_start_of(plan.picks, needed, ledger)
+  require is_selection(needed, ledger, balances), is_start_of(plan.picks, needed, ledger)
   require match plan.outcome {
     :enough => cut == needed.size
     :out_of_budget(shortfall) =>
@@ -144,11 +174,16 @@ proof fn breakers_are_named(plan: Plan, needed: [Size], ledger: Ledger) {
 }
 
 // The first record that didn't fit was selected for a reason, and the shortfall names that reason.
-proof fn shortfall_names_something(plan: Plan, needed: [Size], ledger: Ledger) {
+proof fn shortfall_names_something(
+  plan: Plan,
+  needed: [Size],
+  ledger: Ledger,
+  balances: [Balance],
+) {
   spec cut = plan.picks.size
 
-  require is_selection(needed, ledger), is_start_of(plan.picks, needed, ledger)
-  require promises.names_totals_outside(plan, ledger.survey.totals, ledger.entries)
+  require is_selection(needed, ledger, balances), is_start_of(plan.picks, needed, ledger)
+  require promises.names_totals_outside(plan, ledger.survey.totals, ledger.ranges, ledger.entries)
   require promises.names_breakers_left(plan, ledger.entries)
 
   claim if cut < needed.size and plan.outcome is :out_of_budget(shortfall) {

@@ -1,0 +1,147 @@
+// Ranges of ordinary change, as a caller sees them.
+
+import triage { Amount, Effect, Magnitude, Range, Record, Review, Rule, Survey, Tolerance, Total }
+
+fn business(id: Str, sales: Amount?, expected: Amount?, take groups: List<Text> = []) -> Record {
+  var record = Record { id, groups, reported: Map(), expected: Map() }
+  if sales is some(value) { record.reported["sales"] = value }
+  if expected is some(value) { record.expected["sales"] = value }
+  record
+}
+
+fn one_total(tolerance: Tolerance) -> Survey {
+  Survey {
+    variables: ["sales", "staff"],
+    groups: ["farms"],
+    totals: [Total { name: "all", variable: "sales", tolerance }],
+    rules: [Rule { name: "staff can't be negative", condition: :at_least("staff", 0) }],
+  }
+}
+
+fn sales(lowest: Amount, highest: Amount) -> Range { Range { variable: "sales", lowest, highest } }
+
+// Each total's effect now, and what it trusts.
+fn Review.split(self) -> List<(Magnitude, Magnitude)> {
+  @plan().standings.map(standing => (standing.effect_now, standing.trusted))
+}
+
+fn Review.needs_just(self, ids: [Text]) -> Bool {
+  plan = @plan()
+  plan.picks.map(pick => pick.id) == ids and plan.outcome == :enough
+}
+
+test "a gap within a range is trusted, until the range is taken away" {
+  var review = Review(one_total(:absolute(25)), budget: 5)
+  review.add(business("a", 120, expected: 100))
+  review.add(business("b", 90, expected: 100))
+  review.add(business("c", 120.0001, expected: 100))
+  review.add(business("d", 70, expected: 100))
+  first = review.plan()
+  expect review.split() == [(80.0001, 0)] and review.needs_just(["d", "c", "a"])
+
+  review.set_ranges([sales(-10, 20)])
+  expect review.split() == [(50.0001, 30)] and review.needs_just(["d"])
+  expect review.plan().standings[0].effect_after == 20.0001
+
+  review.set_ranges([])
+  expect review.plan() == first
+}
+
+test "a dominant business is checked, until its total has grown enough to trust it" {
+  totals: List<Total> = [
+    Total { name: "all", variable: "sales", tolerance: :percent(2) },
+    Total { name: "steel", variable: "sales", groups: ["steel"], tolerance: :percent(2) },
+  ]
+  var review = Review(Survey { variables: ["sales"], groups: ["steel"], totals }, budget: 5)
+  review.set_ranges([sales(-25, 25)])
+  review.add(business("works", 1200, expected: 1000, groups: ["steel"]))
+  review.add(business("bank", 99_000, expected: 99_000))
+  expect review.split() == [(0, 200), (200, 0)] and review.needs_just(["works"])
+  expect review.plan().picks[0].effects == [Effect { total: "steel", size: 200 }]
+
+  review.add(business("foundry", 9000, expected: 9000, groups: ["steel"]))
+  expect review.plan().standings[1].tolerance == 200
+  expect review.split() == [(0, 200), (0, 200)] and review.needs_just([])
+  expect review.effects("works") == []
+}
+
+test "a review that shrinks a tolerance turns a trusted gap back into an effect" {
+  var review = Review(one_total(:percent(2)), budget: 5)
+  review.set_ranges([sales(-25, 25)])
+  review.add(business("works", 1200, expected: 1000))
+  review.add(business("bank", 0, expected: 99_000))
+  expect review.split() == [(99_000, 200)] and review.needs_just(["bank"])
+
+  review.confirm("bank")
+  expect review.split() == [(200, 0)] and review.needs_just(["works"])
+}
+
+test "newcomers go by the limit, losses by their size, and a blank is never ordinary" {
+  var review = Review(one_total(:absolute(50)), budget: 5)
+  review.set_ranges([Range { ..sales(-100, 50), limit: 40 }])
+  review.add(business("a", 40, expected: none))
+  review.add(business("b", 41, expected: 0))
+  review.add(business("c", -1, expected: none))
+  review.add(business("d", none, expected: 30))
+  review.add(business("e", 0, expected: 30))
+  review.add(business("f", -36, expected: -20))
+  expect review.split() == [(72, 86)] and review.needs_just(["b"])
+  expect ["a", "b", "c", "d", "e", "f"].filter(id => review.effects(id) != []) == ["b", "c", "d"]
+}
+
+test "only the first range for a value counts, and a list with a slip in it changes nothing" {
+  var review = Review(one_total(:absolute(35)), budget: 5)
+  review.add(business("farm", 130, expected: 100, groups: ["farms"]))
+  review.add(business("shop", 130, expected: 100))
+  farms = Range { ..sales(-50, 50), groups: ["farms"] }
+  review.set_ranges([farms, sales(-5, 5)])
+  expect review.split() == [(30, 30)] and review.needs_just([])
+
+  review.set_ranges([sales(-5, 5), farms])
+  expect review.split() == [(60, 0)] and review.needs_just(["farm"])
+
+  before = review.plan()
+  expect review.set_ranges([farms, sales(6, 5)]) fails :reversed_range(1)
+  expect review.set_ranges([Range { ..farms, groups: ["mines"] }]) fails :unknown_group("mines")
+  expect review.set_ranges([Range { ..farms, variable: "slaes" }]) fails :unknown_variable("slaes")
+  expect review.plan() == before
+}
+
+test "no range excuses a record that breaks a hard rule, and new ranges keep its review" {
+  var review = Review(one_total(:absolute(100)), budget: 5)
+  review.set_ranges([sales(-10, 10)])
+  var kiosk = business("kiosk", 105, expected: 100)
+  kiosk.reported["staff"] = -1
+  review.add(kiosk)
+  expect review.split() == [(5, 0)] and review.needs_just(["kiosk"])
+
+  review.correct("kiosk", [("staff", 1)])
+  review.set_ranges([sales(-1, 1)])
+  expect review.split() == [(0, 0)] and review.needs_just([]) and review.reviews_left() == 4
+}
+
+test "a change is compared exactly, and what's trusted is weighted" {
+  var review = Review(one_total(:absolute(10)), budget: 5)
+  review.add(Record { ..business("a", 4, expected: 3), weight: 2.5 })
+  review.set_ranges([sales(0, 33.3333)])
+  expect review.split() == [(2.5, 0)] and review.needs_just([])
+
+  review.set_ranges([sales(0, 33.3334)])
+  expect review.split() == [(0, 2.5)] and review.needs_just([])
+}
+
+test "a tolerance of 0 trusts nothing, however small the gap" {
+  var review = Review(one_total(:absolute(0)), budget: 5)
+  review.set_ranges([sales(-10, 10)])
+  review.add(Record { ..business("a", 100.0001, expected: 100), weight: 0.000001 })
+  expect review.split() == [(0.0001, 0)] and review.needs_just(["a"])
+}
+
+test "gaps that are too large to add up are refused, even if they'd all be trusted" {
+  large: Amount = 500_000_000_000_000
+  var review = Review(one_total(:absolute(large)), budget: 5)
+  review.set_ranges([sales(-100, 100)])
+  review.add(business("a", 0, expected: large))
+  expect review.add(business("b", 0, expected: -large)) fails :too_large("all")
+  expect review.split() == [(0, large)]
+}
