@@ -3,23 +3,33 @@
 import big { Integer }
 import random { Rng }
 import triage {
-  Amount, Condition, Effect, Pick, Plan, Problem, Record, Review, Rule, Shortfall, Standing, Survey,
-  Tolerance, Total, Weight,
+  Amount, Condition, Effect, Pick, Plan, Problem, Range, Record, Review, Rule, Shortfall, Standing,
+  Survey, Tolerance, Total, Weight,
 }
 
 // A weight times an amount has ten places, which is six more than an Amount.
 const million = 1_000_000
 
-data Row { record: Record, is_done: Bool }
+// `ordinary` has the variables whose values are ordinary, once the row has been judged.
+data Row { record: Record, is_done: Bool, ordinary: List<Text> = [] }
 
 fn Row.weighted(self, total: Total, values: Map<Text, Amount>) -> Int {
   if total.groups.any(group => not @record.groups.has(group)) { return 0 }
   (values.get(total.variable) else 0).units * @record.weight.units
 }
 
-fn Row.effect(self, total: Total) -> Amount {
-  gap = @weighted(total, @record.reported) - @weighted(total, @record.expected)
-  Amount.units(gap.abs().ceil_div(million))
+fn Row.gap(self, total: Total) -> Amount {
+  if @is_done { return 0 }
+  shift = @weighted(total, @record.reported) - @weighted(total, @record.expected)
+  Amount.units(shift.abs().ceil_div(million))
+}
+
+fn Row.is_trusted(self, total: Total, rows: [Row]) -> Bool {
+  @ordinary.has(total.variable) and not (@gap(total) > tolerance(rows, total))
+}
+
+fn Row.effect(self, total: Total, rows: [Row]) -> Amount {
+  if @is_trusted(total, rows) { 0 } else { @gap(total) }
 }
 
 fn Row.value(self, variable: Str) -> Amount { @record.reported.get(variable) else 0 }
@@ -40,6 +50,37 @@ fn Row.broken_rules(self, survey: Survey) -> List<Text> {
 }
 
 fn Row.is_broken(self, survey: Survey) -> Bool { not @broken_rules(survey).is_empty() }
+
+// A change in percent, as a fraction with a positive bottom.
+data Change { top: Int, bottom: Int }
+
+fn Change.of_percent(percent: Amount) -> Change { Change { top: percent.units, bottom: 10_000 } }
+
+fn Change.is_below(self, other: Change) -> Bool { @top * other.bottom < other.top * @bottom }
+
+fn Row.change(self, variable: Str) -> Change? {
+  reported = try @record.reported.get(variable)
+  expected = try @record.expected.get(variable)
+  if expected == 0 { return none }
+  Change { top: 100 * (reported - expected).units, bottom: expected.units.abs() }
+}
+
+fn Row.is_ordinary(self, variable: Str, ranges: [Range]) -> Bool {
+  own = ranges.filter(range => range.variable == variable)
+  range =
+    own.first_where(range => range.groups.all(group => @record.groups.has(group))) else return false
+  reported = @record.reported.get(variable) else return false
+  change = @change(variable) else return reported >= 0 and reported <= range.limit
+  not change.is_below(Change.of_percent(range.lowest))
+    and not Change.of_percent(range.highest).is_below(change)
+}
+
+fn judged(rows: [Row], survey: Survey, ranges: [Range]) -> List<Row> {
+  rows.map(row => {
+    ordinary = variables.filter(name => not row.is_broken(survey) and row.is_ordinary(name, ranges))
+    Row { ..row, ordinary }
+  })
+}
 
 fn estimate(rows: [Row], total: Total) -> Amount {
   sum = rows.sum(row => row.weighted(total, row.record.reported))
@@ -70,7 +111,7 @@ fn tolerance(rows: [Row], total: Total) -> Amount {
 }
 
 fn remaining(rows: [Row], listed: [Row], total: Total) -> Amount {
-  rows.sum(row => if row.is_done or listed.has(row) { Amount(0) } else { row.effect(total) })
+  rows.sum(row => if row.is_done or listed.has(row) { Amount(0) } else { row.effect(total, rows) })
 }
 
 fn outside(rows: [Row], listed: [Row], totals: [Total]) -> List<Total> {
@@ -82,7 +123,7 @@ fn score(row: Row, rows: [Row], totals: [Total]) -> Integer {
   tolerances = totals.map(total => max(tolerance(rows, total).units, 1))
   var sum = Integer.from_int(0)
   for at, total in totals {
-    var term = Integer.from_int(row.effect(total).units)
+    var term = Integer.from_int(row.effect(total, rows).units)
     for other in tolerances[..at] + tolerances[at + 1..] { term = term.mul_int(other) }
     sum = sum.add(term)
   }
@@ -108,12 +149,12 @@ fn needed_rows(rows: [Row], survey: Survey) -> List<Row> {
   }
 }
 
-fn Row.pick(self, survey: Survey) -> Pick {
-  moved = survey.totals.filter(total => not @is_done and @effect(total) > 0)
+fn Row.pick(self, survey: Survey, rows: [Row]) -> Pick {
+  moved = survey.totals.filter(total => not @is_done and @effect(total, rows) > 0)
   Pick {
     id: @record.id,
     broken_rules: @broken_rules(survey),
-    effects: moved.map(total => Effect { total: total.name, size: @effect(total) }),
+    effects: moved.map(total => Effect { total: total.name, size: @effect(total, rows) }),
   }
 }
 
@@ -132,13 +173,14 @@ fn model_plan(rows: [Row], survey: Survey, budget: Int) -> Plan {
 
   is_enough = shortfall.totals.is_empty() and shortfall.rule_breakers.is_empty()
   Plan {
-    picks: listed.map(row => row.pick(survey)),
+    picks: listed.map(row => row.pick(survey, rows)),
     standings: totals.map(total => Standing {
       total: total.name,
       estimate: estimate(rows, total),
       tolerance: tolerance(rows, total),
       effect_now: remaining(rows, [], total),
       effect_after: remaining(rows, listed, total),
+      trusted: rows.filter(row => row.is_trusted(total, rows)).sum(row => row.gap(total)),
     }),
     outcome: if is_enough { :enough } else { :out_of_budget(shortfall) },
   }
@@ -150,8 +192,9 @@ type Call =
   | correct(Text, List<(Text, Amount?)>)
   | correct_record(Record)
   | set_budget(Size)
+  | set_ranges(List<Range>)
 
-data Model { survey: Survey, budget: Size, rows: List<Row> = [] }
+data Model { survey: Survey, budget: Size, ranges: List<Range> = [], rows: List<Row> = [] }
 
 // Returns why the call is refused, if it is.
 fn Model.apply(edit self, call: Call) -> Problem? {
@@ -165,6 +208,15 @@ fn Model.apply(edit self, call: Call) -> Problem? {
     :correct(id, changes) => return @correct(id, changes)
     :correct_record(record) => return @settle(record)
     :set_budget(budget) => @budget = budget
+    :set_ranges(ranges) => {
+      for at, range in ranges {
+        if range.variable == misspelled { return :unknown_variable(misspelled) }
+        if range.groups.has(misspelled) { return :unknown_group(misspelled) }
+        if range.lowest > range.highest { return :reversed_range(at) }
+      }
+
+      @ranges = ranges
+    }
   }
 
   none
@@ -215,6 +267,7 @@ fn make_call(edit review: Review, call: Call) {
     :correct(id, changes) => review.correct(id, changes.map(change => (change.0[..], change.1)))
     :correct_record(record) => review.correct_record(record)
     :set_budget(budget) => review.budget = budget
+    :set_ranges(ranges) => review.set_ranges(ranges)
   }
 }
 
@@ -305,6 +358,35 @@ fn random_change(edit rng: Rng, grain: Grain) -> (Text, Amount?) {
   (variable, if rng.chance(0.25) { none } else { random_amount(edit rng, grain) })
 }
 
+// Many of the drawn values land on these ends, or just miss one.
+const percents: List<Amount> = [
+  -300, -100, -50, -33.3334, -33.3333, 0, 25, 66.6666, 66.6667, 100, 900,
+]
+
+fn random_range(edit rng: Rng, grain: Grain) -> Range {
+  ends = List.filled_by(2, _ => percents[rng.below(percents.size)]).sorted()
+  var range = Range {
+    variable: random_variable(edit rng),
+    groups: random_groups(edit rng, 2),
+    lowest: ends[0],
+    highest: ends[1],
+    limit: grain.amount * rng.below(12),
+  }
+
+  match rng.below(60) {
+    0 => range.variable = misspelled
+    1 => range.groups.push(misspelled)
+    2 => range.lowest = range.highest + 0.0001
+    else => {}
+  }
+
+  range
+}
+
+fn random_ranges(edit rng: Rng, grain: Grain) -> List<Range> {
+  List.filled_by(rng.below(10), _ => random_range(edit rng, grain))
+}
+
 // Some calls have to be refused, for their id or for a name that the survey doesn't have.
 fn random_call(edit rng: Rng, grain: Grain, record_count: Size) -> Call {
   id = "{rng.below(record_count + 1)}"
@@ -316,12 +398,13 @@ fn random_call(edit rng: Rng, grain: Grain, record_count: Size) -> Call {
     else => {}
   }
 
-  match rng.below(16) {
+  match rng.below(18) {
     0 => :add(record)
     1 => :confirm(id)
     2..=3 => :correct(id, List.filled_by(rng.below(4), _ => random_change(edit rng, grain)))
     4..=5 => :correct_record(record)
     6 => :set_budget(rng.below(24))
+    7..=8 => :set_ranges(random_ranges(edit rng, grain))
     else => :add(Record { ..record, id: "{record_count}" })
   }
 }
@@ -331,14 +414,15 @@ test "a review matches the model after every call" (seed: u32, grain: Grain) {
   survey = random_survey(edit rng, grain, rng.below(7))
   var model = Model { survey, budget: rng.below(24) }
   var review = Review(survey, model.budget)
-  for _ in 0..40 {
+  for _ in 0..45 {
     call = random_call(edit rng, grain, model.rows.size)
     expect refusal_of(edit review, call) == model.apply(call)
-    expect review.plan() == model_plan(model.rows, survey, model.budget)
+    rows = judged(model.rows, survey, model.ranges)
+    expect review.plan() == model_plan(rows, survey, model.budget)
     expect review.reviews_left() == max(model.budget - model.rows.count(row => row.is_done), 0)
-    for row in model.rows {
+    for row in rows {
       expect review.record(row.record.id) == row.record
-      expect review.effects(row.record.id) == row.pick(survey).effects
+      expect review.effects(row.record.id) == row.pick(survey, rows).effects
     }
   }
 }
@@ -346,11 +430,18 @@ test "a review matches the model after every call" (seed: u32, grain: Grain) {
 test "with one total, no shorter list would do" (seed: u32, grain: Grain) {
   var rng = random.new(seed)
   survey = random_survey(edit rng, grain, 1)
-  rows = List.filled_by(8, number => {
+  drawn = List.filled_by(8, number => {
     Row { record: random_record(edit rng, grain, "{number}"), is_done: false }
   })
 
-  var review = Review(survey, budget: rows.size)
+  var model = Model { survey, budget: drawn.size }
+  var review = Review(survey, model.budget)
+  if each(false, true) {
+    call = Call.set_ranges(random_ranges(edit rng, grain))
+    expect refusal_of(edit review, call) == model.apply(call)
+  }
+
+  rows = judged(drawn, survey, model.ranges)
   for row in rows { review.add(row.record) }
   length = review.plan().picks.size
 
