@@ -16,6 +16,7 @@ import ./src/promises
 import ./src/ranges
 import ./src/records
 import ./src/rules
+import ./src/suggestions
 import ./src/surveys
 import ./src/totals
 
@@ -84,6 +85,13 @@ pub fn Review.set_ranges(edit self, take list: List<Range>) fails Problem {
   }
 
   @ledger.set_ranges(list)
+}
+
+// Suggests a range from the changes of the records in all of these groups, less `trim` percent of
+// them at each end. Returns none if there are no changes. It only counts once it's been set.
+pub fn Review.suggest_range(self, variable: Str, groups: [Text] = [], trim: Amount) -> Range?
+    fails Problem {
+  suggestions.suggest(@ledger, variable, groups, trim)
 }
 
 // Ranks the records as they stand now, and lists as many as are needed or the budget has left.

@@ -1,4 +1,6 @@
-// Why a survey, a record, a correction or a list of ranges was refused.
+// Why a survey, a record, a correction, a list of ranges or a suggestion was refused.
+
+import ./records { Amount }
 
 pub type Problem =
   | unknown_variable(Text)
@@ -14,6 +16,10 @@ pub type Problem =
   | too_large(Text)
   // The range at this position in the list has its lowest change above its highest.
   | reversed_range(Size)
+  // The percent to trim from each end is negative, or 50 or more.
+  | invalid_trim(Amount)
+  // An end of the range to suggest for the variable with this name wouldn't fit in an Amount.
+  | change_too_large(Text)
 
 Problem is Shown {
   fn text(self) -> Text {
@@ -28,6 +34,8 @@ Problem is Shown {
       :breaks_rules(names) => "a reviewed record can't break a hard rule: {names.join(", ")}"
       :too_large(name) => "the total \"{name}\" is too large for an Amount, so use a larger unit"
       :reversed_range(at) => "the range at position {at} has its lowest change above its highest"
+      :invalid_trim(trim) => "the percent to trim has to be from 0 to below 50, and not {trim}"
+      :change_too_large(name) => "a change in \"{name}\" is too large for an Amount, so trim more"
     }
   }
 }

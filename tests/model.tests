@@ -186,6 +186,32 @@ fn model_plan(rows: [Row], survey: Survey, budget: Int) -> Plan {
   }
 }
 
+fn model_suggestion(
+  rows: [Row],
+  survey: Survey,
+  variable: Text,
+  within: [Text],
+  trim: Amount,
+) -> Range? {
+  members = rows.filter(row => within.all(group => row.record.groups.has(group)))
+  var changes =
+    members.filter(row => not row.is_broken(survey)).filter_map(row => row.change(variable))
+  changes.sort_with((a, b) => a.is_below(b))
+  for _ in 0..changes.size * trim.units / million {
+    _ = changes.remove(0)
+    _ = changes.pop()
+  }
+
+  first = try changes.first()
+  last = try changes.last()
+  Range {
+    variable,
+    groups: within,
+    lowest: Amount.units((first.top * 10_000).floor_div(first.bottom)),
+    highest: Amount.units((last.top * 10_000).ceil_div(last.bottom)),
+  }
+}
+
 type Call =
   | add(Record)
   | confirm(Text)
@@ -363,6 +389,8 @@ const percents: List<Amount> = [
   -300, -100, -50, -33.3334, -33.3333, 0, 25, 66.6666, 66.6667, 100, 900,
 ]
 
+const trims: List<Amount> = [0, 10, 19.9999, 20, 25, 33.3333, 33.3334, 49.9999]
+
 fn random_range(edit rng: Rng, grain: Grain) -> Range {
   ends = List.filled_by(2, _ => percents[rng.below(percents.size)]).sorted()
   var range = Range {
@@ -424,6 +452,12 @@ test "a review matches the model after every call" (seed: u32, grain: Grain) {
       expect review.record(row.record.id) == row.record
       expect review.effects(row.record.id) == row.pick(survey, rows).effects
     }
+
+    variable = random_variable(edit rng)
+    within = random_groups(edit rng, 2)
+    trim = trims[rng.below(trims.size)]
+    expect review.suggest_range(variable, within, trim)
+      == model_suggestion(rows, survey, variable, within, trim)
   }
 }
 

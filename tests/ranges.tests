@@ -145,3 +145,54 @@ test "gaps that are too large to add up are refused, even if they'd all be trust
   expect review.add(business("b", 0, expected: -large)) fails :too_large("all")
   expect review.split() == [(0, large)]
 }
+
+// Each record expects 300.
+fn with_sales(reported: [Amount]) -> Review {
+  var review = Review(one_total(:absolute(25)), budget: 5)
+  for at, value in reported { review.add(business("{at + 1}", value, expected: 300)) }
+  review
+}
+
+test "a suggestion drops the changes at each end, and rounds outward" {
+  var review = with_sales([150, 290, 301, 310, 300_000])
+  review.add(business("6", 7, expected: none))
+  expect review.suggest_range("sales", trim: 20) == sales(-3.3334, 3.3334)
+  expect review.suggest_range("sales", trim: 19.9999) == sales(-50, 99_900)
+
+  review.correct("5", [("sales", 300)])
+  expect review.suggest_range("sales", trim: 20) == sales(-3.3334, 0.3334)
+  expect review.suggest_range("sales", trim: 50) fails :invalid_trim(50)
+  expect review.suggest_range("sales", ["farms"], trim: 20) is none
+}
+
+test "the largest trim leaves the middle one or two changes" {
+  expect with_sales([330, 270, 303]).suggest_range("sales", trim: 49.9999) == sales(1, 1)
+  expect with_sales([330, 306, 270, 303]).suggest_range("sales", trim: 49.9999) == sales(1, 2)
+}
+
+test "a suggestion leaves out other groups, blanks and rule breakers, and ignores weights" {
+  var review = with_sales([3000])
+  review.add(Record { ..business("a", 90, expected: 100, groups: ["farms"]), weight: 0 })
+  review.add(Record { ..business("b", -80, expected: -100, groups: ["farms"]), weight: -7 })
+  review.add(business("c", none, expected: 100, groups: ["farms"]))
+  review.add(business("d", 100, expected: 0, groups: ["farms"]))
+  var breaker = business("e", 500, expected: 100, groups: ["farms"])
+  breaker.reported["staff"] = -1
+  review.add(breaker)
+  expect review.suggest_range("sales", ["farms"], trim: 0)
+    == Range { ..sales(-10, 20), groups: ["farms"] }
+}
+
+test "a slip in asking for a suggestion is refused, even with no records" {
+  review = with_sales([])
+  expect review.suggest_range("slaes", trim: 5) fails :unknown_variable("slaes")
+  expect review.suggest_range("sales", ["farms", "mines"], trim: 5) fails :unknown_group("mines")
+  expect review.suggest_range("sales", trim: -0.0001) fails :invalid_trim(-0.0001)
+}
+
+test "a change that's too large for an Amount is only refused if it's an end" {
+  var review = with_sales([270, 330])
+  review.add(business("wild", each(1_000_000_000, -1_000_000_000), expected: 0.0001))
+  expect review.suggest_range("sales", trim: 0) fails :change_too_large("sales")
+  expect review.suggest_range("sales", trim: 34) is some(range) and range.lowest.abs() == 10
+}
