@@ -56,7 +56,7 @@ pub fn Review.new(take survey: Survey, budget: Size) -> Review fails Problem {
   claim if succeeds {
     result.budget == budget
       and identical(result.ledger.survey, old survey)
-      and result.ledger.ranges.is_empty()
+      and result.ledger.ranges.list.is_empty()
       and result.ledger.entries.is_empty()
   }
 
@@ -103,11 +103,11 @@ pub fn Review.plan(self) -> Plan {
   claim terminates
   claim promises.keeps_to_budget(result, reviews_left)
   claim promises.asks_for_nothing_twice(result.picks, entries)
-  claim promises.gives_true_reasons(result.picks, survey, @ledger.ranges, entries)
+  claim promises.gives_true_reasons(result.picks, survey, @ledger.ranges.list, entries)
   claim promises.puts_breakers_first(result.picks, entries)
-  claim promises.stops_when_totals_fit(result.picks, survey, @ledger.ranges, entries)
-  claim promises.shows_current_figures(result, survey.totals, @ledger.ranges, entries)
-  claim promises.names_totals_outside(result, survey.totals, @ledger.ranges, entries)
+  claim promises.stops_when_totals_fit(result.picks, survey, @ledger.ranges.list, entries)
+  claim promises.shows_current_figures(result, survey.totals, @ledger.ranges.list, entries)
+  claim promises.names_totals_outside(result, survey.totals, @ledger.ranges.list, entries)
   claim promises.names_breakers_left(result, entries)
 
   // The laws in proved.stet are about that function, and this carries them over.
@@ -180,7 +180,7 @@ pub fn Review.effects(self, id: Str) -> List<Effect> fails Problem {
   claim if @ledger.find(id) is some(entry) {
     succeeds
       and promises.are_effects_of(
-        result, entry, @ledger.survey.totals, @ledger.ranges, @ledger.entries,
+        result, entry, @ledger.survey.totals, @ledger.ranges.list, @ledger.entries,
       )
   } else {
     fails

@@ -3,7 +3,7 @@
 import ./figures
 import ./indexes { Index }
 import ./problems { Problem }
-import ./ranges { Range, verdicts }
+import ./ranges { Range, Ranges }
 import ./records { Magnitude, Record }
 import ./rules { broken_rules }
 import ./surveys { Names, Survey }
@@ -32,7 +32,7 @@ pub fn assess(
   survey: Survey,
   names: Names,
   index: Index,
-  ranges: [Range],
+  ranges: Ranges,
   take record: Record,
   is_reviewed: Bool,
 ) -> Entry {
@@ -43,7 +43,7 @@ pub fn assess(
     })
 
   claim if succeeds {
-    result.is_assessed_for(survey) and result.is_judged_by(ranges, survey.totals)
+    result.is_assessed_for(survey) and result.is_judged_by(ranges.list, survey.totals)
   }
 
   claim if succeeds {
@@ -71,14 +71,14 @@ pub fn assess(
 }
 
 // Returns what `ordinary` should be, with these ranges.
-pub fn Entry.ordinary_under(self, ranges: [Range], totals: [Total]) -> Set<Size> {
+pub fn Entry.ordinary_under(self, ranges: Ranges, totals: [Total]) -> Set<Size> {
   proved require every at, _ in @contributions { at < totals.size }
   claim every at in result { at < totals.size }
-  claim every at, total in totals { result.has(at) == @has_ordinary_gap(at, total, ranges) }
+  claim every at, total in totals { result.has(at) == @has_ordinary_gap(at, total, ranges.list) }
 
   var ordinary = Set<Size>()
-  if ranges.is_empty() or @breaks_a_rule() { return ordinary }
-  is_ordinary = verdicts(ranges, @record)
+  if ranges.list.is_empty() or @breaks_a_rule() { return ordinary }
+  is_ordinary = ranges.verdicts(@record)
   for at, contribution in @contributions {
     if contribution.gap > 0 and (is_ordinary.get(totals[at].variable) else false) {
       ordinary.add(at)

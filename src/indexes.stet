@@ -1,9 +1,11 @@
-// Finds the totals that cover a record, without trying every total of a detailed table.
+// Finds the totals or the ranges that cover a record, without trying all those of a detailed table.
 
 import ./records { Record }
-import ./totals { Total }
 
-// Holds the positions of a survey's totals.
+// It covers the records that are in all of its groups.
+pub trait Grouped { domain(self) -> [Text] }
+
+// Holds positions in a list of totals or of ranges.
 pub type Index {
   // Those with no groups, which cover every record.
   overall: List<Size>,
@@ -11,20 +13,20 @@ pub type Index {
   by_group: Map<Text, List<Size>>,
 }
 
-pub fn Index.new(totals: [Total]) -> Index {
-  claim result.is_of(totals)
+pub fn Index.new<T: Grouped>(items: [T]) -> Index {
+  claim result.is_of(items)
 
   var mentions = Map<Text, Int>()
-  for total in totals {
-    for group in total.groups { mentions.increment(group) }
+  for item in items {
+    for group in item.domain() { mentions.increment(group) }
   }
 
   var index = Index { overall: [], by_group: Map() }
-  for at, total in totals {
-    invariant index.is_of(totals[..at])
+  for at, item in items {
+    invariant index.is_of(items[..at])
 
-    // Any of its groups would do, and the one with the fewest totals leaves the fewest to try.
-    match total.groups.min_by(group => mentions.get(group) else 0) {
+    // Any of its groups would do, and the one with the fewest items leaves the fewest to try.
+    match item.domain().min_by(group => mentions.get(group) else 0) {
       some(group) => index.by_group.get_or_insert(group, []).push(at)
       none => index.overall.push(at)
     }
@@ -33,22 +35,23 @@ pub fn Index.new(totals: [Total]) -> Index {
   index
 }
 
-// Returns the positions of the totals that cover the record, in the survey's order. One may come
-// twice, if the record names a group twice.
-pub fn Index.covering(self, totals: [Total], record: Record) -> List<Size> {
-  proved require @is_of(totals)
-  claim every at in result { at < totals.size }
-  claim every at, total in totals { result.has(at) == total.covers(record) }
+// Returns the positions of the items that cover the record, in order. One may come twice, if the
+// record names a group twice.
+pub fn Index.covering<T: Grouped>(self, items: [T], record: Record) -> List<Size> {
+  proved require @is_of(items)
+  claim every at in result { at < items.size }
+  claim every at, item in items { result.has(at) == record.is_in(item.domain()) }
+  claim result.is_sorted()
 
   var found = @overall
   for done, group in record.groups {
-    invariant every at in found { at < totals.size and totals[at].covers(record) }
-    invariant every at, total in totals {
-      if total.covers(record) and @finds(at, record.groups[..done]) { found.has(at) }
+    invariant every at in found { at < items.size and record.is_in(items[at].domain()) }
+    invariant every at, item in items {
+      if record.is_in(item.domain()) and @finds(at, record.groups[..done]) { found.has(at) }
     }
 
     if @by_group.get(group) is some(positions) {
-      found += positions.filter(at => totals[at].covers(record))
+      found += positions.filter(at => record.is_in(items[at].domain()))
     }
   }
 
@@ -58,15 +61,15 @@ pub fn Index.covering(self, totals: [Total], record: Record) -> List<Size> {
 
 // The claims above are written in these terms.
 
-pub spec fn Index.is_of(self, totals: [Total]) -> Bool {
-  (every at in @overall { at < totals.size and totals[at].groups.size == 0 })
+pub spec fn Index.is_of<T: Grouped>(self, items: [T]) -> Bool {
+  (every at in @overall { at < items.size and items[at].domain().size == 0 })
     and (every _, positions in @by_group {
-      every at in positions { at < totals.size }
+      every at in positions { at < items.size }
     })
-    and every at, total in totals { @finds(at, total.groups) }
+    and every at, item in items { @finds(at, item.domain()) }
 }
 
-// The total at this position is tried for a record that has these groups.
+// The item at this position is tried for a record that has these groups.
 spec fn Index.finds(self, position: Int, groups: [Text]) -> Bool {
   (any at in @overall { at == position }) or any group in groups {
     @by_group.get(group) is some(positions) and any at in positions { at == position }

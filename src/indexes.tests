@@ -1,3 +1,5 @@
+import ./totals { Total }
+
 fn in_groups(take groups: List<Text>) -> Total {
   Total { name: "{groups}", variable: "sales", groups, tolerance: :absolute(0) }
 }

@@ -4,7 +4,7 @@ import ./entries { Contributions, Entry, assess, contribution_to }
 import ./figures
 import ./indexes { Index }
 import ./problems { Problem }
-import ./ranges { Range, are_valid, check_ranges }
+import ./ranges { Range, Ranges, are_valid, check_ranges }
 import ./records { Record }
 import ./rules { broken_rules }
 import ./surveys { Names, Survey, check_survey }
@@ -14,7 +14,7 @@ pub type Ledger {
   pub readonly survey: Survey,
   pub readonly names: Names,
   index: Index,
-  pub readonly ranges: List<Range> = [],
+  pub readonly ranges: Ranges,
   // In the order that they were added.
   pub readonly entries: List<Entry> = [],
   // One for each of the survey's totals.
@@ -28,7 +28,7 @@ pub type Ledger {
   claim every at, entry in @entries { @positions.get(entry.record.id) == at }
   claim every id, at in @positions { at < @entries.size and @entries[at].record.id == id }
   claim every entry in @entries { entry.is_assessed_for(@survey) }
-  claim every entry in @entries { entry.is_judged_by(@ranges, @survey.totals) }
+  claim every entry in @entries { entry.is_judged_by(@ranges.list, @survey.totals) }
   claim every entry in @entries { not (entry.is_reviewed and entry.breaks_a_rule()) }
   claim every total, tally in @tallies {
     tally.sum.gap.units == @entries.sum(entry => entry.gap_on(total).units)
@@ -47,7 +47,7 @@ pub type Ledger {
 pub fn Ledger.new(take survey: Survey) -> Ledger {
   names = check_survey(survey)
   tallies = survey.totals.map(total => Tally.empty(total.tolerance))
-  Ledger { index: Index(survey.totals), survey, names, tallies }
+  Ledger { index: Index(survey.totals), survey, names, ranges: Ranges([]), tallies }
 }
 
 pub fn Ledger.position_of(self, id: Str) -> Size {
@@ -90,11 +90,10 @@ pub fn Ledger.set_ranges(edit self, take ranges: List<Range>) {
   claim if succeeds { @has_set_ranges(old ranges, old self) }
 
   check_ranges(ranges, @names)
+  @ranges = Ranges(ranges)
   for edit entry in @entries {
-    entry.ordinary = entry.ordinary_under(ranges, @survey.totals)
+    entry.ordinary = entry.ordinary_under(@ranges, @survey.totals)
   }
-
-  @ranges = ranges
 }
 
 // Returns the tallies that would change, by position. The caller stores them, so that the ledger is
@@ -184,7 +183,7 @@ pub spec fn Ledger.find(self, id: Str) -> Entry? {
 // The record is now the last one, and waits for a review. Nothing else has changed.
 pub spec fn Ledger.has_added(self, record: Record, before: Ledger) -> Bool {
   identical(@survey, before.survey)
-    and @ranges == before.ranges
+    and @ranges.list == before.ranges.list
     and @entries.last() is some(added)
     and identical(@entries, before.entries + [added])
     and identical(added.record, record)
@@ -194,7 +193,7 @@ pub spec fn Ledger.has_added(self, record: Record, before: Ledger) -> Bool {
 // The record has replaced the one with its id, and counts as reviewed. Nothing else has changed.
 pub spec fn Ledger.has_settled(self, record: Record, before: Ledger) -> Bool {
   identical(@survey, before.survey)
-    and @ranges == before.ranges
+    and @ranges.list == before.ranges.list
     and (any entry in before.entries { entry.record.id == record.id })
     and @entries.size == before.entries.size
     and every at, entry in before.entries {
@@ -209,7 +208,7 @@ pub spec fn Ledger.has_settled(self, record: Record, before: Ledger) -> Bool {
 // These are now the ranges. No record, review or tally has changed.
 pub spec fn Ledger.has_set_ranges(self, ranges: [Range], before: Ledger) -> Bool {
   identical(@survey, before.survey)
-    and @ranges == ranges
+    and @ranges.list == ranges
     and @tallies == before.tallies
     and are_same_but_for_ranges(@entries, before.entries)
 }

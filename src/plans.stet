@@ -56,7 +56,7 @@ pub data Shortfall {
 pub fn plan(ledger: Ledger, budget: Size) -> Plan {
   spec entries = ledger.entries
   spec survey = ledger.survey
-  spec ranges = ledger.ranges
+  spec ranges = ledger.ranges.list
   spec balance = budget - entries.count(entry => entry.is_reviewed)
   spec reviews_left = max(balance, 0)
 
@@ -123,7 +123,7 @@ pub fn effects(position: Size, ledger: Ledger) -> List<Effect> {
     result,
     entries[position],
     ledger.survey.totals,
-    ledger.ranges,
+    ledger.ranges.list,
     entries,
   )
 
@@ -140,7 +140,7 @@ fn pick_of(position: Size, ledger: Ledger) -> Pick {
   spec entries = ledger.entries
 
   proved require position < entries.size
-  claim promises.is_pick_of(result, entries[position], ledger.survey, ledger.ranges, entries)
+  claim promises.is_pick_of(result, entries[position], ledger.survey, ledger.ranges.list, entries)
 
   entry = ledger.entries[position]
   Pick { id: entry.record.id, broken_rules: entry.broken_rules, effects: effects(position, ledger) }

@@ -1,6 +1,7 @@
 // Ranges of ordinary change, and which of a record's values are within them.
 
 import ./figures
+import ./indexes { Grouped, Index }
 import ./problems { Problem }
 import ./records { Amount, Magnitude, Record, hundred_percent }
 import ./surveys { Names, Survey }
@@ -15,6 +16,10 @@ pub data Range {
   highest: Amount,
   // Where the expected value is blank or 0, a value from 0 to this amount is ordinary.
   limit: Magnitude = 0,
+}
+
+pub Range is Grouped {
+  fn domain(self) -> [Text] { @groups }
 }
 
 fn Range.admits(self, record: Record) -> Bool {
@@ -43,17 +48,22 @@ pub fn check_ranges(ranges: [Range], names: Names) {
   }
 }
 
+// A round's ranges, in order. There may be one for each cell of a detailed table.
+pub type Ranges { pub readonly list: List<Range>, index: Index }
+  claim @index.is_of(@list)
+
+pub fn Ranges.new(take list: List<Range>) -> Ranges { Ranges { index: Index(list), list } }
+
 // For each variable that has a range for this record, says whether its value is in the first one.
-pub fn verdicts(ranges: [Range], record: Record) -> Map<Text, Bool> {
+pub fn Ranges.verdicts(self, record: Record) -> Map<Text, Bool> {
   claim every variable: Text {
-    (result.get(variable) else false) == figures.is_in_first_range(ranges, variable, record)
+    (result.get(variable) else false) == figures.is_in_first_range(@list, variable, record)
   }
 
   var found = Map<Text, Bool>()
-  for range in ranges {
-    if record.is_in(range.groups) and not found.has(range.variable) {
-      found[range.variable] = range.admits(record)
-    }
+  for at in @index.covering(@list, record) {
+    range = @list[at]
+    if not found.has(range.variable) { found[range.variable] = range.admits(record) }
   }
 
   found

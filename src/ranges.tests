@@ -51,9 +51,9 @@ test "a value is judged only by the first range for its variable and its record'
     Range { ..sales(-50, 50), groups: ["north", "fuel"] },
   ]
   wide = Range { ..sales(-50, 50), groups: ["food", "north"] }
-  expect verdicts(others, shop(130, 100)).get("sales") is none
-  expect verdicts(others + [wide, sales(-5, 5)], shop(130, 100)).get("sales") == true
-  expect verdicts(others + [sales(-5, 5), wide], shop(130, 100)).get("sales") == false
+  expect Ranges(others).verdicts(shop(130, 100)).get("sales") is none
+  expect Ranges(others + [wide, sales(-5, 5)]).verdicts(shop(130, 100)).get("sales") == true
+  expect Ranges(others + [sales(-5, 5), wide]).verdicts(shop(130, 100)).get("sales") == false
 }
 
 test "a range has to use the survey's names, and can't run backward" {

@@ -1,5 +1,6 @@
 // A published total, and how far one record's likely error could move it.
 
+import ./indexes { Grouped }
 import ./records { Amount, Magnitude, Record }
 
 // The units in a Weight of 1.
@@ -20,6 +21,10 @@ pub data Total {
   // A record counts if it's in all of these groups, so an overall total has none.
   groups: List<Text> = [],
   tolerance: Tolerance,
+}
+
+pub Total is Grouped {
+  fn domain(self) -> [Text] { @groups }
 }
 
 pub fn Total.covers(self, record: Record) -> Bool {

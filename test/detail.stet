@@ -1,7 +1,7 @@
 // Adding or correcting a record should cost about the same, however much of the survey has nothing
 // to do with it.
 
-import triage { Record, Review, Survey, Total }
+import triage { Range, Record, Review, Survey, Total }
 
 const return_count = 5000
 const industries: List<Text> = List.filled_by(20, number => "industry {number}")
@@ -49,10 +49,15 @@ fn shop(number: Size) -> Record {
   }
 }
 
+fn range_for(total: Total) -> Range {
+  Range { variable: total.variable, groups: total.groups, lowest: -20, highest: 20 }
+}
+
 // It's the best of a few tries, since the machine may be busy.
-fn time_for_calls(survey: Survey) -> Duration {
+fn time_for_calls(survey: Survey, has_ranges: Bool) -> Duration {
   times = List.filled_by(5, _ => {
     var review = Review(survey, budget: 50)
+    if has_ranges { review.set_ranges(survey.totals.map(range_for).reversed()) }
     started = Clock.monotonic()
     for number in 0..return_count {
       review.add(shop(number))
@@ -68,10 +73,13 @@ fn time_for_calls(survey: Survey) -> Duration {
 fn main() {
   var is_slow = false
   for growth in Growth.all {
-    small = time_for_calls(grown_survey(growth, 0))
-    large = time_for_calls(grown_survey(growth, growth.extra_count))
-    Console.print("{growth}: {large} for the large survey, and {small} for the small one")
-    if large > small * 10 { is_slow = true }
+    for has_ranges in [false, true] {
+      small = time_for_calls(grown_survey(growth, 0), has_ranges)
+      large = time_for_calls(grown_survey(growth, growth.extra_count), has_ranges)
+      title = if has_ranges { "{growth}, with a range for each total" } else { "{growth}" }
+      Console.print("{title}: {large} for the large survey, and {small} for the small one")
+      if large > small * 10 { is_slow = true }
+    }
   }
 
   if is_slow { panic("a larger survey made each call much slower") }

@@ -21,14 +21,14 @@ proof fn ids_stand_for_positions(picks: [Pick], listed: [Size], ledger: Ledger) 
 proof fn effects_left_agree(picks: [Pick], listed: [Size], ledger: Ledger) {
   require are_picks_at(picks, listed, ledger)
   claim every at, total in ledger.survey.totals {
-    unlisted_effect(total, picks, ledger.ranges, ledger.entries)
+    unlisted_effect(total, picks, ledger.ranges.list, ledger.entries)
       == effect_left(listed, ledger.entries, at, ledger.tallies[at].tolerance)
   } by {
     sums_agree(
       picks,
       listed,
       ledger.entries,
-      entry => effect(total, entry, ledger.ranges, ledger.entries),
+      entry => effect(total, entry, ledger.ranges.list, ledger.entries),
       at,
       ledger.tallies[at].tolerance,
     )
@@ -73,7 +73,7 @@ proof fn pick_is_worth_a_review(
     entries[listed[rank]],
     picks[..rank],
     ledger.survey,
-    ledger.ranges,
+    ledger.ranges.list,
     entries,
   )
   claim not entries[listed[rank]].is_reviewed
@@ -89,11 +89,11 @@ proof fn picks_are_needed(picks: [Pick], listed: [Size], ledger: Ledger, balance
     is_called_for(entries[position], listed[..rank], entries, balances)
   }
 
-  claim promises.stops_when_totals_fit(picks, ledger.survey, ledger.ranges, entries)
+  claim promises.stops_when_totals_fit(picks, ledger.survey, ledger.ranges.list, entries)
   claim promises.asks_for_nothing_twice(picks, entries)
 
   prove every rank, position in listed {
-    is_worth_a_review(entries[position], picks[..rank], ledger.survey, ledger.ranges, entries)
+    is_worth_a_review(entries[position], picks[..rank], ledger.survey, ledger.ranges.list, entries)
       and not entries[position].is_reviewed
   } by {
     pick_is_worth_a_review(picks, listed, ledger, balances, rank)
@@ -139,13 +139,17 @@ spec fn are_names_outside(names: [Text], standings: [Standing]) -> Bool {
 
 proof fn totals_are_named(plan: Plan, needed: [Size], ledger: Ledger, balances: [Balance]) {
   require is_selection(needed, ledger, balances), is_start_of(plan.picks, needed, ledger)
-  require promises.shows_current_figures(plan, ledger.survey.totals, ledger.ranges, ledger.entries)
+  require promises.shows_current_figures(
+    plan, ledger.survey.totals, ledger.ranges.list, ledger.entries,
+  )
   require match plan.outcome {
     :enough => plan.picks.size == needed.size
     :out_of_budget(shortfall) => are_names_outside(shortfall.totals, plan.standings)
   }
 
-  claim promises.names_totals_outside(plan, ledger.survey.totals, ledger.ranges, ledger.entries)
+  claim promises.names_totals_outside(
+    plan, ledger.survey.totals, ledger.ranges.list, ledger.entries,
+  )
 
   if plan.outcome is :enough { effects_left_agree(plan.picks, needed, ledger) }
 }
@@ -183,7 +187,9 @@ proof fn shortfall_names_something(
   spec cut = plan.picks.size
 
   require is_selection(needed, ledger, balances), is_start_of(plan.picks, needed, ledger)
-  require promises.names_totals_outside(plan, ledger.survey.totals, ledger.ranges, ledger.entries)
+  require promises.names_totals_outside(
+    plan, ledger.survey.totals, ledger.ranges.list, ledger.entries,
+  )
   require promises.names_breakers_left(plan, ledger.entries)
 
   claim if cut < needed.size and plan.outcome is :out_of_budget(shortfall) {
