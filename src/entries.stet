@@ -99,7 +99,8 @@ pub fn Entry.gap_on(self, total: Size) -> Magnitude { @contributions.get(total)?
 
 // Takes the entry's gap on that total, which a loop over the contributions needn't look up again.
 pub fn Entry.is_trusted(self, total: Size, gap: Magnitude, tolerance: Magnitude) -> Bool {
-  @ordinary.has(total) and gap <= tolerance
+  // Even an empty Set is slow enough to look in that a round with no ranges would notice.
+  not @ordinary.is_empty() and gap <= tolerance and @ordinary.has(total)
 }
 
 pub fn Entry.trusted_on(self, total: Size, tolerance: Magnitude) -> Magnitude {
