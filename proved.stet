@@ -3,8 +3,9 @@
 import ./src/entries { Entry }
 import ./src/figures { exact_expected, exact_reported, has_room }
 import ./src/ledgers { Ledger }
-import ./src/plans { Pick, plan }
-import ./src/promises { is_listed }
+import ./src/plans { Pick, effects, plan }
+import ./src/promises { is_listed, unlisted_effect }
+import ./src/ranges { Range }
 import ./src/records { Magnitude, Record }
 import ./src/totals { Total }
 
@@ -21,6 +22,66 @@ pub proof fn no_error_hides(ledger: Ledger, budget: Size, at: Size, wrong_ids: [
     limit = (tolerance + made.standings[at].trusted.units) * figures.exact_per_unit
     (made.outcome is :out_of_budget(shortfall) and shortfall.totals.has(total.name))
       or -limit <= exact_error(total, made.picks, ledger.entries, wrong_ids) <= limit
+  }
+
+  if plan(ledger, budget) returns made {
+    gaps_are_effects_or_trusted(total, made.picks, ledger.ranges.list, ledger.entries)
+  }
+}
+
+// No gap goes missing or cancels another. Of two rounds that differ only in their ranges, one of
+// which has none, each total's effect now plus what it trusts is its effect in that one. Its
+// estimate and its tolerance are the same in both.
+pub proof fn ranges_only_split_the_effect(plain: Ledger, ranged: Ledger, budget: Size, at: Size) {
+  require plain.ranges.list.is_empty(), ranged.has_set_ranges(ranged.ranges.list, plain)
+  require at < plain.survey.totals.size
+
+  claim if plan(plain, budget) returns without and plan(ranged, budget) returns made {
+    before = without.standings[at]
+    after = made.standings[at]
+    after.effect_now + after.trusted == before.effect_now
+      and before.trusted == 0
+      and after.estimate == before.estimate
+      and after.tolerance == before.tolerance
+  }
+
+  total = plain.survey.totals[at]
+  gaps_are_effects_or_trusted(total, [], plain.ranges.list, plain.entries)
+  gaps_are_effects_or_trusted(total, [], ranged.ranges.list, ranged.entries)
+  prove figures.summed_gaps(total, plain.entries) == plain.tallies[at].sum.gap.units
+  prove figures.summed_gaps(total, ranged.entries) == ranged.tallies[at].sum.gap.units
+  prove figures.summed_trusted(total, plain.ranges.list, plain.entries) == 0
+}
+
+// Whatever the ranges say, a gap is shown whole among its record's effects if it's larger than its
+// total's tolerance, or if the record breaks a hard rule.
+pub proof fn no_range_hides_a_grave_gap(ledger: Ledger, position: Size, at: Size) {
+  require position < ledger.entries.size, at < ledger.survey.totals.size
+
+  spec entry = ledger.entries[position]
+  spec total = ledger.survey.totals[at]
+  spec gap = figures.gap(total, entry.record, entry.is_reviewed)
+
+  claim if effects(position, ledger) returns shown
+      and (gap > figures.tolerance_of(total, ledger.entries)
+        or (gap > 0 and entry.breaks_a_rule())) {
+    any effect in shown { effect.total == total.name and effect.size.units == gap }
+  }
+}
+
+// So a record with a gap that's larger than its total's tolerance is listed, or that total is
+// named.
+pub proof fn large_gap_is_listed_or_named(ledger: Ledger, budget: Size, position: Size, at: Size) {
+  require position < ledger.entries.size, at < ledger.survey.totals.size
+
+  spec entry = ledger.entries[position]
+  spec total = ledger.survey.totals[at]
+
+  claim if plan(ledger, budget) returns made
+      and figures.gap(total, entry.record, entry.is_reviewed)
+        > figures.tolerance_of(total, ledger.entries) {
+    is_listed(entry, made.picks)
+      or (made.outcome is :out_of_budget(shortfall) and shortfall.totals.has(total.name))
   }
 }
 
@@ -92,4 +153,18 @@ spec fn unlisted_gaps(total: Total, picks: [Pick], entries: [Entry]) -> Int {
   entries.sum(entry => {
     if is_listed(entry, picks) { 0 } else { figures.gap(total, entry.record, entry.is_reviewed) }
   })
+}
+
+proof fn gaps_are_effects_or_trusted(
+  total: Total,
+  picks: [Pick],
+  ranges: [Range],
+  entries: [Entry],
+) {
+  spec trusted = figures.summed_trusted(total, ranges, entries)
+
+  claim figures.summed_gaps(total, entries)
+    == figures.summed_effects(total, ranges, entries) + trusted
+  claim unlisted_gaps(total, picks, entries)
+    <= unlisted_effect(total, picks, ranges, entries) + trusted
 }

@@ -80,6 +80,11 @@ pub fn Entry.ordinary_under(self, ranges: Ranges, totals: [Total]) -> Set<Size> 
   if ranges.list.is_empty() or @breaks_a_rule() { return ordinary }
   is_ordinary = ranges.verdicts(@record)
   for at, contribution in @contributions {
+    invariant every other in ordinary { other < totals.size }
+    invariant every other, total in totals {
+      ordinary.has(other) == (not _rest.has(other) and @has_ordinary_gap(other, total, ranges.list))
+    }
+
     if contribution.gap > 0 and (is_ordinary.get(totals[at].variable) else false) {
       ordinary.add(at)
     }

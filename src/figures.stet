@@ -114,13 +114,13 @@ pub spec fn is_within(range: Range, record: Record) -> Bool {
     <= divisor * range.highest.units
 }
 
-pub spec fn is_range_for(range: Range, variable: Text, record: Record) -> Bool {
-  range.variable == variable and is_in_all(record, range.groups)
+// The position of the only range that judges this value.
+pub spec fn first_range(ranges: [Range], variable: Text, record: Record) -> Int? {
+  ranges.find_where(range => range.variable == variable and is_in_all(record, range.groups))
 }
 
 pub spec fn is_in_first_range(ranges: [Range], variable: Text, record: Record) -> Bool {
-  ranges.find_where(range => is_range_for(range, variable, record)) is some(first)
-    and is_within(ranges[first], record)
+  first_range(ranges, variable, record) is some(first) and is_within(ranges[first], record)
 }
 
 pub spec fn is_ordinary(total: Total, entry: Entry, ranges: [Range]) -> Bool {

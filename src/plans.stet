@@ -94,6 +94,7 @@ pub fn plan(ledger: Ledger, budget: Size) -> Plan {
   standings = standings_after(listed, ledger, balances)
   picks = listed.map(position => pick_of(position, ledger))
   proof ids_stand_for_positions(picks, listed, ledger)
+  proof balances_are_true(ledger, balances)
   proof effects_left_agree(picks, listed, ledger)
   proof picks_are_needed(picks, listed, ledger, balances)
   proof breakers_stay_first(picks, needed, ledger, balances)

@@ -61,8 +61,20 @@ pub fn Ranges.verdicts(self, record: Record) -> Map<Text, Bool> {
   }
 
   var found = Map<Text, Bool>()
-  for at in @index.covering(@list, record) {
+  covering = @index.covering(@list, record)
+  for done, at in covering {
+    invariant every earlier in covering[..done] { found.has(@list[earlier].variable) }
+    invariant every variable, verdict in found {
+      figures.first_range(@list, variable, record) is some(first)
+        and verdict == figures.is_within(@list[first], record)
+    }
+
     range = @list[at]
+    prove every earlier in 0..at {
+      if record.is_in(@list[earlier].groups) { covering[..done].has(earlier) }
+    }
+
+    prove found.has(range.variable) or figures.first_range(@list, range.variable, record) == at
     if not found.has(range.variable) { found[range.variable] = range.admits(record) }
   }
 

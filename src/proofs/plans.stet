@@ -18,6 +18,29 @@ proof fn ids_stand_for_positions(picks: [Pick], listed: [Size], ledger: Ledger) 
   claim every at, entry in ledger.entries { is_listed(entry, picks) == listed.has(at) }
 }
 
+proof fn balances_are_true(ledger: Ledger, balances: [Balance]) {
+  spec entries = ledger.entries
+  spec ranges = ledger.ranges.list
+
+  require are_balances_of(balances, entries, ledger.tallies)
+
+  claim every at, total in ledger.survey.totals {
+    balances[at].effect.units == figures.summed_effects(total, ranges, entries)
+      and balances[at].trusted.units == figures.summed_trusted(total, ranges, entries)
+  } by {
+    sum_same(
+      entries,
+      entry => entry.effect_on(at, balances[at].tolerance).units,
+      entry => effect(total, entry, ranges, entries),
+    )
+    sum_same(
+      entries,
+      entry => entry.trusted_on(at, balances[at].tolerance).units,
+      entry => figures.trusted(total, entry, ranges, entries),
+    )
+  }
+}
+
 proof fn effects_left_agree(picks: [Pick], listed: [Size], ledger: Ledger) {
   require are_picks_at(picks, listed, ledger)
   claim every at, total in ledger.survey.totals {
