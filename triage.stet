@@ -91,6 +91,11 @@ pub fn Review.set_ranges(edit self, take list: List<Range>) fails Problem {
 // them at each end. Returns none if there are no changes. It only counts once it's been set.
 pub fn Review.suggest_range(self, variable: Str, groups: [Text] = [], trim: Amount) -> Range?
     fails Problem {
+  claim succeeds == suggestions.can_suggest(@ledger, variable, groups, trim)
+  claim if succeeds {
+    suggestions.is_suggestion(result, variable, groups, trim, @ledger.entries)
+  }
+
   suggestions.suggest(@ledger, variable, groups, trim)
 }
 

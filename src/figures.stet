@@ -12,7 +12,7 @@ import ./totals { Tolerance, Total }
 
 // A weight times an amount has ten places, which is six more than an Amount.
 pub const exact_per_unit = 1_000_000
-const units_in_100 = 1_000_000
+pub const units_in_100 = 1_000_000
 
 spec fn distance(n: Int) -> Int { max(n, -n) }
 

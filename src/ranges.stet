@@ -42,8 +42,7 @@ pub fn check_ranges(ranges: [Range], names: Names) {
   }
 
   for at, range in ranges {
-    names.check_variable(range.variable)
-    for group in range.groups { names.check_group(group) }
+    names.check_scope(range.variable, range.groups)
     if range.lowest > range.highest { fail Problem.reversed_range(at) }
   }
 }

@@ -64,11 +64,21 @@ pub fn Names.check_record(self, record: Record) {
   for group in record.groups { @check_group(group) }
 }
 
+// Fails if a range, or a request for one, uses a name that isn't declared.
+pub fn Names.check_scope(self, variable: Text, groups: [Text]) {
+  claim every survey: Survey {
+    if @are_of(survey) { succeeds == survey.declares(variable, groups) }
+  }
+
+  @check_variable(variable)
+  for group in groups { @check_group(group) }
+}
+
 pub fn Names.check_variable(self, name: Text) {
   if not @variables.has(name) { fail Problem.unknown_variable(name) }
 }
 
-pub fn Names.check_group(self, name: Text) {
+fn Names.check_group(self, name: Text) {
   if not @groups.has(name) { fail Problem.unknown_group(name) }
 }
 
