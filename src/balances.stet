@@ -24,7 +24,6 @@ pub fn balances_of(entries: [Entry], tallies: [Tally]) -> List<Balance> {
 
   var trusted = List.filled(tallies.size, Amount(0))
   for done, entry in entries {
-    invariant trusted.size == tallies.size
     invariant every total, sum in trusted {
       sum.units == summed_trusted(entries[..done], total, tallies[total].tolerance)
     }

@@ -109,7 +109,10 @@ pub fn plan(ledger: Ledger, budget: Size) -> Plan {
     standings,
   }
 
+  // The shortfall names all that the picks leave in doubt.
   proof totals_are_named(made, needed, ledger, balances)
+
+  // That includes each record that breaks a rule and was cut off the list.
   proof breakers_are_named(made, needed, ledger, balances)
   proof shortfall_names_something(made, needed, ledger, balances)
   made

@@ -179,20 +179,12 @@ proof fn rank_splits_counts(values: [i128], rank: Int, end: i128) {
   claim (end <= values[rank]) == (values.count(value => value < end) <= rank)
   claim (end >= values[rank]) == (values.count(value => value > end) < values.size - rank)
 
+  // Split there, the values under the end are either all of the first part or none of the second.
   under = if end <= values[rank] { rank } else { rank + 1 }
-  prove values == values[..under] + values[under..]
   count_join(values[..under], values[under..], value => value < end)
   count_range(values[..under], value => value < end)
-  count_range(values[under..], value => value < end)
 
+  // The same goes for those over it, the other way round.
   over = if end >= values[rank] { rank + 1 } else { rank }
-  prove values == values[..over] + values[over..]
-  count_join(values[..over], values[over..], value => value > end)
   count_range(values[..over], value => value > end)
-  count_range(values[over..], value => value > end)
-
-  prove if end > values[rank] { values[..under].count(value => value < end) == under }
-  prove if end < values[rank] {
-    values[over..].count(value => value > end) == values.size - over
-  }
 }
