@@ -72,11 +72,56 @@ demo/main.stet is a longer example, which also prints why each record was picked
 
 If your own code has a `match` on a `Tolerance`, it has to cover all three kinds.
 
+## Telling ordinary change from error
+Businesses change, and at first every gap from an expected value counts as a likely error. Set ranges of ordinary change, and the gaps within them are trusted. Write a range yourself, or have one suggested from the records.
+
+```stet
+import stats/triage { Amount, Range, Record, Review, Survey, Total }
+
+fn show(review: Review) {
+  plan = review.plan()
+  ids = plan.picks.map(pick => pick.id).join(", ")
+  Console.print("Check {ids}, and trust {plan.standings[0].trusted}.")
+}
+
+fn main() {
+  total = Total { name: "all sales", variable: "sales", tolerance: :absolute(10) }
+  survey = Survey { variables: ["sales"], groups: ["farms"], totals: [total] }
+  var review = Review(survey, budget: 5)
+  for (id, sales) in [("a", 104), ("b", 108), ("c", 105_000), ("d", 109), ("e", 106)] {
+    reported = Map<Text, Amount>.of_pairs([("sales", Amount(sales))])
+    review.add(Record { id, reported, expected: Map.of_pairs([("sales", 100)]) })
+  }
+
+  show(review)  // Check c, d, b, and trust 0.0000.
+
+  // The first range that's for a record is the one that counts, so subgroups go first.
+  var ranges: List<Range> = [
+    Range { variable: "sales", groups: ["farms"], lowest: -50, highest: 50, limit: 20 },
+  ]
+
+  // This drops a fifth of the changes at each end, which leaves 6% to 9%.
+  if review.suggest_range("sales", trim: 20) is some(usual) { ranges.push(usual) }
+  review.set_ranges(ranges)
+  show(review)  // Check c, and trust 23.0000.
+}
+```
+
+A value is judged only by the first range for its variable whose groups its record is all in. It's **ordinary** if its change, 100 × (reported − expected) ÷ |expected|, is from `lowest` to `highest`, compared exactly. Where the expected value is blank or 0, it's ordinary if it's from 0 to the `limit`, which is 0 unless you give one. A value with no range is never ordinary. Nor is a reported blank, or any value of a record that breaks a hard rule.
+
+A suggestion takes the changes of the records in all its groups that have a reported value and a nonzero expected one, and break no hard rule. Reviewed records count, with their checked values, and weights don't matter. Of n changes, it drops n × trim ÷ 100 from each end, rounded down, and its ends are rounded outward to four places. Its limit is 0.
+
+**Errors within a range go unlisted, even if many records share them.** A total that fits can be off by its tolerance plus what it trusts, and that can be many times the tolerance. So look at each standing's `trusted` before you publish.
+
+**Wild values can widen a suggestion,** if there are more of them at one end than the trim drops. Read a suggestion before you set it, above all for a small group.
+
 ## The calls
 | Call | What it does |
 |-|-|
 | `Review(survey, budget)` | Starts a round. The budget is how many records can be inspected in all, and `review.budget` can be changed later. |
 | `add(record)` | Takes in a record, before or after reviews have begun. |
+| `set_ranges(ranges)` | Replaces the ranges of ordinary change, at any time, and keeps the records, reviews and budget. A round starts with none. |
+| `suggest_range(variable, groups, trim)` | Returns a range, or none if there are no changes to go by, and changes nothing. The groups can be left out. |
 | `plan()` | Returns the current list. |
 | `confirm(id)` | Notes that a record was checked, and is right. |
 | `correct(id, changes)` | Notes that it was checked, and changes some reported values. |
@@ -86,27 +131,27 @@ If your own code has a `match` on a `Tolerance`, it has to cover all three kinds
 
 A plan has three parts:
 - `picks` are the records to check, most urgent first, each with its broken rules and its effects.
-- `standings` give each total's estimate and tolerance, and the effect that's left on it now and after the picks.
+- `standings` give each total's estimate and tolerance, the effect that's left on it now and after the picks, and the sum of the gaps that it trusts, the picks' included.
 - `outcome` is `:enough` or `:out_of_budget(shortfall)`. A shortfall has the `totals` that are still outside their tolerances, the `rule_breakers` that didn't fit on the list, and how many `more_reviews` the budget would need.
 
 A rule's condition is one of `:required(variable)`, `:at_least(variable, amount)`, `:at_most(variable, amount)`, `:no_more_than(part, whole)`, `:add_up_to(parts, whole)` and `:custom(holds)`, where `holds` is your own `fn(Record) -> Bool`. The names that it reads aren't checked, so a misspelled one reads as a blank.
 
-A call fails with a `Problem`, and changes nothing, if a name is unknown or used twice, a reviewed record still breaks a rule, or a total is too large. Only rules may share a name. Groups of every kind go in one list, so if a region and an industry have the same code, call them "region 11" and "industry 11".
+A call fails with a `Problem`, and changes nothing, if a name is unknown or used twice, a reviewed record still breaks a rule, a range's lowest is above its highest, a trim is negative or 50 or more, or a total or a suggested end is too large. Only rules may share a name. Groups of every kind go in one list, so if a region and an industry have the same code, call them "region 11" and "industry 11".
 
-An `Amount` is an exact decimal with four places, up to about 9 × 10¹⁴. Weighted totals and effects have to fit too, so choose a unit that leaves room for wild errors. Make one from your data with `Amount.read(text)` or `Amount.from_float(x, :half_even)`. A tolerance or a floor can't be negative, so pass an amount that you've read through `Magnitude.of`.
+An `Amount` is an exact decimal with four places, up to about 9 × 10¹⁴. Weighted totals and gaps have to fit too, trusted or not, so choose a unit that leaves room for wild errors. Make one from your data with `Amount.read(text)` or `Amount.from_float(x, :half_even)`. A tolerance, a floor or a range's limit can't be negative, so pass an amount that you've read through `Magnitude.of`.
 
 **Have a person look at any `:too_large` refusal.** A record that `add` refuses is never listed, even if it breaks a hard rule. It may also be an ordinary one, and the cause a huge record that was added earlier and only just fit.
 
-The package saves nothing. To resume a round, add the records again and repeat the corrections.
+The package saves nothing. To resume a round, add the records again, repeat the corrections and set the ranges.
 
 ## How records are chosen
-1. A record's **effect** on a total is |weight × (reported − expected)| if it's in all of that total's groups. A blank counts as 0, and a reviewed record has no effect left.
+1. A record's **gap** on a total is |weight × (reported − expected)| if it's in all of that total's groups. A blank counts as 0, and a reviewed record has no gap left. A total **trusts** an ordinary value's gap, unless that gap alone is larger than its present tolerance, so a dominant business is still checked. Any other gap is an **effect**, whole.
 2. A total **fits** when the sum of those effects is no more than its tolerance. A tolerance in percent is of the total of the expected values, with checked values in their place as they come in. So a wrong reported value can't widen it, though a wrong weight, group or expected value can. With a floor, the larger of the two is the tolerance, here and in the steps below.
 3. Records that break a hard rule come first, ranked by the sum of effect ÷ tolerance over all totals.
 4. Then comes the record with the largest such sum over the totals that don't fit yet, and so on until they all do. The sums are compared exactly, and in both steps a tie goes to the record that was added first.
 5. The list is cut to what's left of the budget.
 
-**Ask for a new plan after the last review, before you publish.** `:enough` is judged by today's tolerances, and a review can change one that's in percent. If a large business turns out to have closed, the tolerance shrinks, and more records may need a look. A round is done when a plan is `:enough` and has no picks.
+**Ask for a new plan after the last review, before you publish.** `:enough` is judged by today's tolerances, and a review can change one that's in percent. If a large business turns out to have closed, the tolerance shrinks, a gap that was trusted may become an effect, and more records may need a look. A round is done when a plan is `:enough` and has no picks.
 
 With one total, no shorter list would do. With several that overlap, one sometimes would, since the choice is greedy. So the budget can run out when another list would fit. In return, a larger budget only adds to the end of the list.
 
@@ -114,15 +159,17 @@ An error that leaves a value close to the expected one can only be caught by a h
 
 A review vouches for the whole record, even if it corrects only one value. A second error in that record stays in its totals, and is no longer counted as in doubt.
 
-With 10,000 records and 1,365 totals, loading took 0.04 s and a rerank 8 to 16 ms. With 500,000 records, they took 1.4 s and 1.1 s, or 3 s and 1.3 s with 315,105 totals. The time grows with the number of totals that each record is in.
+With 10,000 records and 1,365 totals, loading took 0.04 s and a rerank 8 to 16 ms. With 500,000 records, they took 1.4 s and 1.1 s, or 3 s and 1.3 s with 315,105 totals. The time grows with the number of totals that each record is in. With a range for each of the 1,365 totals, loading took up to twice as long, and a rerank no longer. Setting the ranges or suggesting one goes through every record, which took about as long as a rerank or two.
 
 ## What's proved
-These hold for every input, for calls that return. They're judged by the survey and the records as they stand, after any series of calls, and cover all three kinds of tolerance. The claims are on the public calls in triage.stet, and in proved.stet. src/figures.stet and src/promises.stet define the terms for a plan.
+These hold for every input, for calls that return. They're judged by the survey, the ranges and the records as they stand, after any series of calls, and cover all three kinds of tolerance. The claims are on the public calls in triage.stet, and in proved.stet. src/figures.stet and src/promises.stet define the terms for a plan, and src/suggestions.stet those for a suggestion.
 
 **A plan**
 - It names every total that its picks leave outside its tolerance, and no other. So if it names none, they all fit.
-- Opposite deviations and rounding hide nothing. Whichever unlisted, unreviewed records should really have had their expected values, a total that isn't named is off by no more than its present tolerance. That takes the weights and groups as right.
-- Every estimate, tolerance and effect that it shows is as defined above. An estimate is rounded to the nearest Amount, a tolerance down and each effect up.
+- Opposite deviations and rounding hide nothing. Whichever unlisted, unreviewed records should really have had their expected values, a total that isn't named is off by no more than its present tolerance plus what it trusts. That takes the weights and groups as right.
+- No gap goes missing or cancels another. A total's effect now, plus what it trusts, is exactly its effect without ranges. Ranges change no estimate or tolerance, and without them nothing is trusted.
+- A gap is an effect, whole, if it's larger than its total's tolerance or its record was found to break a hard rule, whatever the ranges. A record with a gap that large is listed, or else that total is named.
+- Every estimate, tolerance, effect and trusted sum that it shows is as defined above, and so is which values are ordinary. An estimate is rounded to the nearest Amount, a tolerance down and each gap up.
 - A tolerance with a floor is never below its floor or what the plain percent would allow, and is always one of the two.
 - A record that was found to break a hard rule is ahead of every pick that wasn't. A shortfall's `rule_breakers` are exactly those of them that aren't listed, once each. Those findings are never stale.
 - The list stops when the totals fit. A pick that breaks no rule has an effect on a total that the picks before it leave outside.
@@ -131,18 +178,20 @@ These hold for every input, for calls that return. They're judged by the survey 
 - Making a plan always ends.
 
 **The other calls**
-- `add` adds its record as unreviewed. `confirm` marks a record as reviewed, `correct` also gives each variable the last value that you pass for it, and `correct_record` replaces it. None changes another record, the survey or the budget.
-- A survey, a record or a correction is refused if and only if a name or an id is unknown, two variables, two groups or two totals share a name, a new record's id is already taken, a reviewed record is found to break a rule, or a figure wouldn't fit in an Amount. A refusal changes nothing. A total has room for the same records with a floor as without.
+- `add` adds its record as unreviewed. `confirm` marks a record as reviewed, `correct` also gives each variable the last value that you pass for it, and `correct_record` replaces it. None changes another record, the survey, the ranges or the budget.
+- `set_ranges` replaces the ranges, and changes no record, review or budget. It's refused if and only if a name is unknown or a lowest is above its highest, and then it changes nothing.
+- Each end of a suggestion leaves out no more changes than the trim drops, and would leave out more if it were 0.0001 tighter. It has the variable and the groups that you asked for and a limit of 0, and its lowest isn't above its highest. There's none just when there are no changes. It's refused if and only if a name is unknown, the trim is out of bounds or an end wouldn't fit in an Amount.
+- A survey, a record or a correction is refused if and only if a name or an id is unknown, two variables, two groups or two totals share a name, a new record's id is already taken, a reviewed record is found to break a rule, or a figure wouldn't fit in an Amount. A refusal changes nothing. A total has room for the same records with a floor as without, and ranges play no part in what's refused.
 - `record` and `effects` answer for every record that was added, as it stands. `reviews_left` is the budget less the records reviewed, or 0.
 
 No sum overflows, and no index is out of range.
 
 ## What's only tested
-tests/model.tests compares the package with a slow model after each of a random series of calls. It draws every call and kind of rule, changes of budget, refusals, and weights and values that need rounding. That model and the examples are all that check:
+tests/model.tests compares the package with a slow model after each of a random series of calls. It draws every call and kind of rule, changes of budget and of ranges, refusals, and weights and values that need rounding. That model and the examples are all that check:
 - The ranking, apart from rule breakers coming first, and the order of a shortfall and of a pick's effects. It's proved that two scores are compared exactly, but not that the highest is taken, or the earliest of a tie.
 - What each kind of rule accepts, which variables it names, and which rules are named as broken.
 - Which `Problem` a refusal gives.
 
-That the list is the shortest for one total is checked by trying every other list on small surveys. test/full_size.stet runs a whole round on 10,000 returns, and test/new_businesses.stet checks that a floor keeps the worst errors on the list for a detailed table. The other scripts in test/ check that ties and detailed tables don't slow the calls down. slow/importer.sh, which is run by hand, checks that a program which imports the package, such as the example above, can be released.
+That the list is the shortest for one total is checked by trying every other list on small surveys. test/full_size.stet runs a whole round on 10,000 returns, and test/new_businesses.stet checks that a floor keeps the worst errors on the list for a detailed table. test/growth.stet checks that with a suggested range, a short list leaves the totals of a growing survey truly within their tolerances. The other scripts in test/ check that ties and detailed tables don't slow the calls down. slow/importer.sh, which is run by hand, checks that a program which imports the package, such as the examples above, can be released.
 
 One check is left for run time: that a score is made up only of the survey's totals. Nothing is proved about your own `:custom` rule. If it panics or never returns, so does the call that adds or reviews the record.

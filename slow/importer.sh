@@ -10,12 +10,16 @@ cd "$project"
 
 stet new . tool empty
 stet add "$package" stats/triage
-sed -n '/^```stet$/,/^```$/{/^```/!p;}' "$package/README.md" > src/main.stet
-stet release
 
-# The example's comments say what it prints.
-sed -n 's|^ *show(review)  // ||p' src/main.stet > expected.txt
-out/main | diff expected.txt -
+for example in 1 2; do
+  awk -v wanted=$example '/^```/ { inside = /stet/ && ++seen == wanted; next } inside' \
+    "$package/README.md" > src/main.stet
+  stet release
+
+  # The example's comments say what it prints.
+  sed -n 's|^ *show(review)  // ||p' src/main.stet > expected.txt
+  out/main | diff expected.txt -
+done
 
 # Which claims are proved again depends on what's called, so this makes every call.
 cat > src/main.stet <<'END'
@@ -34,6 +38,7 @@ fn main() {
 
   var review = Review(survey, budget: 2)
   review.add(Record { id: "kiosk", reported: Map(), expected: Map() })
+  if review.suggest_range("sales", trim: 5) is some(range) { review.set_ranges([range]) }
   review.confirm("kiosk")
   review.correct("kiosk", [("sales", 4)])
   review.correct_record(review.record("kiosk"))
