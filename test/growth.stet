@@ -61,9 +61,8 @@ fn main() {
     reviewed.add(pick.id)
   }
 
-  Console.print(
-    "Reviews: {reviewed.size} with a range of {range.lowest}% to {range.highest}%, and {budget + shortfall.more_reviews} without"
-  )
+  Console.print("With no range, the plan wanted {budget + shortfall.more_reviews} reviews.")
+  Console.print("With {range.lowest}% to {range.highest}%, it took {reviewed.size}.")
 
   plan = review.plan()
   if plan.outcome != :enough { panic("with a range, the budget still ran out") }
