@@ -1,12 +1,12 @@
 # Notes
 
 ## Open questions about the spec
-None.
+**Where should a put-off record go if it breaks a hard rule?** The ticket on putting off says that put-off records come last, and only while a total is outside. SPEC.md and rule 1 below say that a record that breaks a hard rule always comes first, and is never dropped. Rule 1 is kept, so such a record is always listed or named, and uses a place in the budget, though nobody can reach its respondent. It goes after the other rule breakers, and ahead of everything else. Is that what you want?
 
 ## Rules that must always hold
 Whether a total fits goes by its effects, which are the gaps that it doesn't trust.
 
-1. A record that breaks a hard rule comes before every record that doesn't, and is never dropped in silence. No floor or range excuses it.
+1. A record that breaks a hard rule comes before every record that doesn't, and is never dropped in silence. No floor or range excuses it, and nor does putting it off.
 2. Opposite deviations never cancel to hide each other, and rounding never hides one either.
 3. If the budget runs out, I'm told every total that is still outside its tolerance. If I'm told of none, they all fit the tolerances as they stand now, with or without floors and ranges.
 4. I'm never asked for more reviews than the budget has left, nor to check a record twice.
@@ -16,6 +16,8 @@ Whether a total fits goes by its effects, which are the gaps that it doesn't tru
 8. No gap goes missing or cancels another: a total's effect now, plus what it trusts, is exactly its effect without ranges.
 9. No range hides a gap larger than its total's tolerance.
 10. Whichever unlisted, unreviewed records should have had their expected values, an unnamed total is off by no more than its tolerance plus what it trusts.
+11. Putting off a record or bringing it back uses no review. It changes no estimate, tolerance, effect now, trusted sum or suggested range, nor any record's effects.
+12. Once I've brought every record back, the plan is what it would be if I'd never put one off.
 
 ## Other rules that a user would notice
 - A gap is the weighted distance between the reported and the expected value. On each total it's either trusted or an effect, whole.
@@ -45,4 +47,10 @@ Whether a total fits goes by its effects, which are the gaps that it doesn't tru
 - A suggestion is made from the changes of the records in all its groups that have a reported value and a nonzero expected one, and break no hard rule. A reviewed record counts, with its checked value against its expected one. Weights don't matter.
 - Of n changes, n × trim ÷ 100, rounded down, are dropped from each end. The range runs from the lowest left, rounded down to four places, to the highest, rounded up, and its limit is 0. With no changes, there's no suggestion.
 - A suggestion is refused for an unknown name, or a trim that's negative or 50 or more, even if there are no changes. It's also refused if an end is too large for an amount, but not for a change that was dropped.
+- A put-off record that breaks no rule is a last resort. The other records are chosen first, with the last resorts' effects still counted, so that others take their place.
+- Where the last resorts' effects on a total add up to more than its tolerance, they're all left out of that total while the others are chosen. A trusted gap isn't in that sum.
+- Last resorts come last, and only while a total is still outside with every effect counted. They're ranked by their effects on those totals, and the list is then cut to the budget. Standings and shortfalls always count every effect.
+- Put-off records that break a hard rule are ranked among themselves as other rule breakers are. They're chosen ahead of any record that breaks no rule, so their effects aren't in the last resorts' sum.
+- Each pick says whether it's put off. A record stays put off until it's brought back, or a review of it is accepted.
+- Putting off or bringing back an unknown id is refused. Putting off a record that's reviewed or already put off changes nothing, and nor does bringing back one that isn't put off.
 - A change to the package may add a case or a field to its types, so a caller that takes them apart may need a new arm or field.
