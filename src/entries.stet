@@ -21,6 +21,7 @@ pub fn contribution_to(contributions: Contributions, total: Size) -> Contributio
 pub data Entry {
   record: Record,
   is_reviewed: Bool,
+  is_put_off: Bool = false,
   broken_rules: List<Text>,
   contributions: Contributions,
   // The positions of the totals on which it has a gap from an ordinary value. Whether they trust it

@@ -96,6 +96,12 @@ pub fn Ledger.set_ranges(edit self, take ranges: List<Range>) {
   }
 }
 
+// A reviewed record has nothing left to put off.
+pub fn Ledger.set_put_off(edit self, id: Str, is_put_off: Bool) {
+  edit entry = @entries[@position_of(id)]
+  entry.is_put_off = is_put_off and not entry.is_reviewed
+}
+
 // Returns the tallies that would change, by position. The caller stores them, so that the ledger is
 // unchanged if a later total turns out to be too large.
 fn Ledger.changed_tallies(self, removed: Contributions, added: Contributions) -> Map<Size, Tally> {

@@ -20,7 +20,12 @@ pub data Plan {
   outcome: Outcome,
 }
 
-pub data Pick { id: Text, broken_rules: List<Text>, effects: List<Effect> }
+pub data Pick {
+  id: Text,
+  broken_rules: List<Text>,
+  effects: List<Effect>,
+  is_put_off: Bool = false,
+}
 
 // How far a record's likely error could move the total with this name.
 pub data Effect { total: Text, size: Magnitude }
@@ -147,7 +152,12 @@ fn pick_of(position: Size, ledger: Ledger) -> Pick {
   claim promises.is_pick_of(result, entries[position], ledger.survey, ledger.ranges.list, entries)
 
   entry = ledger.entries[position]
-  Pick { id: entry.record.id, broken_rules: entry.broken_rules, effects: effects(position, ledger) }
+  Pick {
+    id: entry.record.id,
+    broken_rules: entry.broken_rules,
+    effects: effects(position, ledger),
+    is_put_off: entry.is_put_off,
+  }
 }
 
 fn standings_after(listed: [Size], ledger: Ledger, balances: [Balance]) -> List<Standing> {
