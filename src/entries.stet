@@ -101,6 +101,9 @@ pub fn Entry.breaks_a_rule(self) -> Bool {
   not @broken_rules.is_empty()
 }
 
+// A record that breaks a rule comes ahead of the rest even if it's put off.
+pub fn Entry.is_last_resort(self) -> Bool { @is_put_off and not @breaks_a_rule() }
+
 pub fn Entry.gap_on(self, total: Size) -> Magnitude { @contributions.get(total)?.gap else 0 }
 
 // Takes the entry's gap on that total, which a loop over the contributions needn't look up again.

@@ -29,7 +29,50 @@ pub fn select(entries: [Entry], balances: [Balance]) -> List<Size> {
   }
 
   var chosen = rule_breakers(entries, balances)
+  left_out = effects_left_out(entries, balances)
+  choose(edit chosen, entries, balances, left_out, from_last_resorts: false)
+
+  // If nothing was left out, every total already fits.
+  if left_out.any(effect => effect > 0) {
+    nothing = List.filled(balances.size, Magnitude(0))
+    choose(edit chosen, entries, balances, left_out: nothing, from_last_resorts: true)
+  }
+
+  chosen
+}
+
+// Returns the last resorts' effect on each total where it's more than the tolerance, and 0 for the
+// rest. No other records could make such a total fit, and counting it would list them all.
+fn effects_left_out(entries: [Entry], balances: [Balance]) -> List<Magnitude> {
+  proved require are_in_step(entries, balances)
+
+  var last_resorts = List<Size>()
+  for position, entry in entries {
+    if entry.is_last_resort() { last_resorts.push(position) }
+  }
+
+  others = remaining_after(last_resorts, entries, balances)
+  List.filled_by(balances.size, total => {
+    effect = balances[total].effect - others[total]
+    if effect > balances[total].tolerance { effect } else { 0 }
+  })
+}
+
+// Adds the last resorts, or else the other entries, for as long as one would help a total that's
+// outside. Each total is judged without the effect that's left out of it.
+fn choose(
+  edit chosen: List<Size>,
+  entries: [Entry],
+  balances: [Balance],
+  left_out: [Magnitude],
+  from_last_resorts: Bool,
+) {
+  proved require are_in_step(entries, balances), is_choice(chosen, entries)
+  proved require left_out.size == balances.size
+
   var remaining = remaining_after(chosen, entries, balances)
+  for total, effect in left_out { remaining[total] -= effect }
+
   var queue = Heap<Candidate>()
   for position, entry in entries {
     invariant every other in 0..entries.size {
@@ -42,7 +85,7 @@ pub fn select(entries: [Entry], balances: [Balance]) -> List<Size> {
       is_scored_for(candidate, entries, balances, remaining)
     }
 
-    if entry.breaks_a_rule() { continue }
+    if entry.breaks_a_rule() or entry.is_last_resort() != from_last_resorts { continue }
     urgency = score(entry, balances, total => is_outside(total, balances, remaining))
     queue.push(Candidate { position, score: urgency }, ranks_above)
   }
@@ -95,8 +138,6 @@ pub fn select(entries: [Entry], balances: [Balance]) -> List<Size> {
       deduct(edit remaining, entries[best.position], balances)
     }
   }
-
-  chosen
 }
 
 // Returns the effect that would be left on each total once the chosen entries had been reviewed.
@@ -143,6 +184,7 @@ fn deduct(edit remaining: List<Amount>, entry: Entry, balances: [Balance]) {
 }
 
 // These need a review even if every total fits, so they're ranked by their effects on all totals.
+// Those that are put off then go to the back.
 fn rule_breakers(entries: [Entry], balances: [Balance]) -> List<Size> {
   proved require are_in_step(entries, balances)
   claim is_choice(result, entries)
@@ -166,7 +208,9 @@ fn rule_breakers(entries: [Entry], balances: [Balance]) -> List<Size> {
   }
 
   breakers.sort_with(ranks_above)
-  breakers.map(breaker => breaker.position)
+  var ranked = breakers.map(breaker => breaker.position)
+  ranked.sort_by(position => entries[position].is_put_off)
+  ranked
 }
 
 fn is_outside(total: Size, balances: [Balance], remaining: [Amount]) -> Bool {

@@ -1,6 +1,6 @@
 // Putting off a record, as a caller sees it.
 
-import triage { Amount, Magnitude, Range, Record, Review, Rule, Survey, Total }
+import triage { Amount, Magnitude, Outcome, Range, Record, Review, Rule, Shortfall, Survey, Total }
 
 fn business(id: Str, sales: Amount, take groups: List<Text> = []) -> Record {
   reported = Map<Text, Amount>.of_pairs([("sales", sales)])
@@ -30,6 +30,130 @@ fn sales_up_to(highest: Amount) -> Range { Range { variable: "sales", lowest: 0,
 // The picks' ids, with those that are put off in parentheses.
 fn Review.listed(self) -> Text {
   @plan().picks.map(pick => if pick.is_put_off { "({pick.id})" } else { pick.id }).join(" ")
+}
+
+fn Review.needs_just(self, ids: Str) -> Bool { @listed() == ids and @plan().outcome == :enough }
+
+// Each total's effect now, and after the picks.
+fn Review.now_and_after(self) -> List<(Magnitude, Magnitude)> {
+  @plan().standings.map(standing => (standing.effect_now, standing.effect_after))
+}
+
+fn one_review_short(total: Text) -> Outcome {
+  :out_of_budget(Shortfall { totals: [total], rule_breakers: [], more_reviews: 1 })
+}
+
+test "others take a put-off record's place, until it's brought back" {
+  var review = four_businesses(one_total(25))
+  first = review.plan()
+  expect review.needs_just("a") and review.now_and_after() == [(45, 25)]
+
+  review.put_off("a")
+  second = review.plan()
+  expect review.needs_just("b c") and review.now_and_after() == [(45, 24)]
+  expect review.reviews_left() == 5
+
+  review.put_off("a")
+  review.bring_back("b")
+  expect review.plan() == second
+
+  review.bring_back("a")
+  expect review.plan() == first
+}
+
+test "a huge error that's put off comes last, and doesn't bring the others onto the list" {
+  var review = four_businesses(one_total(15), sales_of_a: 200)
+  expect review.needs_just("a b")
+
+  review.put_off("a")
+  expect review.needs_just("b (a)") and review.now_and_after() == [(125, 13)]
+
+  review.budget = 1
+  expect review.listed() == "b" and review.now_and_after() == [(125, 113)]
+  expect review.plan().outcome == one_review_short("all")
+}
+
+test "a put-off effect is only left out if it's more than the tolerance" {
+  var just_fits = four_businesses(one_total(20))
+  just_fits.put_off("a")
+  expect just_fits.needs_just("b c d") and just_fits.now_and_after() == [(45, 20)]
+
+  var just_over = four_businesses(one_total(19.9999))
+  just_over.put_off("a")
+  expect just_over.needs_just("b (a)") and just_over.now_and_after() == [(45, 13)]
+}
+
+test "put-off effects are added up, and a review takes one out of the sum" {
+  var review = four_businesses(one_total(25))
+  review.put_off("b")
+  review.put_off("a")
+  expect review.needs_just("(a)") and review.now_and_after() == [(45, 25)]
+
+  review.confirm("b")
+  confirmed = review.plan()
+  expect review.needs_just("c") and review.now_and_after() == [(33, 24)]
+  expect review.reviews_left() == 4
+
+  review.put_off("b")
+  expect review.plan() == confirmed
+}
+
+test "a put-off effect can count in one total, and be left out of another" {
+  var survey = one_total(25)
+  north = Total { name: "north", variable: "sales", groups: ["north"], tolerance: :absolute(10) }
+  survey.totals.push(north)
+  var review = four_businesses(survey)
+  expect review.needs_just("a")
+
+  review.put_off("a")
+  expect review.needs_just("b c (a)") and review.now_and_after() == [(45, 4), (20, 0)]
+
+  review.budget = 2
+  expect review.listed() == "b c" and review.plan().outcome == one_review_short("north")
+}
+
+test "ranges judge a put-off record as they do any other" {
+  var review = four_businesses(one_total(25))
+  review.put_off("a")
+  review.set_ranges([sales_up_to(10)])
+  expect review.needs_just("b") and review.now_and_after() == [(32, 20)]
+  expect review.plan().standings[0].trusted == 13
+
+  review.set_ranges([sales_up_to(20)])
+  expect review.needs_just("") and review.plan().standings[0].trusted == 45
+
+  review.set_ranges([])
+  expect review.needs_just("b c")
+}
+
+test "of two put-off records that tie, the one that was added first is taken" {
+  var review = four_businesses(one_total(20), sales_of_a: 88)
+  for id in ["d", "c", "b", "a"] { review.put_off(id) }
+  expect review.needs_just("(a) (b)")
+}
+
+test "a put-off record that breaks a rule goes behind only the others that do" {
+  var review = four_businesses(one_total(25))
+  review.add(business("x", -50))
+  review.add(business("y", -1))
+  expect review.needs_just("x y a")
+
+  review.put_off("x")
+  expect review.needs_just("y (x) a")
+
+  // x will be reviewed anyway, so its effect doesn't stop others from taking a's place.
+  review.put_off("a")
+  expect review.needs_just("y (x) b c")
+}
+
+test "a put-off record that breaks a rule is listed or named, even if every total fits" {
+  var review = four_businesses(one_total(1000), sales_of_a: -1)
+  review.put_off("a")
+  expect review.needs_just("(a)")
+
+  review.budget = 0
+  expect review.plan().outcome
+    == :out_of_budget(Shortfall { totals: [], rule_breakers: ["a"], more_reviews: 1 })
 }
 
 test "a pick says that it's put off, until it's brought back" {
