@@ -11,7 +11,7 @@ import triage {
 const million = 1_000_000
 
 // `ordinary` has the variables whose values are ordinary, once the row has been judged.
-data Row { record: Record, is_done: Bool, ordinary: List<Text> = [] }
+data Row { record: Record, is_done: Bool, is_put_off: Bool = false, ordinary: List<Text> = [] }
 
 fn Row.weighted(self, total: Total, values: Map<Text, Amount>) -> Int {
   if total.groups.any(group => not @record.groups.has(group)) { return 0 }
@@ -138,14 +138,33 @@ fn ranked(candidates: [Row], rows: [Row], totals: [Total]) -> List<Row> {
   scored.map(((row, _)) => row)
 }
 
+fn is_open_to_others(rows: [Row], listed: [Row], put_off: [Row], total: Total) -> Bool {
+  allowed = tolerance(rows, total)
+  if put_off.sum(row => row.effect(total, rows)) > allowed {
+    remaining(rows, listed + put_off, total) > allowed
+  } else {
+    remaining(rows, listed, total) > allowed
+  }
+}
+
 fn needed_rows(rows: [Row], survey: Survey) -> List<Row> {
   totals = survey.totals
-  var needed = ranked(rows.filter(row => row.is_broken(survey)), rows, totals)
+  breakers = rows.filter(row => row.is_broken(survey))
+  var needed = ranked(breakers.filter(row => not row.is_put_off), rows, totals)
+  needed += ranked(breakers.filter(row => row.is_put_off), rows, totals)
+
+  put_off = rows.filter(row => row.is_put_off and not needed.has(row))
+  loop {
+    open = totals.filter(total => is_open_to_others(rows, needed, put_off, total))
+    if open.is_empty() { break }
+    waiting = rows.filter(row => not row.is_done and not row.is_put_off and not needed.has(row))
+    needed.push(ranked(waiting, rows, open)[0])
+  }
+
   loop {
     open = outside(rows, needed, totals)
     if open.is_empty() { return needed }
-    waiting = rows.filter(row => not row.is_done and not needed.has(row))
-    needed.push(ranked(waiting, rows, open)[0])
+    needed.push(ranked(put_off.filter(row => not needed.has(row)), rows, open)[0])
   }
 }
 
@@ -155,6 +174,7 @@ fn Row.pick(self, survey: Survey, rows: [Row]) -> Pick {
     id: @record.id,
     broken_rules: @broken_rules(survey),
     effects: moved.map(total => Effect { total: total.name, size: @effect(total, rows) }),
+    is_put_off: @is_put_off,
   }
 }
 
@@ -219,6 +239,8 @@ type Call =
   | correct_record(Record)
   | set_budget(Size)
   | set_ranges(List<Range>)
+  | put_off(Text)
+  | bring_back(Text)
 
 data Model { survey: Survey, budget: Size, ranges: List<Range> = [], rows: List<Row> = [] }
 
@@ -242,6 +264,14 @@ fn Model.apply(edit self, call: Call) -> Problem? {
       }
 
       @ranges = ranges
+    }
+    :put_off(id) => {
+      at = @position(id) else return :unknown_record(id)
+      if not @rows[at].is_done { @rows[at].is_put_off = true }
+    }
+    :bring_back(id) => {
+      at = @position(id) else return :unknown_record(id)
+      @rows[at].is_put_off = false
     }
   }
 
@@ -294,6 +324,8 @@ fn make_call(edit review: Review, call: Call) {
     :correct_record(record) => review.correct_record(record)
     :set_budget(budget) => review.budget = budget
     :set_ranges(ranges) => review.set_ranges(ranges)
+    :put_off(id) => review.put_off(id)
+    :bring_back(id) => review.bring_back(id)
   }
 }
 
@@ -426,13 +458,15 @@ fn random_call(edit rng: Rng, grain: Grain, record_count: Size) -> Call {
     else => {}
   }
 
-  match rng.below(18) {
+  match rng.below(24) {
     0 => :add(record)
     1 => :confirm(id)
     2..=3 => :correct(id, List.filled_by(rng.below(4), _ => random_change(edit rng, grain)))
     4..=5 => :correct_record(record)
     6 => :set_budget(rng.below(24))
     7..=8 => :set_ranges(random_ranges(edit rng, grain))
+    9..=13 => :put_off(id)
+    14 => :bring_back(id)
     else => :add(Record { ..record, id: "{record_count}" })
   }
 }
@@ -442,7 +476,7 @@ test "a review matches the model after every call" (seed: u32, grain: Grain) {
   survey = random_survey(edit rng, grain, rng.below(7))
   var model = Model { survey, budget: rng.below(24) }
   var review = Review(survey, model.budget)
-  for _ in 0..45 {
+  for _ in 0..60 {
     call = random_call(edit rng, grain, model.rows.size)
     expect refusal_of(edit review, call) == model.apply(call)
     rows = judged(model.rows, survey, model.ranges)
@@ -458,6 +492,37 @@ test "a review matches the model after every call" (seed: u32, grain: Grain) {
     trim = trims[rng.below(trims.size)]
     expect review.suggest_range(variable, within, trim)
       == model_suggestion(rows, survey, variable, within, trim)
+  }
+}
+
+// Each total's figures, apart from the one that depends on the list.
+fn figures_now(review: Review) -> List<Standing> {
+  review.plan().standings.map(standing => Standing { ..standing, effect_after: 0 })
+}
+
+test "putting off changes only the list, and bringing back undoes it" (seed: u32, grain: Grain) {
+  var rng = random.new(seed)
+  survey = random_survey(edit rng, grain, rng.below(7))
+  budget = rng.below(24)
+  var review = Review(survey, budget), never_put_off = Review(survey, budget), ids = List<Text>()
+  for _ in 0..60 {
+    call = random_call(edit rng, grain, ids.size)
+    refusal = refusal_of(edit review, call)
+    if call is not (:put_off(_) | :bring_back(_)) {
+      expect refusal_of(edit never_put_off, call) == refusal
+    }
+
+    if call is :add(record) and refusal is none { ids.push(record.id) }
+    expect review.reviews_left() == never_put_off.reviews_left()
+    expect figures_now(review) == figures_now(never_put_off)
+    for id in ids { expect review.effects(id) == never_put_off.effects(id) }
+    variable = random_variable(edit rng)
+    expect review.suggest_range(variable, trim: 10)
+      == never_put_off.suggest_range(variable, trim: 10)
+
+    var all_back = copy review
+    for id in ids { all_back.bring_back(id) }
+    expect all_back.plan() == never_put_off.plan()
   }
 }
 
