@@ -3,6 +3,8 @@
 // Finding the very fewest records that bring overlapping totals within tolerance is NP-hard, so
 // this is greedy: it takes the record that matters most to the totals that are still outside.
 
+part proofs/selection
+
 import ./balances { Balance }
 import ./entries { Entry }
 import ./records { Amount, Magnitude }
@@ -19,7 +21,7 @@ pub fn select(entries: [Entry], balances: [Balance]) -> List<Size> {
     if entry.breaks_a_rule() { result.has(position) }
   }
 
-  claim has_breakers_first(result, entries)
+  claim has_breakers_first(result, entries) and has_last_resorts_last(result, entries)
   claim every total, balance in balances {
     effect_left(result, entries, total, balance.tolerance) <= balance.tolerance.units
   }
@@ -31,11 +33,14 @@ pub fn select(entries: [Entry], balances: [Balance]) -> List<Size> {
   var chosen = rule_breakers(entries, balances)
   left_out = effects_left_out(entries, balances)
   choose(edit chosen, entries, balances, left_out, from_last_resorts: false)
+  spec others = chosen
+  proof others_do_all_they_can(others, entries, balances, left_out)
 
   // If nothing was left out, every total already fits.
   if left_out.any(effect => effect > 0) {
     nothing = List.filled(balances.size, Magnitude(0))
     choose(edit chosen, entries, balances, left_out: nothing, from_last_resorts: true)
+    proof last_resorts_do_the_rest(others, chosen, entries, balances, left_out, nothing)
   }
 
   chosen
@@ -45,13 +50,25 @@ pub fn select(entries: [Entry], balances: [Balance]) -> List<Size> {
 // rest. No other records could make such a total fit, and counting it would list them all.
 fn effects_left_out(entries: [Entry], balances: [Balance]) -> List<Magnitude> {
   proved require are_in_step(entries, balances)
+  claim are_left_out(result, entries, balances)
 
   var last_resorts = List<Size>()
   for position, entry in entries {
+    invariant every found in last_resorts { found < position }
+    invariant last_resorts.all_distinct(found => found)
+    invariant every done in 0..position { last_resorts.has(done) == entries[done].is_last_resort() }
+
     if entry.is_last_resort() { last_resorts.push(position) }
   }
 
   others = remaining_after(last_resorts, entries, balances)
+  prove every total, balance in balances {
+    balance.effect.units - others[total].units
+      == last_resorts_effect(entries, total, balance.tolerance)
+  } by {
+    last_resorts_split_the_effect(last_resorts, entries, total, balance.tolerance)
+  }
+
   List.filled_by(balances.size, total => {
     effect = balances[total].effect - others[total]
     if effect > balances[total].tolerance { effect } else { 0 }
@@ -69,6 +86,9 @@ fn choose(
 ) {
   proved require are_in_step(entries, balances), is_choice(chosen, entries)
   proved require left_out.size == balances.size
+  proved require every position in chosen { not is_candidate(entries[position], from_last_resorts) }
+  claim has_added_helpers(chosen, old chosen, entries, balances, left_out, from_last_resorts)
+  claim has_no_helper_left(chosen, entries, balances, left_out, from_last_resorts)
 
   var remaining = remaining_after(chosen, entries, balances)
   for total, effect in left_out { remaining[total] -= effect }
@@ -77,7 +97,7 @@ fn choose(
   for position, entry in entries {
     invariant every other in 0..entries.size {
       times_queued(queue.items(), other)
-        == if other < position and not chosen.has(other) { 1 } else { 0 }
+        == if other < position and is_candidate(entries[other], from_last_resorts) { 1 } else { 0 }
     }
 
     // The prover can do without this, but only by a long search, which each importer would repeat.
@@ -96,17 +116,22 @@ fn choose(
 
     // Deducting the chosen entries gives the same as adding up all the others.
     invariant every total, effect in remaining {
-      effect.units == effect_left(chosen, entries, total, balances[total].tolerance)
+      effect.units + left_out[total].units
+        == effect_left(chosen, entries, total, balances[total].tolerance)
     }
 
-    // Each entry that could still help is queued just once. So when the queue is empty, a total
-    // that was outside its tolerance would have no effect left on it, and thus every total fits.
-    invariant every position in 0..entries.size {
-      times_queued(queue.items(), position) <= if chosen.has(position) { 0 } else { 1 }
+    invariant has_added_helpers(chosen, old chosen, entries, balances, left_out, from_last_resorts)
+
+    // Each candidate that could still help is queued just once. So when the queue is empty, none of
+    // them has an effect left on a total that's outside its tolerance.
+    invariant every position, entry in entries {
+      times_queued(queue.items(), position)
+        <= if chosen.has(position) or not is_candidate(entry, from_last_resorts) { 0 } else { 1 }
     }
 
     invariant every position, entry in entries {
       chosen.has(position)
+        or not is_candidate(entry, from_last_resorts)
         or times_queued(queue.items(), position) > 0
         or not could_help(entry, balances, remaining)
     }
@@ -132,7 +157,8 @@ fn choose(
       spec helped = best.score.terms[0].total
       spec tolerance = balances[helped].tolerance
       prove entries[best.position].effect_on(helped, tolerance) > 0
-        and effect_left(chosen, entries, helped, tolerance) > tolerance.units
+        and effect_left(chosen, entries, helped, tolerance) - left_out[helped].units
+          > tolerance.units
       proof choosing_deducts(chosen, entries, best.position)
       chosen.push(best.position)
       deduct(edit remaining, entries[best.position], balances)
@@ -164,7 +190,9 @@ pub fn remaining_after(chosen: [Size], entries: [Entry], balances: [Balance]) ->
 fn deduct(edit remaining: List<Amount>, entry: Entry, balances: [Balance]) {
   proved require remaining.size == balances.size
   proved require every total, _ in entry.contributions {
-    total < remaining.size and remaining[total] >= 0
+    total < remaining.size
+      and remaining[total].units - entry.effect_on(total, balances[total].tolerance).units
+        >= Int.min_value()
   }
 
   claim remaining.size == old remaining.size
@@ -208,9 +236,9 @@ fn rule_breakers(entries: [Entry], balances: [Balance]) -> List<Size> {
   }
 
   breakers.sort_with(ranks_above)
-  var ranked = breakers.map(breaker => breaker.position)
-  ranked.sort_by(position => entries[position].is_put_off)
-  ranked
+  var ranked = breakers.map(breaker => (entries[breaker.position].is_put_off, breaker.position))
+  ranked.sort_by(((is_put_off, _)) => is_put_off)
+  ranked.map(((_, position)) => position)
 }
 
 fn is_outside(total: Size, balances: [Balance], remaining: [Amount]) -> Bool {
@@ -309,7 +337,39 @@ pub spec fn has_breakers_first(chosen: [Size], entries: [Entry]) -> Bool {
   }
 }
 
-// The entry breaks a rule, or has an effect on a total that the earlier choices leave outside.
+pub spec fn has_last_resorts_last(chosen: [Size], entries: [Entry]) -> Bool {
+  require is_choice(chosen, entries)
+
+  every later in 0..chosen.size {
+    every earlier in 0..later {
+      if entries[chosen[earlier]].is_last_resort() { entries[chosen[later]].is_last_resort() }
+    }
+  }
+}
+
+pub spec fn last_resorts_effect(entries: [Entry], total: Size, tolerance: Magnitude) -> Int {
+  claim result >= 0
+
+  entries.sum(entry => if entry.is_last_resort() {
+    entry.effect_on(total, tolerance).units
+  } else {
+    0
+  })
+}
+
+spec fn effect_left_out(entries: [Entry], total: Size, tolerance: Magnitude) -> Int {
+  effect = last_resorts_effect(entries, total, tolerance)
+  if effect > tolerance.units { effect } else { 0 }
+}
+
+spec fn are_left_out(left_out: [Magnitude], entries: [Entry], balances: [Balance]) -> Bool {
+  left_out.size == balances.size and every total, balance in balances {
+    left_out[total].units == effect_left_out(entries, total, balance.tolerance)
+  }
+}
+
+// The entry breaks a rule, or has an effect on a total that the earlier choices leave outside. For
+// a last resort, something was left out of that total. For any other entry, it's outside even so.
 pub spec fn is_called_for(
   entry: Entry,
   earlier: [Size],
@@ -317,8 +377,60 @@ pub spec fn is_called_for(
   balances: [Balance],
 ) -> Bool {
   entry.breaks_a_rule() or any total, balance in balances {
+    excess = effect_left(earlier, entries, total, balance.tolerance) - balance.tolerance.units
+    left_out = effect_left_out(entries, total, balance.tolerance)
     entry.effect_on(total, balance.tolerance) > 0
-      and effect_left(earlier, entries, total, balance.tolerance) > balance.tolerance.units
+      and if entry.is_last_resort() { excess > 0 and left_out > 0 } else { excess > left_out }
+  }
+}
+
+spec fn is_candidate(entry: Entry, from_last_resorts: Bool) -> Bool {
+  not entry.breaks_a_rule() and entry.is_last_resort() == from_last_resorts
+}
+
+// The entry has an effect on a total that's outside, even without what's left out of it.
+spec fn helps(
+  entry: Entry,
+  earlier: [Size],
+  entries: [Entry],
+  balances: [Balance],
+  left_out: [Magnitude],
+) -> Bool {
+  left_out.size == balances.size and any total, balance in balances {
+    entry.effect_on(total, balance.tolerance) > 0
+      and effect_left(earlier, entries, total, balance.tolerance) - left_out[total].units
+        > balance.tolerance.units
+  }
+}
+
+spec fn has_added_helpers(
+  chosen: [Size],
+  before: [Size],
+  entries: [Entry],
+  balances: [Balance],
+  left_out: [Magnitude],
+  from_last_resorts: Bool,
+) -> Bool {
+  is_choice(chosen, entries)
+    and before.size <= chosen.size
+    and chosen[..before.size] == before
+    and every rank in before.size..chosen.size {
+      is_candidate(entries[chosen[rank]], from_last_resorts)
+        and helps(entries[chosen[rank]], chosen[..rank], entries, balances, left_out)
+    }
+}
+
+spec fn has_no_helper_left(
+  chosen: [Size],
+  entries: [Entry],
+  balances: [Balance],
+  left_out: [Magnitude],
+  from_last_resorts: Bool,
+) -> Bool {
+  every position, entry in entries {
+    is_chosen(position, chosen)
+      or not is_candidate(entry, from_last_resorts)
+      or not helps(entry, chosen, entries, balances, left_out)
   }
 }
 
