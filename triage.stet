@@ -110,6 +110,7 @@ pub fn Review.plan(self) -> Plan {
   claim promises.asks_for_nothing_twice(result.picks, entries)
   claim promises.gives_true_reasons(result.picks, survey, @ledger.ranges.list, entries)
   claim promises.puts_breakers_first(result.picks, entries)
+  claim promises.puts_last_resorts_last(result.picks)
   claim promises.stops_when_totals_fit(result.picks, survey, @ledger.ranges.list, entries)
   claim promises.shows_current_figures(result, survey.totals, @ledger.ranges.list, entries)
   claim promises.names_totals_outside(result, survey.totals, @ledger.ranges.list, entries)

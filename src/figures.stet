@@ -1,9 +1,9 @@
 // What each figure of a plan means, for the claims to use. All are in the units of an Amount,
 // unless they're called exact.
 //
-// These read only the survey, the ranges, the records, and which of them were reviewed or break a
-// rule. They mustn't use the figures that an entry or a tally has stored, or the code's own
-// arithmetic, since one slip would then change both.
+// These read only the survey, the ranges, the records, and which of them were reviewed, are put off
+// or break a rule. They mustn't use the figures that an entry or a tally has stored, or the code's
+// own arithmetic, since one slip would then change both.
 
 import ./entries { Entry }
 import ./ranges { Range }
@@ -143,4 +143,13 @@ pub spec fn summed_trusted(total: Total, ranges: [Range], entries: [Entry]) -> I
 
 pub spec fn summed_effects(total: Total, ranges: [Range], entries: [Entry]) -> Int {
   entries.sum(entry => effect(total, entry, ranges, entries))
+}
+
+// The summed effects of the records that are put off and break no rule.
+pub spec fn last_resorts_effect(total: Total, ranges: [Range], entries: [Entry]) -> Int {
+  entries.sum(entry => if entry.is_put_off and entry.broken_rules.size == 0 {
+    effect(total, entry, ranges, entries)
+  } else {
+    0
+  })
 }

@@ -9,7 +9,8 @@ import ./ledgers { Ledger }
 import ./promises { is_listed, is_worth_a_review, unlisted_effect }
 import ./records { Amount, Magnitude }
 import ./selection {
-  effect_left, has_breakers_first, is_called_for, is_choice, remaining_after, select,
+  effect_left, has_breakers_first, has_last_resorts_last, is_called_for, is_choice,
+  last_resorts_effect, remaining_after, select,
 }
 
 pub data Plan {
@@ -69,6 +70,7 @@ pub fn plan(ledger: Ledger, budget: Size) -> Plan {
   claim promises.asks_for_nothing_twice(result.picks, entries)
   claim promises.gives_true_reasons(result.picks, survey, ranges, entries)
   claim promises.puts_breakers_first(result.picks, entries)
+  claim promises.puts_last_resorts_last(result.picks)
   claim promises.stops_when_totals_fit(result.picks, survey, ranges, entries)
   claim promises.shows_current_figures(result, survey.totals, ranges, entries)
   claim promises.names_totals_outside(result, survey.totals, ranges, entries)
@@ -103,6 +105,7 @@ pub fn plan(ledger: Ledger, budget: Size) -> Plan {
   proof effects_left_agree(picks, listed, ledger)
   proof picks_are_needed(picks, listed, ledger, balances)
   proof breakers_stay_first(picks, needed, ledger, balances)
+  proof last_resorts_stay_last(picks, needed, ledger)
   made = Plan {
     picks,
     outcome: outcome(

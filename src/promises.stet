@@ -41,7 +41,7 @@ pub spec fn asks_for_nothing_twice(picks: [Pick], entries: [Entry]) -> Bool {
     and every entry in entries { not (entry.is_reviewed and is_listed(entry, picks)) }
 }
 
-// Each pick is a record, with the rules that it breaks and the effects that it has.
+// Each pick is a record, with the rules that it breaks, its effects and whether it's put off.
 pub spec fn gives_true_reasons(
   picks: [Pick],
   survey: Survey,
@@ -62,6 +62,7 @@ pub spec fn is_pick_of(
 ) -> Bool {
   pick.id == entry.record.id
     and pick.broken_rules == entry.broken_rules
+    and pick.is_put_off == entry.is_put_off
     and are_effects_of(pick.effects, entry, survey.totals, ranges, entries)
 }
 
@@ -100,7 +101,16 @@ pub spec fn puts_breakers_first(picks: [Pick], entries: [Entry]) -> Bool {
   }
 }
 
-// A record that breaks no rule is listed only for a total that the picks before it leave outside.
+// Only put-off records come after one that's put off and breaks no rule.
+pub spec fn puts_last_resorts_last(picks: [Pick]) -> Bool {
+  every rank, pick in picks {
+    pick.is_put_off
+      or every earlier in picks[..rank] { not earlier.is_put_off or earlier.broken_rules.size > 0 }
+  }
+}
+
+// A record that breaks no rule is listed only for a total that the picks before it leave outside,
+// and that it's the right kind of record for.
 pub spec fn stops_when_totals_fit(
   picks: [Pick],
   survey: Survey,
@@ -124,8 +134,25 @@ pub spec fn is_worth_a_review(
   entries: [Entry],
 ) -> Bool {
   entry.breaks_a_rule() or any total in survey.totals {
-    effect(total, entry, ranges, entries) > 0 and is_outside(total, earlier, ranges, entries)
+    effect(total, entry, ranges, entries) > 0
+      and is_outside(total, earlier, ranges, entries)
+      and is_right_kind_for(total, entry, earlier, ranges, entries)
   }
+}
+
+// A put-off record is only for a total that the others couldn't make fit. Those others aren't
+// listed in a vain attempt to, but only while their own effects are too much for it.
+pub spec fn is_right_kind_for(
+  total: Total,
+  entry: Entry,
+  earlier: [Pick],
+  ranges: [Range],
+  entries: [Entry],
+) -> Bool {
+  tolerance = figures.tolerance_of(total, entries)
+  put_off = figures.last_resorts_effect(total, ranges, entries)
+  if entry.is_put_off { return put_off > tolerance }
+  put_off <= tolerance or unlisted_effect(total, earlier, ranges, entries) - put_off > tolerance
 }
 
 pub spec fn shows_current_figures(

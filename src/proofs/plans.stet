@@ -10,6 +10,7 @@ spec fn are_picks_at(picks: [Pick], listed: [Size], ledger: Ledger) -> Bool {
     and every rank, position in listed {
       picks[rank].id == ledger.entries[position].record.id
         and picks[rank].broken_rules == ledger.entries[position].broken_rules
+        and picks[rank].is_put_off == ledger.entries[position].is_put_off
     }
 }
 
@@ -79,6 +80,30 @@ proof fn sums_agree(
   }
 }
 
+proof fn last_resorts_effects_agree(ledger: Ledger) {
+  spec entries = ledger.entries
+  spec ranges = ledger.ranges.list
+
+  claim every at, total in ledger.survey.totals {
+    figures.last_resorts_effect(total, ranges, entries)
+      == last_resorts_effect(entries, at, ledger.tallies[at].tolerance)
+  } by {
+    sum_same(
+      entries,
+      entry => if entry.is_put_off and entry.broken_rules.size == 0 {
+        effect(total, entry, ranges, entries)
+      } else {
+        0
+      },
+      entry => if entry.is_last_resort() {
+        entry.effect_on(at, ledger.tallies[at].tolerance).units
+      } else {
+        0
+      },
+    )
+  }
+}
+
 proof fn pick_is_worth_a_review(
   picks: [Pick],
   listed: [Size],
@@ -102,6 +127,7 @@ proof fn pick_is_worth_a_review(
   claim not entries[listed[rank]].is_reviewed
 
   effects_left_agree(picks[..rank], listed[..rank], ledger)
+  last_resorts_effects_agree(ledger)
 }
 
 proof fn picks_are_needed(picks: [Pick], listed: [Size], ledger: Ledger, balances: [Balance]) {
@@ -147,6 +173,12 @@ spec fn is_start_of(picks: [Pick], needed: [Size], ledger: Ledger) -> Bool {
 proof fn breakers_stay_first(picks: [Pick], needed: [Size], ledger: Ledger, balances: [Balance]) {
   require is_selection(needed, ledger, balances), is_start_of(picks, needed, ledger)
   claim promises.puts_breakers_first(picks, ledger.entries)
+}
+
+proof fn last_resorts_stay_last(picks: [Pick], needed: [Size], ledger: Ledger) {
+  require is_choice(needed, ledger.entries), has_last_resorts_last(needed, ledger.entries)
+  require is_start_of(picks, needed, ledger)
+  claim promises.puts_last_resorts_last(picks)
 }
 
 spec fn are_names_outside(names: [Text], standings: [Standing]) -> Bool {
