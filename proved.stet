@@ -3,10 +3,11 @@
 import ./src/entries { Entry }
 import ./src/figures { exact_expected, exact_reported, has_room }
 import ./src/ledgers { Ledger }
-import ./src/plans { Pick, effects, plan }
+import ./src/plans { Pick, Standing, effects, plan }
 import ./src/promises { is_listed, unlisted_effect }
 import ./src/ranges { Range }
-import ./src/records { Magnitude, Record }
+import ./src/records { Amount, Magnitude, Record }
+import ./src/suggestions { can_suggest, counts_ignore_put_off, suggest, suggestions_agree }
 import ./src/totals { Total }
 
 // Suppose that some records which nobody checks are wrong, and their expected values are the true
@@ -118,6 +119,70 @@ pub proof fn floor_leaves_the_same_room(
     == has_room(plain, record, is_reviewed, others)
 }
 
+// Of two rounds that differ only in what's put off, each has used as many reviews, and shows the
+// same figures for every total, apart from the effect that its list would leave.
+pub proof fn putting_off_changes_no_figure(one: Ledger, other: Ledger, budget: Size, at: Size) {
+  require one.differs_only_in_put_off(other), at < one.survey.totals.size
+
+  claim one.reviews_done() == other.reviews_done()
+  claim if plan(one, budget) returns ours and plan(other, budget) returns theirs {
+    ours.standings[at]
+      == Standing { ..theirs.standings[at], effect_after: ours.standings[at].effect_after }
+  }
+
+  total = one.survey.totals[at]
+  ranges = one.ranges.list
+  prove figures.tolerance_of(total, one.entries) == figures.tolerance_of(total, other.entries)
+  sums_match(
+    one.entries,
+    other.entries,
+    entry => figures.effect(total, entry, ranges, one.entries),
+    entry => figures.effect(total, entry, ranges, other.entries),
+  )
+  sums_match(
+    one.entries,
+    other.entries,
+    entry => figures.trusted(total, entry, ranges, one.entries),
+    entry => figures.trusted(total, entry, ranges, other.entries),
+  )
+}
+
+pub proof fn putting_off_changes_no_effect(one: Ledger, other: Ledger, position: Size) {
+  require one.differs_only_in_put_off(other), position < one.entries.size
+  claim effects(position, one) == effects(position, other)
+}
+
+pub proof fn putting_off_changes_no_suggestion(
+  one: Ledger,
+  other: Ledger,
+  variable: Str,
+  groups: [Text],
+  trim: Amount,
+) {
+  require one.differs_only_in_put_off(other)
+  claim can_suggest(one, variable, groups, trim) == can_suggest(other, variable, groups, trim)
+  claim if suggest(one, variable, groups, trim) returns ours
+      and suggest(other, variable, groups, trim) returns theirs {
+    ours == theirs
+  }
+
+  counts_ignore_put_off(variable, groups, one.entries, other.entries)
+  if suggest(one, variable, groups, trim) returns ours
+      and suggest(other, variable, groups, trim) returns theirs {
+    suggestions_agree(ours, theirs, variable, groups, trim, one.entries, other.entries)
+  }
+}
+
+// Once neither has anything put off, they have the same plan.
+pub proof fn bringing_back_restores_the_plan(one: Ledger, other: Ledger, budget: Size) {
+  require one.differs_only_in_put_off(other)
+  require every entry in one.entries { not entry.is_put_off }
+  require every entry in other.entries { not entry.is_put_off }
+  claim if plan(one, budget) returns ours and plan(other, budget) returns theirs { ours == theirs }
+
+  prove identical(one, other)
+}
+
 // Raising the budget by a shortfall's `more_reviews` is enough, and raising it by less isn't.
 pub proof fn more_reviews_is_exact(ledger: Ledger, smaller: Size, larger: Size) {
   claim if plan(ledger, smaller) returns short and plan(ledger, larger) returns long {
@@ -167,4 +232,13 @@ proof fn gaps_are_effects_or_trusted(
     == figures.summed_effects(total, ranges, entries) + trusted
   claim unlisted_gaps(total, picks, entries)
     <= unlisted_effect(total, picks, ranges, entries) + trusted
+}
+
+proof fn sums_match(entries: [Entry], others: [Entry], f: fn(Entry) -> Int, g: fn(Entry) -> Int) {
+  require entries.size == others.size, every at, entry in entries { f(entry) == g(others[at]) }
+  claim entries.sum(f) == others.sum(g)
+
+  if entries.size > 0 {
+    sums_match(entries[..entries.size - 1], others[..others.size - 1], f, g)
+  }
 }

@@ -171,10 +171,26 @@ pub fn Review.correct_record(edit self, take record: Record) fails Problem {
 
 // Makes a record a last resort, until it's reviewed or brought back. If it breaks a hard rule, it
 // only goes behind the others that do. A record that's already reviewed is left as it is.
-pub fn Review.put_off(edit self, id: Str) fails Problem { @ledger.set_put_off(id, true) }
+pub fn Review.put_off(edit self, id: Str) fails Problem {
+  claim succeeds == ((old @ledger).find(id) is not none)
+  claim if fails { identical(self, old self) }
+  claim if succeeds {
+    @ledger.has_set_put_off(id, true, old @ledger) and @budget == old @budget
+  }
+
+  @ledger.set_put_off(id, true)
+}
 
 // Undoes `put_off`. A record that isn't put off is left as it is.
-pub fn Review.bring_back(edit self, id: Str) fails Problem { @ledger.set_put_off(id, false) }
+pub fn Review.bring_back(edit self, id: Str) fails Problem {
+  claim succeeds == ((old @ledger).find(id) is not none)
+  claim if fails { identical(self, old self) }
+  claim if succeeds {
+    @ledger.has_set_put_off(id, false, old @ledger) and @budget == old @budget
+  }
+
+  @ledger.set_put_off(id, false)
+}
 
 // Returns a copy of a record, with any corrections.
 pub fn Review.record(self, id: Str) -> Record fails Problem {

@@ -48,7 +48,9 @@ pub fn assess(
   }
 
   claim if succeeds {
-    identical(result.record, old record) and result.is_reviewed == is_reviewed
+    identical(result.record, old record)
+      and result.is_reviewed == is_reviewed
+      and not result.is_put_off
   }
 
   names.check_record(record)

@@ -30,6 +30,7 @@ pub type Ledger {
   claim every entry in @entries { entry.is_assessed_for(@survey) }
   claim every entry in @entries { entry.is_judged_by(@ranges.list, @survey.totals) }
   claim every entry in @entries { not (entry.is_reviewed and entry.breaks_a_rule()) }
+  claim every entry in @entries { not (entry.is_reviewed and entry.is_put_off) }
   claim every total, tally in @tallies {
     tally.sum.gap.units == @entries.sum(entry => entry.gap_on(total).units)
   }
@@ -98,6 +99,10 @@ pub fn Ledger.set_ranges(edit self, take ranges: List<Range>) {
 
 // A reviewed record has nothing left to put off.
 pub fn Ledger.set_put_off(edit self, id: Str, is_put_off: Bool) {
+  claim if fails { identical(self, old self) }
+  claim succeeds == ((old self).find(id) is not none)
+  claim if succeeds { @has_set_put_off(id, is_put_off, old self) }
+
   edit entry = @entries[@position_of(id)]
   entry.is_put_off = is_put_off and not entry.is_reviewed
 }
@@ -194,6 +199,7 @@ pub spec fn Ledger.has_added(self, record: Record, before: Ledger) -> Bool {
     and identical(@entries, before.entries + [added])
     and identical(added.record, record)
     and not added.is_reviewed
+    and not added.is_put_off
 }
 
 // The record has replaced the one with its id, and counts as reviewed. Nothing else has changed.
@@ -222,6 +228,31 @@ pub spec fn Ledger.has_set_ranges(self, ranges: [Range], before: Ledger) -> Bool
 spec fn are_same_but_for_ranges(entries: [Entry], others: [Entry]) -> Bool {
   entries.size == others.size and every at, other in others {
     identical(entries[at], Entry { ..other, ordinary: entries[at].ordinary })
+  }
+}
+
+// The record with this id is put off or not, as was asked, unless it's reviewed. Nothing else has
+// changed.
+pub spec fn Ledger.has_set_put_off(self, id: Str, is_put_off: Bool, before: Ledger) -> Bool {
+  @differs_only_in_put_off(before) and every at, entry in before.entries {
+    @entries[at].is_put_off
+      == if entry.record.id == id and not entry.is_reviewed { is_put_off } else { entry.is_put_off }
+  }
+}
+
+pub spec fn Ledger.differs_only_in_put_off(self, other: Ledger) -> Bool {
+  identical(@survey, other.survey)
+    and identical(@names, other.names)
+    and identical(@index, other.index)
+    and identical(@ranges, other.ranges)
+    and identical(@positions, other.positions)
+    and @tallies == other.tallies
+    and are_same_but_for_put_off(@entries, other.entries)
+}
+
+pub spec fn are_same_but_for_put_off(entries: [Entry], others: [Entry]) -> Bool {
+  entries.size == others.size and every at, other in others {
+    identical(entries[at], Entry { ..other, is_put_off: entries[at].is_put_off })
   }
 }
 

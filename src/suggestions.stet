@@ -2,7 +2,7 @@
 
 import ./entries { Entry }
 import ./figures { change_divisor, scaled_change }
-import ./ledgers { Ledger }
+import ./ledgers { Ledger, are_same_but_for_put_off }
 import ./problems { Problem }
 import ./ranges { Range }
 import ./records { Amount, hundred_percent }
@@ -156,6 +156,64 @@ spec fn count_below(end: Int, variable: Text, groups: [Text], entries: [Entry]) 
 
 spec fn count_above(end: Int, variable: Text, groups: [Text], entries: [Entry]) -> Int {
   entries.count(entry => has_change(entry, variable, groups) and is_above(end, variable, entry))
+}
+
+pub proof fn counts_ignore_put_off(
+  variable: Text,
+  groups: [Text],
+  entries: [Entry],
+  others: [Entry],
+) {
+  require are_same_but_for_put_off(entries, others)
+  claim change_count(variable, groups, entries) == change_count(variable, groups, others)
+  claim every end: Int {
+    count_below(end, variable, groups, entries) == count_below(end, variable, groups, others)
+      and count_above(end, variable, groups, entries) == count_above(end, variable, groups, others)
+  }
+
+  if entries.size > 0 {
+    counts_ignore_put_off(variable, groups, entries[..entries.size - 1], others[..others.size - 1])
+  }
+}
+
+pub proof fn suggestions_agree(
+  ours: Range?,
+  theirs: Range?,
+  variable: Text,
+  groups: [Text],
+  trim: Amount,
+  entries: [Entry],
+  others: [Entry],
+) {
+  require are_same_but_for_put_off(entries, others)
+  require is_suggestion(ours, variable, groups, trim, entries)
+  require is_suggestion(theirs, variable, groups, trim, others)
+  claim ours == theirs
+
+  counts_ignore_put_off(variable, groups, entries, others)
+  counts_follow_the_end(variable, groups, entries)
+  counts_follow_the_end(variable, groups, others)
+  prove drop_count(variable, groups, trim, entries) == drop_count(variable, groups, trim, others)
+}
+
+proof fn counts_follow_the_end(variable: Text, groups: [Text], entries: [Entry]) {
+  claim every end: Int {
+    count_below(end, variable, groups, entries) <= change_count(variable, groups, entries)
+  }
+
+  claim every low: Int {
+    every high: Int {
+      if low <= high {
+        count_below(low, variable, groups, entries) <= count_below(high, variable, groups, entries)
+          and count_above(low, variable, groups, entries)
+            >= count_above(high, variable, groups, entries)
+      }
+    }
+  }
+
+  if entries.size > 0 {
+    counts_follow_the_end(variable, groups, entries[..entries.size - 1])
+  }
 }
 
 proof fn crossed_ends_drop_all(
