@@ -173,6 +173,35 @@ pub proof fn putting_off_changes_no_suggestion(
   }
 }
 
+// The next three show that the two rounds go on differing only in that, when the same call is made
+// on both.
+pub fn adding_ignores_put_off(edit one: Ledger, edit other: Ledger, record: Record) {
+  proved require one.differs_only_in_put_off(other)
+  claim one.differs_only_in_put_off(other)
+
+  one.add(record) catch _ {}
+  other.add(record) catch _ {}
+}
+
+pub fn reviewing_ignores_put_off(edit one: Ledger, edit other: Ledger, record: Record) {
+  proved require one.differs_only_in_put_off(other)
+  claim one.differs_only_in_put_off(other)
+
+  one.settle(record) catch _ {}
+  other.settle(record) catch _ {}
+}
+
+pub fn setting_ranges_ignores_put_off(edit one: Ledger, edit other: Ledger, ranges: List<Range>) {
+  proved require one.differs_only_in_put_off(other)
+  claim one.differs_only_in_put_off(other)
+
+  one.set_ranges(ranges) catch _ {}
+  other.set_ranges(ranges) catch _ {}
+  prove one.entries.size == other.entries.size
+  prove identical(one.ranges, other.ranges)
+  prove every at, entry in one.entries { identical(entry.ordinary, other.entries[at].ordinary) }
+}
+
 // Once neither has anything put off, they have the same plan.
 pub proof fn bringing_back_restores_the_plan(one: Ledger, other: Ledger, budget: Size) {
   require one.differs_only_in_put_off(other)

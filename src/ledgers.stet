@@ -89,6 +89,12 @@ pub fn Ledger.set_ranges(edit self, take ranges: List<Range>) {
   claim if fails { identical(self, old self) }
   claim succeeds == are_valid(old ranges, @survey)
   claim if succeeds { @has_set_ranges(old ranges, old self) }
+  claim if succeeds { identical(@ranges, Ranges(old ranges)) }
+  claim if succeeds {
+    every at, before in old @entries {
+      identical(@entries[at].ordinary, before.ordinary_under(@ranges, @survey.totals))
+    }
+  }
 
   check_ranges(ranges, @names)
   @ranges = Ranges(ranges)
