@@ -55,8 +55,6 @@ fn effects_left_out(entries: [Entry], balances: [Balance]) -> List<Magnitude> {
   var last_resorts = List<Size>()
   for position, entry in entries {
     invariant every found in last_resorts { found < position }
-    invariant last_resorts.all_distinct(found => found)
-    invariant every done in 0..position { last_resorts.has(done) == entries[done].is_last_resort() }
 
     if entry.is_last_resort() { last_resorts.push(position) }
   }

@@ -96,6 +96,8 @@ proof fn others_do_all_they_can(
   require has_no_helper_left(others, entries, balances, left_out, false)
   claim all_fit_without(left_out, others, entries, balances)
 
+  // A total that was still outside would have only the last resorts' effects left. But those either
+  // fit its tolerance, or are left out.
   prove every total, balance in balances {
     effect_left(others, entries, total, balance.tolerance) - left_out[total].units
       <= balance.tolerance.units
