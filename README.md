@@ -115,6 +115,43 @@ A suggestion takes the changes of the records in all its groups that have a repo
 
 **Wild values can widen a suggestion,** if there are more of them at one end than the trim drops. Read a suggestion before you set it, above all for a small group.
 
+## Putting off a record
+If you can't reach a respondent, put off their record. It stays unreviewed, uses no review, and becomes a last resort. Its effects still count, so other records take its place if they can.
+
+```stet
+import stats/triage { Amount, Record, Review, Survey, Total }
+
+fn show(review: Review) {
+  ids = review.plan().picks.map(pick => pick.id + if pick.is_put_off { " (put off)" } else { "" })
+  Console.print("Check {ids.join(", ")}.")
+}
+
+fn main() {
+  total = Total { name: "all sales", variable: "sales", tolerance: :absolute(25) }
+  var review = Review(Survey { variables: ["sales"], totals: [total] }, budget: 5)
+  for (id, sales) in [("a", 120), ("b", 112), ("c", 109), ("d", 104)] {
+    reported = Map<Text, Amount>.of_pairs([("sales", Amount(sales))])
+    review.add(Record { id, reported, expected: Map.of_pairs([("sales", 100)]) })
+  }
+
+  show(review)  // Check a.
+
+  review.put_off("a")
+  show(review)  // Check b, c.
+
+  // Together, a and b are more than the total allows, so no others can take their place.
+  review.put_off("b")
+  show(review)  // Check a (put off).
+
+  review.bring_back("a")
+  show(review)  // Check a.
+}
+```
+
+A record stays put off until you bring it back, or confirm or correct it. Putting off a record that's reviewed or already put off changes nothing, and nor does bringing back one that isn't put off.
+
+**Putting off doesn't excuse a hard rule.** A record that breaks one goes behind the others that do, but is still ahead of every record that doesn't, and is always listed or named.
+
 ## The calls
 | Call | What it does |
 |-|-|
@@ -126,11 +163,12 @@ A suggestion takes the changes of the records in all its groups that have a repo
 | `confirm(id)` | Notes that a record was checked, and is right. |
 | `correct(id, changes)` | Notes that it was checked, and changes some reported values. |
 | `correct_record(record)` | The same, for a whole record, with its weight and groups. |
+| `put_off(id)`, `bring_back(id)` | Make a record a last resort, and undo that, at any time. |
 | `record(id)`, `effects(id)` | Return any record as it stands, and its effect on each total that it could move. |
 | `reviews_left()` | Returns what's left of the budget. |
 
 A plan has three parts:
-- `picks` are the records to check, most urgent first, each with its broken rules and its effects.
+- `picks` are the records to check, most urgent first, each with its broken rules, its effects and whether it `is_put_off`.
 - `standings` give each total's estimate and tolerance, the effect that's left on it now and after the picks, and the sum of the gaps that it trusts, the picks' included.
 - `outcome` is `:enough` or `:out_of_budget(shortfall)`. A shortfall has the `totals` that are still outside their tolerances, the `rule_breakers` that didn't fit on the list, and how many `more_reviews` the budget would need.
 
@@ -142,24 +180,27 @@ An `Amount` is an exact decimal with four places, up to about 9 × 10¹⁴. Weig
 
 **Have a person look at any `:too_large` refusal.** A record that `add` refuses is never listed, even if it breaks a hard rule. It may also be an ordinary one, and the cause a huge record that was added earlier and only just fit.
 
-The package saves nothing. To resume a round, add the records again, repeat the corrections and set the ranges.
+The package saves nothing. To resume a round, add the records again, repeat the corrections, set the ranges and put off the same records.
 
 ## How records are chosen
 1. A record's **gap** on a total is |weight × (reported − expected)| if it's in all of that total's groups. A blank counts as 0, and a reviewed record has no gap left. A total **trusts** an ordinary value's gap, unless that gap alone is larger than its present tolerance, so a dominant business is still checked. Any other gap is an **effect**, whole.
 2. A total **fits** when the sum of those effects is no more than its tolerance. A tolerance in percent is of the total of the expected values, with checked values in their place as they come in. So a wrong reported value can't widen it, though a wrong weight, group or expected value can. With a floor, the larger of the two is the tolerance, here and in the steps below.
-3. Records that break a hard rule come first, ranked by the sum of effect ÷ tolerance over all totals.
-4. Then comes the record with the largest such sum over the totals that don't fit yet, and so on until they all do. The sums are compared exactly, and in both steps a tie goes to the record that was added first.
-5. The list is cut to what's left of the budget.
+3. Records that break a hard rule come first, ranked by the sum of effect ÷ tolerance over all totals, with those that are put off behind the rest of them. Any other put-off record is a **last resort**.
+4. Then comes the record with the largest such sum over the totals that don't fit yet, and so on until they all do. Last resorts are passed over, but their effects still count. Where those add up to more than a total's tolerance, they're left out of that total for this step, since no other records could make it fit.
+5. Last resorts are then chosen in the same way, while any total doesn't fit with every effect counted.
+6. The list is cut to what's left of the budget.
+
+The sums are compared exactly, and in each step a tie goes to the record that was added first.
 
 **Ask for a new plan after the last review, before you publish.** `:enough` is judged by today's tolerances, and a review can change one that's in percent. If a large business turns out to have closed, the tolerance shrinks, a gap that was trusted may become an effect, and more records may need a look. A round is done when a plan is `:enough` and has no picks.
 
-With one total, no shorter list would do. With several that overlap, one sometimes would, since the choice is greedy. So the budget can run out when another list would fit. In return, a larger budget only adds to the end of the list.
+With one total and nothing put off, no shorter list would do. With several that overlap, one sometimes would, since the choice is greedy. So the budget can run out when another list would fit. In return, a larger budget only adds to the end of the list.
 
 An error that leaves a value close to the expected one can only be caught by a hard rule. A weight is never doubted, since it comes from the sample design, but a `:custom` rule can check it.
 
 A review vouches for the whole record, even if it corrects only one value. A second error in that record stays in its totals, and is no longer counted as in doubt.
 
-With 10,000 records and 1,365 totals, loading took 0.04 s and a rerank 8 to 16 ms. With 500,000 records, they took 1.4 s and 1.1 s, or 3 s and 1.3 s with 315,105 totals. The time grows with the number of totals that each record is in. With a range for each of the 1,365 totals, loading took up to twice as long, and a rerank no longer. Setting the ranges or suggesting one goes through every record, which took about as long as a rerank or two.
+With 10,000 records and 1,365 totals, loading took 0.04 s and a rerank 8 to 16 ms. With 500,000 records, they took 1.4 s and 1.1 s, or 3 s and 1.3 s with 315,105 totals. The time grows with the number of totals that each record is in. With a range for each of the 1,365 totals, loading took up to twice as long, and a rerank no longer. Setting the ranges or suggesting one goes through every record, which took about as long as a rerank or two. Putting off a record or bringing it back is one lookup, and a rerank took about as long with any number put off.
 
 ## What's proved
 These hold for every input, for calls that return. They're judged by the survey, the ranges and the records as they stand, after any series of calls, and cover all three kinds of tolerance. The claims are on the public calls in triage.stet, and in proved.stet. src/figures.stet and src/promises.stet define the terms for a plan, and src/suggestions.stet those for a suggestion.
@@ -173,13 +214,16 @@ These hold for every input, for calls that return. They're judged by the survey,
 - A tolerance with a floor is never below its floor or what the plain percent would allow, and is always one of the two.
 - A record that was found to break a hard rule is ahead of every pick that wasn't. A shortfall's `rule_breakers` are exactly those of them that aren't listed, once each. Those findings are never stale.
 - The list stops when the totals fit. A pick that breaks no rule has an effect on a total that the picks before it leave outside.
+- Each pick says truly whether it's put off, and only put-off records come after a last resort. A last resort is listed only for a total that the last resorts' effects alone put outside its tolerance, so no other records could have made it fit. Any other pick that breaks no rule is for a total that's still outside once such effects are left out.
 - The list never asks for more reviews than the budget has left, never has a record twice, and never has a reviewed one. The budget is only said to have run out when the list uses all that's left, and there's a total or a record to name.
 - Raising the budget by `more_reviews` makes the outcome `:enough`, and raising it by less doesn't. A larger budget only adds to the end of the list.
 - Making a plan always ends.
 
 **The other calls**
-- `add` adds its record as unreviewed. `confirm` marks a record as reviewed, `correct` also gives each variable the last value that you pass for it, and `correct_record` replaces it. None changes another record, the survey, the ranges or the budget.
-- `set_ranges` replaces the ranges, and changes no record, review or budget. It's refused if and only if a name is unknown or a lowest is above its highest, and then it changes nothing.
+- `add` adds its record as unreviewed, and not put off. A reviewed record is never put off. `confirm` marks a record as reviewed, `correct` also gives each variable the last value that you pass for it, and `correct_record` replaces it. None changes another record, the survey, the ranges or the budget.
+- `set_ranges` replaces the ranges, and changes no record, review or budget, nor what's put off. It's refused if and only if a name is unknown or a lowest is above its highest, and then it changes nothing.
+- `put_off` and `bring_back` change only whether that record is put off, and not even that if it's reviewed. They're refused if and only if the id is unknown, and then they change nothing.
+- What's put off makes no difference to the reviews used, to any estimate, tolerance, effect now, trusted sum or suggested range, or to any record's effects. Once every record is back, the plan is what it would be if none had been put off, whatever records, reviews and ranges came in between.
 - Each end of a suggestion leaves out no more changes than the trim drops, and would leave out more if it were 0.0001 tighter. It has the variable and the groups that you asked for and a limit of 0, and its lowest isn't above its highest. There's none just when there are no changes. It's refused if and only if a name is unknown, the trim is out of bounds or an end wouldn't fit in an Amount.
 - A survey, a record or a correction is refused if and only if a name or an id is unknown, two variables, two groups or two totals share a name, a new record's id is already taken, a reviewed record is found to break a rule, or a figure wouldn't fit in an Amount. A refusal changes nothing. A total has room for the same records with a floor as without, and ranges play no part in what's refused.
 - `record` and `effects` answer for every record that was added, as it stands. `reviews_left` is the budget less the records reviewed, or 0.
@@ -188,10 +232,10 @@ No sum overflows, and no index is out of range.
 
 ## What's only tested
 tests/model.tests compares the package with a slow model after each of a random series of calls. It draws every call and kind of rule, changes of budget and of ranges, refusals, and weights and values that need rounding. That model and the examples are all that check:
-- The ranking, apart from rule breakers coming first, and the order of a shortfall and of a pick's effects. It's proved that two scores are compared exactly, but not that the highest is taken, or the earliest of a tie.
+- The ranking, apart from rule breakers coming first and last resorts last, and the order of a shortfall and of a pick's effects. It's proved that two scores are compared exactly, but not that the highest is taken, or the earliest of a tie.
 - What each kind of rule accepts, which variables it names, and which rules are named as broken.
 - Which `Problem` a refusal gives.
 
-That the list is the shortest for one total is checked by trying every other list on small surveys. test/full_size.stet runs a whole round on 10,000 returns, and test/new_businesses.stet checks that a floor keeps the worst errors on the list for a detailed table. test/growth.stet checks that with a suggested range, a short list leaves the totals of a growing survey truly within their tolerances. The other scripts in test/ check that ties and detailed tables don't slow the calls down. slow/importer.sh, which is run by hand, checks that a program which imports the package, such as the examples above, can be released.
+That the list is the shortest for one total, with nothing put off, is checked by trying every other list on small surveys. test/full_size.stet runs a whole round on 10,000 returns, and test/new_businesses.stet checks that a floor keeps the worst errors on the list for a detailed table. test/growth.stet checks that with a suggested range, a short list leaves the totals of a growing survey truly within their tolerances. test/unreachable.stet checks that putting off a huge error doesn't lengthen the list. The other scripts in test/ check that ties and detailed tables don't slow the calls down. slow/importer.sh, which is run by hand, checks that a program which imports the package, such as the examples above, can be released.
 
 One check is left for run time: that a score is made up only of the survey's totals. Nothing is proved about your own `:custom` rule. If it panics or never returns, so does the call that adds or reviews the record.

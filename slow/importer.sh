@@ -11,7 +11,7 @@ cd "$project"
 stet new . tool empty
 stet add "$package" stats/triage
 
-for example in 1 2; do
+for example in 1 2 3; do
   awk -v wanted=$example '/^```/ { inside = /stet/ && ++seen == wanted; next } inside' \
     "$package/README.md" > src/main.stet
   stet release
@@ -39,6 +39,8 @@ fn main() {
   var review = Review(survey, budget: 2)
   review.add(Record { id: "kiosk", reported: Map(), expected: Map() })
   if review.suggest_range("sales", trim: 5) is some(range) { review.set_ranges([range]) }
+  review.put_off("kiosk")
+  review.bring_back("kiosk")
   review.confirm("kiosk")
   review.correct("kiosk", [("sales", 4)])
   review.correct_record(review.record("kiosk"))
