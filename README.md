@@ -203,39 +203,53 @@ A review vouches for the whole record, even if it corrects only one value. A sec
 With 10,000 records and 1,365 totals, loading took 0.04 s and a rerank 8 to 16 ms. With 500,000 records, they took 1.4 s and 1.1 s, or 3 s and 1.3 s with 315,105 totals. The time grows with the number of totals that each record is in. With a range for each of the 1,365 totals, loading took up to twice as long, and a rerank no longer. Setting the ranges or suggesting one goes through every record, which took about as long as a rerank or two. Putting off a record or bringing it back is one lookup, and a rerank took about as long with any number put off.
 
 ## What's proved
-These hold for every input, for calls that return. They're judged by the survey, the ranges and the records as they stand, after any series of calls, and cover all three kinds of tolerance. The claims are on the public calls in triage.stet, and in proved.stet. src/figures.stet and src/promises.stet define the terms for a plan, and src/suggestions.stet those for a suggestion.
+These hold for every input and after any series of calls, as long as the call returns. They go by the records, ranges and tolerances as they stand at that call. Where they speak of a record that breaks a hard rule, they mean one that was found to. What each kind of rule accepts is only tested.
 
-**A plan**
-- It names every total that its picks leave outside its tolerance, and no other. So if it names none, they all fit.
-- Opposite deviations and rounding hide nothing. Whichever unlisted, unreviewed records should really have had their expected values, a total that isn't named is off by no more than its present tolerance plus what it trusts. That takes the weights and groups as right.
+**The totals**
+- A plan names every total that its picks leave outside its tolerance, and no other. So if it names none, they all fit once the picks' effects are gone.
+- Opposite deviations and rounding hide nothing. Suppose that any of the unlisted, unreviewed records are wrong, and their expected values are the true ones. Together, they put a total that isn't named off by no more than its tolerance plus what it trusts. That doesn't cover errors in the picks, in reviewed records, or in weights and groups.
 - No gap goes missing or cancels another. A total's effect now, plus what it trusts, is exactly its effect without ranges. Ranges change no estimate or tolerance, and without them nothing is trusted.
-- A gap is an effect, whole, if it's larger than its total's tolerance or its record was found to break a hard rule, whatever the ranges. A record with a gap that large is listed, or else that total is named.
-- Every estimate, tolerance, effect and trusted sum that it shows is as defined above, and so is which values are ordinary. An estimate is rounded to the nearest Amount, a tolerance down and each gap up.
-- A tolerance with a floor is never below its floor or what the plain percent would allow, and is always one of the two.
-- A record that was found to break a hard rule is ahead of every pick that wasn't. A shortfall's `rule_breakers` are exactly those of them that aren't listed, once each. Those findings are never stale.
+- No range hides a gap that's larger than its total's tolerance: its record is listed, or that total is named. Nor is a gap trusted if its record breaks a hard rule.
+- Every estimate, tolerance, effect and trusted sum in a plan is as defined above, and so is which values are ordinary. An estimate is rounded to the nearest Amount, a tolerance down and each gap up.
+- A tolerance with a floor is the larger of its floor and what the plain percent would allow.
+
+**The list**
+- A record that breaks a hard rule is ahead of every pick that doesn't. A shortfall's `rule_breakers` are exactly the rule breakers that aren't listed, once each.
 - The list stops when the totals fit. A pick that breaks no rule has an effect on a total that the picks before it leave outside.
-- Each pick says truly whether it's put off, and only put-off records come after a last resort. A last resort is listed only for a total that the last resorts' effects alone put outside its tolerance, so no other records could have made it fit. Any other pick that breaks no rule is for a total that's still outside once such effects are left out.
+- Each pick says whether it's put off, and last resorts come last. One is listed only for a total that no other records could make fit, because the last resorts' effects alone are over its tolerance.
+- Other records are picked for such a total only while it's outside without the last resorts' effects. That doesn't keep the list short: if those effects are just within a tolerance, thousands of small records may be needed in their place.
 - The list never asks for more reviews than the budget has left, never has a record twice, and never has a reviewed one. The budget is only said to have run out when the list uses all that's left, and there's a total or a record to name.
 - Raising the budget by `more_reviews` makes the outcome `:enough`, and raising it by less doesn't. A larger budget only adds to the end of the list.
-- Making a plan always ends.
+- Making a plan never runs forever.
 
 **The other calls**
-- `add` adds its record as unreviewed, and not put off. A reviewed record is never put off. `confirm` marks a record as reviewed, `correct` also gives each variable the last value that you pass for it, and `correct_record` replaces it. None changes another record, the survey, the ranges or the budget.
-- `set_ranges` replaces the ranges, and changes no record, review or budget, nor what's put off. It's refused if and only if a name is unknown or a lowest is above its highest, and then it changes nothing.
-- `put_off` and `bring_back` change only whether that record is put off, and not even that if it's reviewed. They're refused if and only if the id is unknown, and then they change nothing.
+- `add` adds its record as unreviewed, and not put off. `confirm` marks a record as reviewed, and no longer put off. `correct` does that too, and gives each variable the last value that you pass for it, while `correct_record` replaces the whole record. None changes another record, the survey, the ranges or the budget.
+- `set_ranges` replaces the ranges, and changes no record, review or budget, nor what's put off.
+- `put_off` and `bring_back` change only whether that record is put off, and not even that if it's reviewed.
 - What's put off makes no difference to the reviews used, to any estimate, tolerance, effect now, trusted sum or suggested range, or to any record's effects. Once every record is back, the plan is what it would be if none had been put off, whatever records, reviews and ranges came in between.
-- Each end of a suggestion leaves out no more changes than the trim drops, and would leave out more if it were 0.0001 tighter. It has the variable and the groups that you asked for and a limit of 0, and its lowest isn't above its highest. There's none just when there are no changes. It's refused if and only if a name is unknown, the trim is out of bounds or an end wouldn't fit in an Amount.
-- A survey, a record or a correction is refused if and only if a name or an id is unknown, two variables, two groups or two totals share a name, a new record's id is already taken, a reviewed record is found to break a rule, or a figure wouldn't fit in an Amount. A refusal changes nothing. A total has room for the same records with a floor as without, and ranges play no part in what's refused.
-- `record` and `effects` answer for every record that was added, as it stands. `reviews_left` is the budget less the records reviewed, or 0.
+- A suggestion is the narrowest range that leaves out no more changes at either end than the trim drops. It has the variable and the groups that you asked for, and a limit of 0. There's no suggestion if and only if there are no changes.
+- `record` and `effects` answer for every record that was added, as it stands. `reviews_left` is the budget less the records reviewed, and never below 0.
+
+**Refusals**
+
+A refused call changes nothing. A call is refused if and only if:
+- It uses an unknown name or id, or adds a record whose id is taken.
+- Two of the survey's variables, two of its groups or two of its totals share a name.
+- A reviewed record would break a hard rule.
+- A range's lowest is above its highest, or a trim is negative or 50 or more.
+- A total's figure or a suggestion's end wouldn't fit in an Amount. Floors and ranges make no difference to that.
 
 No sum overflows, and no index is out of range.
 
+The claims are on the public calls in triage.stet, and in proved.stet. src/figures.stet and src/promises.stet define the terms for a plan, and src/suggestions.stet those for a suggestion.
+
 ## What's only tested
 tests/model.tests compares the package with a slow model after each of a random series of calls. It draws every call and kind of rule, changes of budget and of ranges, refusals, and weights and values that need rounding. That model and the examples are all that check:
-- The ranking, apart from rule breakers coming first and last resorts last, and the order of a shortfall and of a pick's effects. It's proved that two scores are compared exactly, but not that the highest is taken, or the earliest of a tie.
+- The ranking, apart from rule breakers coming first and last resorts last. It's proved that two records' sums of effect ÷ tolerance are compared exactly. It's only tested that the highest is taken, that a tie goes to the earliest, and that put-off rule breakers go behind the other rule breakers.
+- The order of the names in a shortfall, and of a pick's effects.
 - What each kind of rule accepts, which variables it names, and which rules are named as broken.
 - Which `Problem` a refusal gives.
 
-That the list is the shortest for one total, with nothing put off, is checked by trying every other list on small surveys. test/full_size.stet runs a whole round on 10,000 returns, and test/new_businesses.stet checks that a floor keeps the worst errors on the list for a detailed table. test/growth.stet checks that with a suggested range, a short list leaves the totals of a growing survey truly within their tolerances. test/unreachable.stet checks that putting off a huge error doesn't lengthen the list. The other scripts in test/ check that ties and detailed tables don't slow the calls down. slow/importer.sh, which is run by hand, checks that a program which imports the package, such as the examples above, can be released.
+That the list is the shortest for one total, with nothing put off, is checked by trying every other list on small surveys. test/full_size.stet runs a whole round on 10,000 returns, and test/new_businesses.stet checks that a floor keeps the worst errors on the list for a detailed table. test/growth.stet checks that with a suggested range, a short list leaves the totals of a growing survey truly within their tolerances. test/unreachable.stet checks that putting off an error that's over the tolerance of each of its totals doesn't lengthen the list. The other scripts in test/ check that ties and detailed tables don't slow the calls down. slow/importer.sh, which is run by hand, checks that a program which imports the package, such as the examples above, can be released.
 
 One check is left for run time: that a score is made up only of the survey's totals. Nothing is proved about your own `:custom` rule. If it panics or never returns, so does the call that adds or reviews the record.
