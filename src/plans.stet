@@ -55,6 +55,9 @@ pub data Shortfall {
   totals: List<Text>,
   // The id of every record that breaks a rule and didn't fit on the list, most urgent first.
   rule_breakers: List<Text>,
+  // The id of every other unlisted record that's put off and has an effect on one of those totals,
+  // with the one that matters most to them first.
+  put_off: List<Text> = [],
   // How much larger the budget would have to be.
   more_reviews: Size,
 }

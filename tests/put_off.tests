@@ -39,8 +39,18 @@ fn Review.now_and_after(self) -> List<(Magnitude, Magnitude)> {
   @plan().standings.map(standing => (standing.effect_now, standing.effect_after))
 }
 
-fn one_review_short(total: Text) -> Outcome {
-  :out_of_budget(Shortfall { totals: [total], rule_breakers: [], more_reviews: 1 })
+fn one_review_short(total: Text, put_off: Text) -> Outcome {
+  :out_of_budget(Shortfall {
+    totals: [total],
+    rule_breakers: [],
+    put_off: [put_off],
+    more_reviews: 1,
+  })
+}
+
+fn Review.shortfall(self) -> Shortfall {
+  :out_of_budget(shortfall) = @plan().outcome else panic("the budget should have run out")
+  shortfall
 }
 
 test "others take a put-off record's place, until it's brought back" {
@@ -70,7 +80,7 @@ test "a huge error that's put off comes last, and doesn't bring the others onto 
 
   review.budget = 1
   expect review.listed() == "b" and review.now_and_after() == [(125, 113)]
-  expect review.plan().outcome == one_review_short("all")
+  expect review.plan().outcome == one_review_short("all", put_off: "a")
 }
 
 test "a put-off effect is only left out if it's more than the tolerance" {
@@ -108,8 +118,16 @@ test "a put-off effect can count in one total, and be left out of another" {
   review.put_off("a")
   expect review.needs_just("b c (a)") and review.now_and_after() == [(45, 4), (20, 0)]
 
+  review.budget = 1
+  expect review.listed() == "b"
+  expect review.shortfall().totals == ["all", "north"] and review.shortfall().put_off == ["a"]
+
   review.budget = 2
-  expect review.listed() == "b c" and review.plan().outcome == one_review_short("north")
+  expect review.listed() == "b c"
+  expect review.plan().outcome == one_review_short("north", put_off: "a")
+
+  review.budget = 3
+  expect review.needs_just("b c (a)")
 }
 
 test "ranges judge a put-off record as they do any other" {
@@ -195,4 +213,45 @@ test "an unknown id is refused, and changes nothing" {
   expect review.put_off("z") fails :unknown_record("z")
   expect review.bring_back("z") fails :unknown_record("z")
   expect review == four_businesses(one_total(25))
+}
+
+test "a shortfall names the put-off record that would save the round" {
+  var review = Review(one_total(20_000), budget: 50)
+  review.add(business("big", 19_100))
+  others = List.filled_by(9999, number => "{number}")
+  for id in others { review.add(business(id, 101)) }
+  expect review.needs_just("big")
+
+  review.put_off("big")
+  expect review.listed() == others[..50].join(" ")
+  expect review.shortfall()
+    == Shortfall { totals: ["all"], rule_breakers: [], put_off: ["big"], more_reviews: 8949 }
+
+  review.bring_back("big")
+  expect review.needs_just("big")
+}
+
+test "put-off records are named by their effects on the named totals, apart from rule breakers" {
+  totals: List<Total> = [
+    Total { name: "north", variable: "sales", groups: ["north"], tolerance: :absolute(10) },
+    Total { name: "south", variable: "sales", groups: ["south"], tolerance: :absolute(100) },
+  ]
+  var review = Review(Survey { ..one_total(0), groups: ["north", "south"], totals }, budget: 0)
+  for (id, sales) in [("p", 115), ("q", 130), ("r", 85), ("s", 150), ("t", 104), ("u", -1)] {
+    review.add(business(id, Amount(sales), groups: [if id == "s" { "south" } else { "north" }]))
+  }
+
+  for id in ["u", "t", "s", "r", "q", "p"] { review.put_off(id) }
+  expect review.shortfall() == Shortfall {
+    totals: ["north"],
+    rule_breakers: ["u"],
+    put_off: ["q", "p", "r", "t"],
+    more_reviews: 4,
+  }
+
+  review.set_ranges([sales_up_to(5)])
+  expect review.shortfall().put_off == ["q", "p", "r"]
+
+  review.budget = 2
+  expect review.listed() == "(u) (q)" and review.shortfall().put_off == ["p", "r"]
 }
