@@ -86,6 +86,31 @@ pub proof fn large_gap_is_listed_or_named(ledger: Ledger, budget: Size, position
   }
 }
 
+// No record is forgotten because it was put off. If it has an effect on a total that's named, it
+// comes up exactly once, on the list or in the shortfall.
+pub proof fn put_off_record_is_listed_or_named(
+  ledger: Ledger,
+  budget: Size,
+  position: Size,
+  at: Size,
+) {
+  require position < ledger.entries.size, at < ledger.survey.totals.size
+
+  spec entry = ledger.entries[position]
+  spec total = ledger.survey.totals[at]
+
+  claim if plan(ledger, budget) returns made
+      and made.outcome is :out_of_budget(shortfall)
+      and shortfall.totals.has(total.name)
+      and entry.is_put_off
+      and figures.effect(total, entry, ledger.ranges.list, ledger.entries) > 0 {
+    made.picks.count(pick => pick.id == entry.record.id)
+        + shortfall.rule_breakers.count(id => id == entry.record.id)
+        + shortfall.put_off.count(id => id == entry.record.id)
+      == 1
+  }
+}
+
 // A total with a floor is never held to less than that floor, or than the plain percent would allow
 // it, and is always held to one of the two.
 pub proof fn tolerance_is_floor_or_percent(ledger: Ledger, budget: Size, at: Size) {

@@ -115,6 +115,7 @@ pub fn Review.plan(self) -> Plan {
   claim promises.shows_current_figures(result, survey.totals, @ledger.ranges.list, entries)
   claim promises.names_totals_outside(result, survey.totals, @ledger.ranges.list, entries)
   claim promises.names_breakers_left(result, entries)
+  claim promises.names_put_off_left(result, survey.totals, @ledger.ranges.list, entries)
 
   // The laws in proved.stet are about that function, and this carries them over.
   claim if plans.plan(@ledger, @budget) returns made { result == made }

@@ -78,6 +78,7 @@ pub fn plan(ledger: Ledger, budget: Size) -> Plan {
   claim promises.shows_current_figures(result, survey.totals, ranges, entries)
   claim promises.names_totals_outside(result, survey.totals, ranges, entries)
   claim promises.names_breakers_left(result, entries)
+  claim promises.names_put_off_left(result, survey.totals, ranges, entries)
 
   // The budget only says where the selection is cut.
   spec selection = select(entries, balances_of(entries, ledger.tallies))

@@ -206,3 +206,28 @@ pub spec fn names_breakers_left(plan: Plan, entries: [Entry]) -> Bool {
       named.has(entry.record.id) == (entry.breaks_a_rule() and not is_listed(entry, plan.picks))
     }
 }
+
+// Every unlisted record that's put off, breaks no rule and has an effect on a total that the picks
+// leave outside is named once, and no other is named.
+pub spec fn names_put_off_left(
+  plan: Plan,
+  totals: [Total],
+  ranges: [Range],
+  entries: [Entry],
+) -> Bool {
+  named: [Text] = if plan.outcome is :out_of_budget(shortfall) { shortfall.put_off } else { [] }
+  named.all_distinct(id => id)
+    and (every id in named {
+      any entry in entries { entry.record.id == id }
+    })
+    and every entry in entries {
+      named.has(entry.record.id)
+        == (entry.is_put_off
+          and not entry.breaks_a_rule()
+          and not is_listed(entry, plan.picks)
+          and any total in totals {
+            effect(total, entry, ranges, entries) > 0
+              and is_outside(total, plan.picks, ranges, entries)
+          })
+    }
+}

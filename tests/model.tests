@@ -185,9 +185,13 @@ fn model_plan(rows: [Row], survey: Survey, budget: Int) -> Plan {
     left_over.insert(0, last)
   }
 
+  named = outside(rows, listed, totals)
+  waiting = rows.filter(row => row.is_put_off and not row.is_broken(survey) and not listed.has(row))
+  put_off = waiting.filter(row => named.any(total => row.effect(total, rows) > 0))
   shortfall = Shortfall {
-    totals: outside(rows, listed, totals).map(total => total.name),
+    totals: named.map(total => total.name),
     rule_breakers: left_over.filter(row => row.is_broken(survey)).map(row => row.record.id),
+    put_off: ranked(put_off, rows, named).map(row => row.record.id),
     more_reviews: max(rows.count(row => row.is_done) + listed.size + left_over.size - budget, 0),
   }
 
