@@ -109,6 +109,12 @@ pub proof fn put_off_record_is_listed_or_named(
         + shortfall.put_off.count(id => id == entry.record.id)
       == 1
   }
+
+  if plan(ledger, budget) returns made and made.outcome is :out_of_budget(shortfall) {
+    comes_up_once_at_most(made.picks, pick => pick.id, entry.record.id)
+    comes_up_once_at_most(shortfall.rule_breakers, id => id, entry.record.id)
+    comes_up_once_at_most(shortfall.put_off, id => id, entry.record.id)
+  }
 }
 
 // A total with a floor is never held to less than that floor, or than the plain percent would allow
@@ -293,4 +299,12 @@ proof fn sums_match(entries: [Entry], others: [Entry], f: fn(Entry) -> Int, g: f
   if entries.size > 0 {
     sums_match(entries[..entries.size - 1], others[..others.size - 1], f, g)
   }
+}
+
+proof fn comes_up_once_at_most<T: Exact>(items: [T], id_of: fn(T) -> Text, id: Text) {
+  require items.all_distinct(id_of)
+  claim items.count(item => id_of(item) == id)
+    == if any item in items { id_of(item) == id } { 1 } else { 0 }
+
+  if items.size > 0 { comes_up_once_at_most(items[..items.size - 1], id_of, id) }
 }

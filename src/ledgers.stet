@@ -23,6 +23,7 @@ pub type Ledger {
   positions: Map<Text, Size> = Map(),
 }
   claim @names.are_of(@survey)
+  claim @survey.totals.all_distinct(total => total.name)
   claim @index.is_of(@survey.totals)
   claim @tallies.size == @survey.totals.size
   claim every at, entry in @entries { @positions.get(entry.record.id) == at }

@@ -9,8 +9,8 @@ import ./ledgers { Ledger }
 import ./promises { is_listed, is_worth_a_review, unlisted_effect }
 import ./records { Amount, Magnitude }
 import ./selection {
-  effect_left, has_breakers_first, has_last_resorts_last, is_called_for, is_choice,
-  last_resorts_effect, remaining_after, select,
+  are_last_resorts_left, effect_left, has_breakers_first, has_last_resorts_last, is_called_for,
+  is_choice, last_resorts_effect, last_resorts_left, remaining_after, select,
 }
 
 pub data Plan {
@@ -102,7 +102,9 @@ pub fn plan(ledger: Ledger, budget: Size) -> Plan {
   needed = select(ledger.entries, balances)
   done = ledger.reviews_done()
   listed = needed.first_items(max(budget - done, 0))
-  standings = standings_after(listed, ledger, balances)
+  remaining = remaining_after(listed, ledger.entries, balances)
+  standings = standings_of(ledger, balances, remaining)
+  put_off = last_resorts_left(listed, ledger.entries, balances, remaining)
   picks = listed.map(position => pick_of(position, ledger))
   proof ids_stand_for_positions(picks, listed, ledger)
   proof balances_are_true(ledger, balances)
@@ -114,6 +116,7 @@ pub fn plan(ledger: Ledger, budget: Size) -> Plan {
     picks,
     outcome: outcome(
       needed[listed.size..],
+      put_off,
       ledger.entries,
       standings,
       overspent: max(done - budget, 0),
@@ -127,6 +130,7 @@ pub fn plan(ledger: Ledger, budget: Size) -> Plan {
   // That includes each record that breaks a rule and was cut off the list.
   proof breakers_are_named(made, needed, ledger, balances)
   proof shortfall_names_something(made, needed, ledger, balances)
+  proof put_off_are_named(made, listed, put_off, ledger, balances, remaining)
   made
 }
 
@@ -144,6 +148,11 @@ pub fn effects(position: Size, ledger: Ledger) -> List<Effect> {
   )
 
   entry = ledger.entries[position]
+  prove every at, total in ledger.survey.totals {
+    effect(total, entry, ledger.ranges.list, entries)
+      == entry.effect_on(at, ledger.tallies[at].tolerance).units
+  }
+
   entry.contributions
     .map((total, _) => Effect {
       total: ledger.survey.totals[total].name,
@@ -167,11 +176,10 @@ fn pick_of(position: Size, ledger: Ledger) -> Pick {
   }
 }
 
-fn standings_after(listed: [Size], ledger: Ledger, balances: [Balance]) -> List<Standing> {
-  proved require is_choice(listed, ledger.entries)
-  proved require are_balances_of(balances, ledger.entries, ledger.tallies)
+fn standings_of(ledger: Ledger, balances: [Balance], remaining: [Amount]) -> List<Standing> {
+  proved require balances.size == ledger.tallies.size, remaining.size == balances.size
+  proved require every effect in remaining { effect >= 0 }
 
-  remaining = remaining_after(listed, ledger.entries, balances)
   List.filled_by(ledger.tallies.size, total => Standing {
     total: ledger.survey.totals[total].name,
     estimate: ledger.tallies[total].estimate,
@@ -182,13 +190,20 @@ fn standings_after(listed: [Size], ledger: Ledger, balances: [Balance]) -> List<
   })
 }
 
-fn outcome(left_over: [Size], entries: [Entry], standings: [Standing], overspent: Size) -> Outcome {
-  proved require overspent <= entries.size
+fn outcome(
+  left_over: [Size],
+  put_off: [Size],
+  entries: [Entry],
+  standings: [Standing],
+  overspent: Size,
+) -> Outcome {
+  proved require overspent <= entries.size, is_choice(put_off, entries)
   proved require is_choice(left_over, entries), entries.all_distinct(entry => entry.record.id)
   claim (result is :enough) == left_over.is_empty()
   claim if result is :out_of_budget(shortfall) {
     are_names_outside(shortfall.totals, standings)
       and are_breakers_among(shortfall.rule_breakers, left_over, entries)
+      and are_ids_at(shortfall.put_off, put_off, entries)
       and shortfall.more_reviews == left_over.size + overspent
   }
 
@@ -198,6 +213,7 @@ fn outcome(left_over: [Size], entries: [Entry], standings: [Standing], overspent
   :out_of_budget(Shortfall {
     totals: outside.map(standing => standing.total),
     rule_breakers: breakers.map(position => entries[position].record.id),
+    put_off: put_off.map(position => entries[position].record.id),
     // A larger budget first has to cover any reviews that went beyond this one.
     more_reviews: left_over.size + overspent,
   })

@@ -239,6 +239,43 @@ fn rule_breakers(entries: [Entry], balances: [Balance]) -> List<Size> {
   ranked.map(((_, position)) => position)
 }
 
+// Returns the last resorts that aren't listed and have an effect on a total that's still outside,
+// ranked by their effects on those totals.
+pub fn last_resorts_left(
+  listed: [Size],
+  entries: [Entry],
+  balances: [Balance],
+  remaining: [Amount],
+) -> List<Size> {
+  proved require are_in_step(entries, balances), remaining.size == balances.size
+  claim are_last_resorts_left(result, listed, entries, balances, remaining)
+
+  // A list that's enough needn't pay for scoring them.
+  if every total, effect in remaining { effect <= balances[total].tolerance } { return [] }
+  on_list = Set.of(listed)
+  var left = List<Candidate>()
+  for position, entry in entries {
+    invariant every found in left {
+      found.position < position
+        and is_last_resort_left(found.position, listed, entries, balances, remaining)
+    }
+
+    invariant left.all_distinct(found => found.position)
+    invariant every done in 0..position {
+      if is_last_resort_left(done, listed, entries, balances, remaining) {
+        any found in left { found.position == done }
+      }
+    }
+
+    if not entry.is_last_resort() or on_list.has(position) { continue }
+    urgency = score(entry, balances, total => is_outside(total, balances, remaining))
+    if not urgency.terms.is_empty() { left.push(Candidate { position, score: urgency }) }
+  }
+
+  left.sort_with(ranks_above)
+  left.map(found => found.position)
+}
+
 fn is_outside(total: Size, balances: [Balance], remaining: [Amount]) -> Bool {
   if total >= balances.size or total >= remaining.size {
     panic("a score has only the survey's totals")
@@ -250,7 +287,9 @@ fn is_outside(total: Size, balances: [Balance], remaining: [Amount]) -> Bool {
 // Has a term for each total that counts, and that the entry has an effect on.
 fn score(entry: Entry, balances: [Balance], counts: pure fn(Size) -> Bool) -> Score {
   proved require every total, _ in entry.contributions { total < balances.size }
-  claim every term in result.terms { has_effect(entry, term.total, balances) }
+  claim every term in result.terms {
+    has_effect(entry, term.total, balances) and counts(term.total)
+  }
 
   claim every total, _ in entry.contributions {
     if has_effect(entry, total, balances) and counts(total) {
@@ -442,6 +481,31 @@ spec fn could_help(entry: Entry, balances: [Balance], remaining: [Amount]) -> Bo
       and has_effect(entry, total, balances)
       and remaining[total] > balances[total].tolerance
   }
+}
+
+pub spec fn are_last_resorts_left(
+  left: [Size],
+  listed: [Size],
+  entries: [Entry],
+  balances: [Balance],
+  remaining: [Amount],
+) -> Bool {
+  is_choice(left, entries) and every position in 0..entries.size {
+    is_chosen(position, left) == is_last_resort_left(position, listed, entries, balances, remaining)
+  }
+}
+
+spec fn is_last_resort_left(
+  position: Int,
+  listed: [Size],
+  entries: [Entry],
+  balances: [Balance],
+  remaining: [Amount],
+) -> Bool {
+  entry = entries.get(position) else return false
+  entry.is_last_resort()
+    and not is_chosen(position, listed)
+    and could_help(entry, balances, remaining)
 }
 
 // The score has only totals that its entry has an effect on, and all of those that are still

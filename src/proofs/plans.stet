@@ -257,3 +257,50 @@ proof fn shortfall_names_something(
     prove not is_listed(next, plan.picks)
   }
 }
+
+spec fn are_ids_at(ids: [Text], positions: [Size], entries: [Entry]) -> Bool {
+  is_choice(positions, entries)
+    and ids.size == positions.size
+    and every rank, position in positions { ids[rank] == entries[position].record.id }
+}
+
+proof fn put_off_are_named(
+  plan: Plan,
+  listed: [Size],
+  put_off: [Size],
+  ledger: Ledger,
+  balances: [Balance],
+  remaining: [Amount],
+) {
+  spec entries = ledger.entries
+  spec totals = ledger.survey.totals
+  spec ranges = ledger.ranges.list
+
+  require are_picks_at(plan.picks, listed, ledger),
+    are_balances_of(balances, entries, ledger.tallies)
+  require remaining.size == balances.size
+  require every at, left in remaining {
+    left.units == effect_left(listed, entries, at, balances[at].tolerance)
+  }
+
+  require are_last_resorts_left(put_off, listed, entries, balances, remaining)
+  require promises.names_totals_outside(plan, totals, ranges, entries)
+  require if plan.outcome is :out_of_budget(shortfall) {
+    are_ids_at(shortfall.put_off, put_off, entries)
+  }
+
+  claim promises.names_put_off_left(plan, totals, ranges, entries)
+
+  ids_stand_for_positions(plan.picks, listed, ledger)
+  effects_left_agree(plan.picks, listed, ledger)
+  prove every at, total in totals {
+    promises.is_outside(total, plan.picks, ranges, entries)
+      == (remaining[at] > balances[at].tolerance)
+  }
+
+  prove every entry in entries {
+    every at, total in totals {
+      effect(total, entry, ranges, entries) == entry.effect_on(at, balances[at].tolerance).units
+    }
+  }
+}
