@@ -1,7 +1,7 @@
 # Notes
 
 ## Open questions about the spec
-**Where should a put-off record go if it breaks a hard rule?** The ticket on putting off says that put-off records come last, and only while a total is outside. SPEC.md and rule 1 below say that a record that breaks a hard rule always comes first, and is never dropped. Rule 1 is kept, so such a record is always listed or named, and uses a place in the budget, though nobody can reach its respondent. It goes after the other rule breakers, and ahead of everything else. Is that what you want?
+None.
 
 ## Rules that must always hold
 Whether a total fits goes by its effects, which are the gaps that it doesn't trust.
@@ -18,6 +18,7 @@ Whether a total fits goes by its effects, which are the gaps that it doesn't tru
 10. Whichever unlisted, unreviewed records should have had their expected values, an unnamed total is off by no more than its tolerance plus what it trusts.
 11. Putting off a record or bringing it back uses no review. It changes no estimate, tolerance, effect now, trusted sum or suggested range, nor any record's effects.
 12. Once I've brought every record back, the plan is what it would be if I'd never put one off.
+13. Every put-off record with an effect on a named total is listed or named, exactly once.
 
 ## Other rules that a user would notice
 - A gap is the weighted distance between the reported and the expected value. On each total it's either trusted or an effect, whole.
@@ -36,7 +37,7 @@ Whether a total fits goes by its effects, which are the gaps that it doesn't tru
 - A tolerance in percent is of the total of the expected values, with a reviewed record's checked value in place of its expected one. It's taken of that exact total without its sign, and is then rounded down.
 - A total may have its own floor under a tolerance in percent. The floor is an amount in the total's unit, can't be negative, and is for the sum of the total's effects, not for each record.
 - The larger of the floor and the percent is the total's tolerance in whether it fits, in the ranking, in its standing and in a shortfall. It follows every added record and every review, so it can rise above the floor and fall back to it.
-- A floor of 0 gives the same answers as the plain percent. For ranking, a tolerance of 0 is taken as 0.0001.
+- A floor of 0 gives the same answers as the plain percent. For ranking, on the list or among a shortfall's put-off records, a tolerance of 0 is taken as 0.0001.
 - An estimate is added up exactly, and then rounded to four places, with ties going to the even digit.
 - A round starts with no ranges. A new list replaces the old one, and keeps the records, the reviews and the budget. A list with an unknown name, or a lowest above its highest, is refused whole.
 - A value is judged only by the first range for its variable whose groups its record is all in. It's ordinary if 100 × (reported − expected) ÷ |expected| is in that range, ends included, compared exactly.
@@ -50,7 +51,7 @@ Whether a total fits goes by its effects, which are the gaps that it doesn't tru
 - A put-off record that breaks no rule is a last resort. The other records are chosen first, with the last resorts' effects still counted, so that others take their place.
 - Where the last resorts' effects on a total add up to more than its tolerance, they're all left out of that total while the others are chosen. A trusted gap isn't in that sum.
 - Last resorts come last, and only while a total is still outside with every effect counted. They're ranked by their effects on those totals, and the list is then cut to the budget. Standings and shortfalls always count every effect.
-- Put-off records that break a hard rule are ranked among themselves as other rule breakers are. They're chosen ahead of any record that breaks no rule, so their effects aren't in the last resorts' sum.
+- Put-off records that break a hard rule go behind the other rule breakers, are ranked among themselves as those are, and take places in the budget. They're chosen ahead of any record that breaks no rule, so their effects aren't in the last resorts' sum.
 - Each pick says whether it's put off. A record stays put off until it's brought back, or a review of it is accepted.
 - Putting off or bringing back an unknown id is refused. Putting off a record that's reviewed or already put off changes nothing, and nor does bringing back one that isn't put off.
 - A change to the package may add a case or a field to its types, so a caller that takes them apart may need a new arm or field.

@@ -122,8 +122,13 @@ If you can't reach a respondent, put off their record. It stays unreviewed, uses
 import stats/triage { Amount, Record, Review, Survey, Total }
 
 fn show(review: Review) {
-  ids = review.plan().picks.map(pick => pick.id + if pick.is_put_off { " (put off)" } else { "" })
-  Console.print("Check {ids.join(", ")}.")
+  plan = review.plan()
+  ids = plan.picks.map(pick => pick.id + if pick.is_put_off { " (put off)" } else { "" }).join(", ")
+  match plan.outcome {
+    :enough => Console.print("Check {ids}.")
+    :out_of_budget(shortfall) =>
+      Console.print("Check {ids}. That's not enough. Put off: {shortfall.put_off.join(", ")}.")
+  }
 }
 
 fn main() {
@@ -139,6 +144,10 @@ fn main() {
   review.put_off("a")
   show(review)  // Check b, c.
 
+  // With only one review, the shortfall points to a.
+  review.budget = 1
+  show(review)  // Check b. That's not enough. Put off: a.
+
   // Together, a and b are more than the total allows, so no others can take their place.
   review.put_off("b")
   show(review)  // Check a (put off).
@@ -149,6 +158,8 @@ fn main() {
 ```
 
 A record stays put off until you bring it back, or confirm or correct it. Putting off a record that's reviewed or already put off changes nothing, and nor does bringing back one that isn't put off.
+
+**If the budget runs out, look at the shortfall's `put_off`.** It can take thousands of small records to make up for one that's put off, so bringing one back may shorten the list. `put_off` has the id of each put-off record that breaks no hard rule, isn't on the list, and has an effect on a total that the shortfall names. A trusted gap isn't an effect. The largest sum of effect ÷ tolerance over the named totals comes first, and a tie goes to the record that was added first.
 
 **Putting off doesn't excuse a hard rule.** A record that breaks one goes behind the others that do, but is still ahead of every record that doesn't, and is always listed or named.
 
@@ -170,7 +181,7 @@ A record stays put off until you bring it back, or confirm or correct it. Puttin
 A plan has three parts:
 - `picks` are the records to check, most urgent first, each with its broken rules, its effects and whether it `is_put_off`.
 - `standings` give each total's estimate and tolerance, the effect that's left on it now and after the picks, and the sum of the gaps that it trusts, the picks' included.
-- `outcome` is `:enough` or `:out_of_budget(shortfall)`. A shortfall has the `totals` that are still outside their tolerances, the `rule_breakers` that didn't fit on the list, and how many `more_reviews` the budget would need.
+- `outcome` is `:enough` or `:out_of_budget(shortfall)`. A shortfall has the `totals` that are still outside their tolerances, the `rule_breakers` that didn't fit on the list, the other unlisted records that are `put_off` and have an effect on those totals, and how many `more_reviews` the budget would need.
 
 A rule's condition is one of `:required(variable)`, `:at_least(variable, amount)`, `:at_most(variable, amount)`, `:no_more_than(part, whole)`, `:add_up_to(parts, whole)` and `:custom(holds)`, where `holds` is your own `fn(Record) -> Bool`. The names that it reads aren't checked, so a misspelled one reads as a blank.
 
@@ -215,6 +226,7 @@ These hold for every input and after any series of calls, as long as the call re
 
 **The list**
 - A record that breaks a hard rule is ahead of every pick that doesn't. A shortfall's `rule_breakers` are exactly the rule breakers that aren't listed, once each.
+- A shortfall's `put_off` are exactly the put-off records that break no hard rule, aren't listed, and have an effect on a named total. So every put-off record with an effect on a named total is listed or named, exactly once.
 - The list stops when the totals fit. A pick that breaks no rule has an effect on a total that the picks before it leave outside.
 - Each pick says whether it's put off, and last resorts come last. One is listed only for a total that no other records could make fit, because the last resorts' effects alone are over its tolerance.
 - Other records are picked for such a total only while it's outside without the last resorts' effects. That doesn't keep the list short: if those effects are just within a tolerance, thousands of small records may be needed in their place.
