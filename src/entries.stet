@@ -47,6 +47,7 @@ pub fn assess(
     result.is_assessed_for(survey) and result.is_judged_by(ranges.list, survey.totals)
   }
 
+  claim if succeeds { result.keeps_no_blank(survey.totals) }
   claim if succeeds {
     identical(result.record, old record)
       and result.is_reviewed == is_reviewed
@@ -131,6 +132,13 @@ pub spec fn Entry.is_assessed_for(self, survey: Survey) -> Bool {
     and every at, total in survey.totals {
       contribution_to(@contributions, at).is_of(total, @record, @is_reviewed)
     }
+}
+
+// A question that's blank in both periods takes up no room in the entry.
+pub spec fn Entry.keeps_no_blank(self, totals: [Total]) -> Bool {
+  every at, _ in @contributions {
+    at < totals.size and @record.has_value_for(totals[at].variable)
+  }
 }
 
 pub spec fn Entry.is_judged_by(self, ranges: [Range], totals: [Total]) -> Bool {

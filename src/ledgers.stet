@@ -29,6 +29,7 @@ pub type Ledger {
   claim every at, entry in @entries { @positions.get(entry.record.id) == at }
   claim every id, at in @positions { at < @entries.size and @entries[at].record.id == id }
   claim every entry in @entries { entry.is_assessed_for(@survey) }
+  claim every entry in @entries { entry.keeps_no_blank(@survey.totals) }
   claim every entry in @entries { entry.is_judged_by(@ranges.list, @survey.totals) }
   claim every entry in @entries { not (entry.is_reviewed and entry.breaks_a_rule()) }
   claim every entry in @entries { not (entry.is_reviewed and entry.is_put_off) }

@@ -26,6 +26,11 @@ pub fn Record.reported_value(self, variable: Str) -> Amount { @reported.get(vari
 
 pub fn Record.expected_value(self, variable: Str) -> Amount { @expected.get(variable) else 0 }
 
+// The variable isn't blank in both periods.
+pub fn Record.has_value_for(self, variable: Str) -> Bool {
+  @reported.has(variable) or @expected.has(variable)
+}
+
 pub fn Record.is_in(self, groups: [Text]) -> Bool {
   claim result == every group in groups { @groups.has(group) }
 

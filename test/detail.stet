@@ -1,7 +1,7 @@
 // Adding or correcting a record should cost about the same, however much of the survey has nothing
-// to do with it.
+// to do with it. That includes the questions that it leaves blank.
 
-import triage { Range, Record, Review, Survey, Total }
+import triage { Range, Record, Review, Rule, Survey, Total }
 
 const return_count = 5000
 const industries: List<Text> = List.filled_by(20, number => "industry {number}")
@@ -12,6 +12,9 @@ table Growth           | extra_count: Size {
   industries_by_county | 3000
   unused_groups        | 50_000
   unused_variables     | 50_000
+  blanks_with_totals   | 500
+  blanks_with_ranges   | 5000
+  blanks_with_rules    | 5000
 }
 
 fn grown_survey(growth: Growth, extra_count: Size) -> Survey {
@@ -20,7 +23,7 @@ fn grown_survey(growth: Growth, extra_count: Size) -> Survey {
   match growth {
     :counties_by_industry | :industries_by_county => counties = extras + counties
     :unused_groups => unused = extras
-    :unused_variables => variables = extras + variables
+    else => variables = extras + variables
   }
 
   var domains: List<List<Text>> = [[]]
@@ -33,11 +36,14 @@ fn grown_survey(growth: Growth, extra_count: Size) -> Survey {
     }
   }
 
-  totals = domains.map(groups => {
-    Total { name: "{groups}", variable: "sales", groups, tolerance: :percent(2) }
-  })
+  published: List<Text> = if growth is :blanks_with_totals { variables } else { ["sales"] }
+  totals = published.flat_map(variable => domains.map(groups => {
+    Total { name: "{variable} {groups}", variable, groups, tolerance: :percent(2) }
+  }))
 
-  Survey { variables, groups: unused + counties + industries, totals }
+  checked: List<Text> = if growth is :blanks_with_rules { variables } else { [] }
+  rules = checked.map(name => Rule { name, condition: :at_least(name, 0) })
+  Survey { variables, groups: unused + counties + industries, totals, rules }
 }
 
 fn shop(number: Size) -> Record {
@@ -49,15 +55,21 @@ fn shop(number: Size) -> Record {
   }
 }
 
-fn range_for(total: Total) -> Range {
-  Range { variable: total.variable, groups: total.groups, lowest: -20, highest: 20 }
+fn ranges_for(survey: Survey, growth: Growth) -> List<Range> {
+  usual = Range { variable: "sales", lowest: -20, highest: 20 }
+  if growth is :blanks_with_ranges {
+    survey.variables.map(variable => Range { ..usual, variable })
+  } else {
+    survey.totals.map(total => Range { ..usual, variable: total.variable, groups: total.groups })
+  }
 }
 
 // It's the best of a few tries, since the machine may be busy.
-fn time_for_calls(survey: Survey, has_ranges: Bool) -> Duration {
+fn time_for_calls(growth: Growth, extra_count: Size, has_ranges: Bool) -> Duration {
+  survey = grown_survey(growth, extra_count)
   times = List.filled_by(5, _ => {
     var review = Review(survey, budget: 50)
-    if has_ranges { review.set_ranges(survey.totals.map(range_for).reversed()) }
+    if has_ranges { review.set_ranges(ranges_for(survey, growth).reversed()) }
     started = Clock.monotonic()
     for number in 0..return_count {
       review.add(shop(number))
@@ -74,9 +86,9 @@ fn main() {
   var is_slow = false
   for growth in Growth.all {
     for has_ranges in [false, true] {
-      small = time_for_calls(grown_survey(growth, 0), has_ranges)
-      large = time_for_calls(grown_survey(growth, growth.extra_count), has_ranges)
-      title = if has_ranges { "{growth}, with a range for each total" } else { "{growth}" }
+      small = time_for_calls(growth, 0, has_ranges)
+      large = time_for_calls(growth, growth.extra_count, has_ranges)
+      title = if has_ranges { "{growth}, with ranges" } else { "{growth}" }
       Console.print("{title}: {large} for the large survey, and {small} for the small one")
       if large > small * 10 { is_slow = true }
     }
