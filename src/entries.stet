@@ -10,8 +10,8 @@ import ./surveys { Names, Survey }
 import ./tallies { Contribution, contribution }
 import ./totals { Total }
 
-// Keyed by a total's position in the survey. It has only the totals that cover the record, which in
-// a detailed table are few of them.
+// Keyed by a total's position in the survey. It has only the totals that cover the record and
+// whose variable it has a value for, which in a large survey may be few of them.
 pub type Contributions = Map<Size, Contribution>
 
 pub fn contribution_to(contributions: Contributions, total: Size) -> Contribution {
@@ -55,10 +55,11 @@ pub fn assess(
   }
 
   names.check_record(record)
+  applying = index.applying_to(survey.totals, record)
   var contributions = Contributions()
-  covering = index.covering(survey.totals, record)
-  for done, at in covering {
-    invariant every other: Size { contributions.has(other) == covering[..done].has(other) }
+  contributions.reserve(applying.size)
+  for done, at in applying {
+    invariant every other: Size { contributions.has(other) == applying[..done].has(other) }
     invariant every other, made in contributions {
       other < survey.totals.size and made.is_of(survey.totals[other], record, is_reviewed)
     }

@@ -66,7 +66,7 @@ pub fn Ledger.add(edit self, take record: Record) {
 
   if @positions.has(record.id) { fail Problem.duplicate_record(record.id) }
   entry = assess(@survey, @names, @index, @ranges, record, is_reviewed: false)
-  changed = @changed_tallies(Contributions(), entry.contributions)
+  changed = @changed_tallies(Contributions(), entry.contributions, entry.record)
   store(edit @tallies, changed)
   @positions[entry.record.id] = @entries.size
   @entries.push(entry)
@@ -81,7 +81,7 @@ pub fn Ledger.settle(edit self, take record: Record) {
   at = @position_of(record.id)
   entry = assess(@survey, @names, @index, @ranges, record, is_reviewed: true)
   if entry.breaks_a_rule() { fail Problem.breaks_rules(entry.broken_rules) }
-  changed = @changed_tallies(@entries[at].contributions, entry.contributions)
+  changed = @changed_tallies(@entries[at].contributions, entry.contributions, @entries[at].record)
   store(edit @tallies, changed)
   @entries[at] = entry
 }
@@ -116,20 +116,20 @@ pub fn Ledger.set_put_off(edit self, id: Str, is_put_off: Bool) {
 }
 
 // Returns the tallies that would change, by position. The caller stores them, so that the ledger is
-// unchanged if a later total turns out to be too large.
-fn Ledger.changed_tallies(self, removed: Contributions, added: Contributions) -> Map<Size, Tally> {
+// unchanged if a later total turns out to be too large. Of several that are, this names the first
+// that covers the original record, or else the first.
+fn Ledger.changed_tallies(
+  self,
+  removed: Contributions,
+  added: Contributions,
+  original: Record,
+) -> Map<Size, Tally> {
   proved require every at, _ in added { at < @tallies.size }
   proved require every at, contribution in removed {
     at < @tallies.size and contribution.gap <= @tallies[at].sum.gap
   }
 
-  claim succeeds == every at, total in @survey.totals {
-    @tallies[at].can_exchange(
-      contribution_to(removed, at),
-      contribution_to(added, at),
-      total.tolerance,
-    )
-  }
+  claim succeeds == every at in 0..@tallies.size { @can_exchange(at, removed, added) }
 
   claim if succeeds {
     every at: Size { result.has(at) == (removed.has(at) or added.has(at)) }
@@ -139,11 +139,16 @@ fn Ledger.changed_tallies(self, removed: Contributions, added: Contributions) ->
     every at, tally in result { @is_tally_after(at, tally, removed, added) }
   }
 
-  var changed = Map<Size, Tally>()
-  touched = Set.of(removed.keys() + added.keys())
-  for at in touched {
+  touched = added.keys() + removed.keys().filter(at => not added.has(at))
+  var changed = Map<Size, Tally>(), too_large = List<(Bool, Size)>()
+  changed.reserve(touched.size)
+  for done, at in touched {
     invariant every other: Size {
-      changed.has(other) == (touched.has(other) and not _rest.has(other))
+      if too_large.is_empty() { changed.has(other) == touched[..done].has(other) }
+    }
+
+    invariant every refused in too_large {
+      refused.1 < @tallies.size and not @can_exchange(refused.1, removed, added)
     }
 
     invariant every other, tally in changed { @is_tally_after(other, tally, removed, added) }
@@ -151,10 +156,13 @@ fn Ledger.changed_tallies(self, removed: Contributions, added: Contributions) ->
     total = @survey.totals[at]
     before = contribution_to(removed, at)
     after = contribution_to(added, at)
-    changed[at] =
-      @tallies[at].exchange(before, after, total.tolerance) else fail Problem.too_large(total.name)
+    match @tallies[at].exchange(before, after, total.tolerance) {
+      some(tally) => changed[at] = tally
+      none => too_large.push((not total.covers(original), at))
+    }
   }
 
+  if too_large.min() is some((_, first)) { fail Problem.too_large(@survey.totals[first].name) }
   changed
 }
 
@@ -173,6 +181,16 @@ fn store(edit tallies: List<Tally>, changed: Map<Size, Tally>) {
 }
 
 // The claims above, and those of a Review, are written in these terms.
+
+spec fn Ledger.can_exchange(self, at: Size, removed: Contributions, added: Contributions) -> Bool {
+  require at < @tallies.size
+
+  @tallies[at].can_exchange(
+    contribution_to(removed, at),
+    contribution_to(added, at),
+    @survey.totals[at].tolerance,
+  )
+}
 
 spec fn Ledger.is_tally_after(
   self,

@@ -1,7 +1,7 @@
 // Ranges of ordinary change, and which of a record's values are within them.
 
 import ./figures
-import ./indexes { Grouped, Index }
+import ./indexes { Scoped, Index }
 import ./problems { Problem }
 import ./records { Amount, Magnitude, Record, hundred_percent }
 import ./surveys { Names, Survey }
@@ -18,7 +18,8 @@ pub data Range {
   limit: Magnitude = 0,
 }
 
-pub Range is Grouped {
+pub Range is Scoped {
+  fn subject(self) -> Str { @variable }
   fn domain(self) -> [Text] { @groups }
 }
 
@@ -53,16 +54,16 @@ pub type Ranges { pub readonly list: List<Range>, index: Index }
 
 pub fn Ranges.new(take list: List<Range>) -> Ranges { Ranges { index: Index(list), list } }
 
-// For each variable that has a range for this record, says whether its value is in the first one.
+// For each of the record's variables that has a range, says whether its value is in the first one.
 pub fn Ranges.verdicts(self, record: Record) -> Map<Text, Bool> {
   claim every variable: Text {
     (result.get(variable) else false) == figures.is_in_first_range(@list, variable, record)
   }
 
   var found = Map<Text, Bool>()
-  covering = @index.covering(@list, record)
-  for done, at in covering {
-    invariant every earlier in covering[..done] { found.has(@list[earlier].variable) }
+  applying = @index.applying_to(@list, record)
+  for done, at in applying {
+    invariant every earlier in applying[..done] { found.has(@list[earlier].variable) }
     invariant every variable, verdict in found {
       figures.first_range(@list, variable, record) is some(first)
         and verdict == figures.is_within(@list[first], record)
@@ -70,7 +71,9 @@ pub fn Ranges.verdicts(self, record: Record) -> Map<Text, Bool> {
 
     range = @list[at]
     prove every earlier in 0..at {
-      if record.is_in(@list[earlier].groups) { covering[..done].has(earlier) }
+      if @list[earlier].variable == range.variable and record.is_in(@list[earlier].groups) {
+        applying[..done].has(earlier)
+      }
     }
 
     prove found.has(range.variable) or figures.first_range(@list, range.variable, record) == at

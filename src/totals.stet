@@ -1,6 +1,6 @@
 // A published total, and how far one record's likely error could move it.
 
-import ./indexes { Grouped }
+import ./indexes { Scoped }
 import ./records { Amount, Magnitude, Record }
 
 // The units in a Weight of 1.
@@ -23,7 +23,8 @@ pub data Total {
   tolerance: Tolerance,
 }
 
-pub Total is Grouped {
+pub Total is Scoped {
+  fn subject(self) -> Str { @variable }
   fn domain(self) -> [Text] { @groups }
 }
 
