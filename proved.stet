@@ -84,6 +84,9 @@ pub proof fn large_gap_is_listed_or_named(ledger: Ledger, budget: Size, position
     is_listed(entry, made.picks)
       or (made.outcome is :out_of_budget(shortfall) and shortfall.totals.has(total.name))
   }
+
+  prove figures.effect(total, entry, ledger.ranges.list, ledger.entries)
+    == entry.effect_on(at, ledger.tallies[at].tolerance).units
 }
 
 // No record is forgotten because it was put off. If it has an effect on a total that's named, it

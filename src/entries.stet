@@ -5,7 +5,8 @@ import ./indexes { Index }
 import ./problems { Problem }
 import ./ranges { Range, Ranges }
 import ./records { Magnitude, Record }
-import ./rules { broken_rules }
+import ./rule_indexes { RuleIndex }
+import ./rules { names_broken }
 import ./surveys { Names, Survey }
 import ./tallies { Contribution, contribution }
 import ./totals { Total }
@@ -33,11 +34,12 @@ pub fn assess(
   survey: Survey,
   names: Names,
   index: Index,
+  rule_index: RuleIndex,
   ranges: Ranges,
   take record: Record,
   is_reviewed: Bool,
 ) -> Entry {
-  proved require names.are_of(survey), index.is_of(survey.totals)
+  proved require names.are_of(survey), index.is_of(survey.totals), rule_index.is_of(survey.rules)
   claim succeeds
     == (survey.has_names_in(old record) and every total in survey.totals {
       figures.gap(total, old record, is_reviewed) <= Int.max_value()
@@ -69,7 +71,7 @@ pub fn assess(
       contribution(total, record, is_reviewed) else fail Problem.too_large(total.name)
   }
 
-  broken = broken_rules(survey.rules, record)
+  broken = rule_index.broken_by(survey.rules, record)
   var entry = Entry { record, is_reviewed, broken_rules: broken, contributions }
   entry.ordinary = entry.ordinary_under(ranges, survey.totals)
   entry
@@ -128,7 +130,7 @@ pub fn Entry.effect_on(self, total: Size, tolerance: Magnitude) -> Magnitude {
 
 // The entry's broken rules and its contributions are those of its record as it stands now.
 pub spec fn Entry.is_assessed_for(self, survey: Survey) -> Bool {
-  @broken_rules == broken_rules(survey.rules, @record)
+  @broken_rules == names_broken(survey.rules, @record)
     and (every total, _ in @contributions { total < survey.totals.size })
     and every at, total in survey.totals {
       contribution_to(@contributions, at).is_of(total, @record, @is_reviewed)

@@ -6,7 +6,8 @@ import ./indexes { Index }
 import ./problems { Problem }
 import ./ranges { Range, Ranges, are_valid, check_ranges }
 import ./records { Record }
-import ./rules { broken_rules }
+import ./rule_indexes { RuleIndex }
+import ./rules { names_broken }
 import ./surveys { Names, Survey, check_survey }
 import ./tallies { Tally }
 
@@ -14,6 +15,7 @@ pub type Ledger {
   pub readonly survey: Survey,
   pub readonly names: Names,
   index: Index,
+  rule_index: RuleIndex,
   pub readonly ranges: Ranges,
   // In the order that they were added.
   pub readonly entries: List<Entry> = [],
@@ -25,6 +27,7 @@ pub type Ledger {
   claim @names.are_of(@survey)
   claim @survey.totals.all_distinct(total => total.name)
   claim @index.is_of(@survey.totals)
+  claim @rule_index.is_of(@survey.rules)
   claim @tallies.size == @survey.totals.size
   claim every at, entry in @entries { @positions.get(entry.record.id) == at }
   claim every id, at in @positions { at < @entries.size and @entries[at].record.id == id }
@@ -50,7 +53,8 @@ pub type Ledger {
 pub fn Ledger.new(take survey: Survey) -> Ledger {
   names = check_survey(survey)
   tallies = survey.totals.map(total => Tally.empty(total.tolerance))
-  Ledger { index: Index(survey.totals), survey, names, ranges: Ranges([]), tallies }
+  rule_index = RuleIndex(survey.rules)
+  Ledger { index: Index(survey.totals), rule_index, survey, names, ranges: Ranges([]), tallies }
 }
 
 pub fn Ledger.position_of(self, id: Str) -> Size {
@@ -65,7 +69,7 @@ pub fn Ledger.add(edit self, take record: Record) {
   claim if succeeds { @has_added(old record, old self) }
 
   if @positions.has(record.id) { fail Problem.duplicate_record(record.id) }
-  entry = assess(@survey, @names, @index, @ranges, record, is_reviewed: false)
+  entry = assess(@survey, @names, @index, @rule_index, @ranges, record, is_reviewed: false)
   changed = @changed_tallies(Contributions(), entry.contributions, entry.record)
   store(edit @tallies, changed)
   @positions[entry.record.id] = @entries.size
@@ -79,7 +83,7 @@ pub fn Ledger.settle(edit self, take record: Record) {
   claim if succeeds { @has_settled(old record, old self) }
 
   at = @position_of(record.id)
-  entry = assess(@survey, @names, @index, @ranges, record, is_reviewed: true)
+  entry = assess(@survey, @names, @index, @rule_index, @ranges, record, is_reviewed: true)
   if entry.breaks_a_rule() { fail Problem.breaks_rules(entry.broken_rules) }
   changed = @changed_tallies(@entries[at].contributions, entry.contributions, @entries[at].record)
   store(edit @tallies, changed)
@@ -270,6 +274,7 @@ pub spec fn Ledger.differs_only_in_put_off(self, other: Ledger) -> Bool {
   identical(@survey, other.survey)
     and identical(@names, other.names)
     and identical(@index, other.index)
+    and identical(@rule_index, other.rule_index)
     and identical(@ranges, other.ranges)
     and identical(@positions, other.positions)
     and @tallies == other.tallies
@@ -291,7 +296,7 @@ pub spec fn Ledger.can_add(self, record: Record) -> Bool {
 pub spec fn Ledger.can_settle(self, record: Record) -> Bool {
   at = @positions.get(record.id) else return false
   @survey.has_names_in(record)
-    and broken_rules(@survey.rules, record).is_empty()
+    and names_broken(@survey.rules, record).is_empty()
     and every total in @survey.totals {
       figures.has_room(total, record, true, @entries.without(at))
     }

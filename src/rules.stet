@@ -16,7 +16,7 @@ pub type Condition =
 
 pub data Rule { name: Text, condition: Condition }
 
-fn Condition.holds_for(self, record: Record) -> Bool {
+pub fn Condition.holds_for(self, record: Record) -> Bool {
   match self {
     :required(variable) => record.reported.has(variable)
     :at_least(variable, minimum) => record.reported_value(variable) >= minimum
@@ -30,6 +30,8 @@ fn Condition.holds_for(self, record: Record) -> Bool {
 
 // The variables that a condition names. Those that a custom one reads can't be known.
 pub fn Condition.variables(self) -> List<Text> {
+  claim every variable: Text { result.has(variable) == @names(variable) }
+
   match self {
     :required(variable) | :at_least(variable, _) | :at_most(variable, _) => [variable]
     :no_more_than(part, whole) => [part, whole]
@@ -41,6 +43,22 @@ pub fn Condition.variables(self) -> List<Text> {
 // Returns the names of the rules that the record breaks.
 pub fn broken_rules(rules: [Rule], record: Record) -> List<Text> {
   claim result.is_empty() == every rule in rules { rule.condition.holds_for(record) }
+  claim result == names_broken(rules, record)
 
+  rules.filter(rule => not rule.condition.holds_for(record)).map(rule => rule.name)
+}
+
+// The claims above are written in these terms.
+
+pub spec fn Condition.names(self, name: Text) -> Bool {
+  match self {
+    :required(variable) | :at_least(variable, _) | :at_most(variable, _) => name == variable
+    :no_more_than(part, whole) => name == part or name == whole
+    :add_up_to(parts, whole) => parts.has(name) or name == whole
+    :custom(_) => false
+  }
+}
+
+pub spec fn names_broken(rules: [Rule], record: Record) -> [Text] {
   rules.filter(rule => not rule.condition.holds_for(record)).map(rule => rule.name)
 }

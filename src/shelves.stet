@@ -12,8 +12,12 @@ pub fn Shelf.add(edit self, position: Size, variable: Str) {
   @by_variable.get_or_insert(variable, []).push(position)
 }
 
-// Adds every position whose variable the record has a value for. If the shelf has no more variables
-// than the record has values, it's quicker to add them all.
+// It's quicker to try all of a small shelf than to look up each of the record's values.
+pub fn Shelf.is_small_for(self, record: Record) -> Bool {
+  @by_variable.size <= record.reported.size + record.expected.size
+}
+
+// Adds at least every position whose variable the record has a value for.
 pub fn Shelf.gather(self, record: Record, edit found: List<Size>) {
   claim are_among(old found, found)
   claim every at in found { (old found).has(at) or @all.has(at) }
@@ -21,7 +25,7 @@ pub fn Shelf.gather(self, record: Record, edit found: List<Size>) {
     if record.has_value_for(variable) { are_among(positions, found) }
   }
 
-  if @by_variable.size <= record.reported.size + record.expected.size {
+  if @is_small_for(record) {
     found.extend(@all)
     return
   }
@@ -50,6 +54,12 @@ pub fn Shelf.gather(self, record: Record, edit found: List<Size>) {
 
 pub spec fn Shelf.has_under(self, variable: Str, position: Int) -> Bool {
   @by_variable.get(variable) is some(positions) and any at in positions { at == position }
+}
+
+pub spec fn Shelf.includes(self, other: Shelf) -> Bool {
+  every variable, positions in other.by_variable {
+    every at in positions { @has_under(variable, at) }
+  }
 }
 
 pub spec fn Shelf.is_below(self, limit: Int) -> Bool {
