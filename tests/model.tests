@@ -354,10 +354,10 @@ table Grain | amount: Amount | weight: Weight {
 
 fn random_amount(edit rng: Rng, grain: Grain) -> Amount { grain.amount * (rng.below(14) - 2) }
 
-fn random_values(edit rng: Rng, grain: Grain) -> Map<Text, Amount> {
+fn random_values(edit rng: Rng, grain: Grain, share_filled: F64) -> Map<Text, Amount> {
   var values = Map<Text, Amount>()
   for variable in variables {
-    if rng.chance(0.9) { values[variable] = random_amount(edit rng, grain) }
+    if rng.chance(share_filled) { values[variable] = random_amount(edit rng, grain) }
   }
 
   values
@@ -366,12 +366,13 @@ fn random_values(edit rng: Rng, grain: Grain) -> Map<Text, Amount> {
 fn random_variable(edit rng: Rng) -> Text { variables[rng.below(variables.size)] }
 
 fn random_record(edit rng: Rng, grain: Grain, id: Str) -> Record {
+  share_filled = if rng.chance(0.25) { 0.25 } else { 0.9 }
   Record {
     id,
     weight: grain.weight * (rng.below(5) - 1),
     groups: random_groups(edit rng, 4),
-    reported: random_values(edit rng, grain),
-    expected: random_values(edit rng, grain),
+    reported: random_values(edit rng, grain, share_filled),
+    expected: random_values(edit rng, grain, share_filled),
   }
 }
 
