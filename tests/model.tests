@@ -2,6 +2,7 @@
 
 import big { Integer }
 import random { Rng }
+import ./calls { Call, make_call }
 import triage {
   Amount, Condition, Effect, Pick, Plan, Problem, Range, Record, Review, Rule, Shortfall, Standing,
   Survey, Tolerance, Total, Weight,
@@ -236,16 +237,6 @@ fn model_suggestion(
   }
 }
 
-type Call =
-  | add(Record)
-  | confirm(Text)
-  | correct(Text, List<(Text, Amount?)>)
-  | correct_record(Record)
-  | set_budget(Size)
-  | set_ranges(List<Range>)
-  | put_off(Text)
-  | bring_back(Text)
-
 data Model { survey: Survey, budget: Size, ranges: List<Range> = [], rows: List<Row> = [] }
 
 // Returns why the call is refused, if it is.
@@ -318,19 +309,6 @@ fn misspelling_in(record: Record) -> Problem? {
 fn refusal_of(edit review: Review, call: Call) -> Problem? {
   make_call(edit review, call) catch problem { return problem }
   none
-}
-
-fn make_call(edit review: Review, call: Call) {
-  match call {
-    :add(record) => review.add(record)
-    :confirm(id) => review.confirm(id)
-    :correct(id, changes) => review.correct(id, changes.map(change => (change.0[..], change.1)))
-    :correct_record(record) => review.correct_record(record)
-    :set_budget(budget) => review.budget = budget
-    :set_ranges(ranges) => review.set_ranges(ranges)
-    :put_off(id) => review.put_off(id)
-    :bring_back(id) => review.bring_back(id)
-  }
 }
 
 const misspelled = "slaes"
