@@ -2,7 +2,7 @@
 
 import big { Integer }
 import random { Rng }
-import ./calls { Call, make_call }
+import ./calls { Call, make_call, resumed }
 import triage {
   Amount, Condition, Effect, Pick, Plan, Problem, Range, Record, Review, Rule, Shortfall, Standing,
   Survey, Tolerance, Total, Weight,
@@ -506,6 +506,19 @@ test "putting off changes only the list, and bringing back undoes it" (seed: u32
     var all_back = copy review
     for id in ids { all_back.bring_back(id) }
     expect all_back.plan() == never_put_off.plan()
+  }
+}
+
+test "a round can be resumed after any call" (seed: u32, grain: Grain) {
+  var rng = random.new(seed)
+  survey = random_survey(edit rng, grain, rng.below(7))
+  budget = rng.below(24)
+  var review = Review(survey, budget), accepted = List<Call>()
+  for _ in 0..60 {
+    call = random_call(edit rng, grain, accepted.count(earlier => earlier is :add(_)))
+    if refusal_of(edit review, call) is none { accepted.push(call) }
+    again = resumed(survey, budget, accepted)
+    expect again.plan() == review.plan() and again.reviews_left() == review.reviews_left()
   }
 }
 
