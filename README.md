@@ -191,7 +191,10 @@ An `Amount` is an exact decimal with four places, up to about 9 × 10¹⁴. Weig
 
 **Have a person look at any `:too_large` refusal.** A record that `add` refuses is never listed, even if it breaks a hard rule. It may also be an ordinary one, and the cause a huge record that was added earlier and only just fit.
 
-The package saves nothing. To resume a round, add the records again, repeat the corrections, set the ranges and put off the same records.
+## Resuming a round
+The package saves nothing, so keep a log of your calls. To resume, make a `Review` with the same survey and starting budget, and **repeat every accepted call that changes the round, in the original order,** with the same arguments. Those are `add`, `confirm`, `correct`, `correct_record`, `set_ranges`, `put_off`, `bring_back`, and each change to `review.budget`.
+
+Log each record as it first came in, and a suggested range as you set it. The order matters, since a correction can make room for a later record that would otherwise be too large.
 
 ## How records are chosen
 1. A record's **gap** on a total is |weight × (reported − expected)| if it's in all of that total's groups. A blank counts as 0, and a reviewed record has no gap left. A total **trusts** an ordinary value's gap, unless that gap alone is larger than its present tolerance, so a dominant business is still checked. Any other gap is an **effect**, whole.

@@ -27,12 +27,7 @@ pub fn make_call(edit review: Review, call: Call) {
 
 // Follows README.md's steps for resuming a round.
 pub fn resumed(survey: Survey, budget: Size, accepted: [Call]) -> Review {
-  steps = accepted.filter(call => call is :add(_))
-    + accepted.filter(call => call is :correct(_, _) | :correct_record(_))
-    + accepted.filter(call => call is :set_ranges(_))
-    + accepted.filter(call => call is :put_off(_) | :bring_back(_))
-
   var review = Review(survey, budget)
-  for call in steps { make_call(edit review, call) }
+  for call in accepted { make_call(edit review, call) }
   review
 }
