@@ -198,7 +198,7 @@ Log each record as it first came in, and a suggested range as you set it. The or
 
 ## How records are chosen
 1. A record's **gap** on a total is |weight × (reported − expected)| if it's in all of that total's groups. A blank counts as 0, and a reviewed record has no gap left. A total **trusts** an ordinary value's gap, unless that gap alone is larger than its present tolerance, so a dominant business is still checked. Any other gap is an **effect**, whole.
-2. A total **fits** when the sum of those effects is no more than its tolerance. A tolerance in percent is of the total of the expected values, with checked values in their place as they come in. So a wrong reported value can't widen it, though a wrong weight, group or expected value can. With a floor, the larger of the two is the tolerance, here and in the steps below.
+2. A total **fits** when the sum of those effects is no more than its tolerance. A tolerance in percent is of the total of the expected values, with checked values in their place as they come in. So a wrong reported value can't widen it until it's reviewed, though a wrong weight, group, expected value or correction can. With a floor, the larger of the two is the tolerance, here and in the steps below.
 3. Records that break a hard rule come first, ranked by the sum of effect ÷ tolerance over all totals, with those that are put off behind the rest of them. Any other put-off record is a **last resort**.
 4. Then comes the record with the largest such sum over the totals that don't fit yet, and so on until they all do. Last resorts are passed over, but their effects still count. Where those add up to more than a total's tolerance, they're left out of that total for this step, since no other records could make it fit.
 5. Last resorts are then chosen in the same way, while any total doesn't fit with every effect counted.
@@ -207,6 +207,8 @@ Log each record as it first came in, and a suggested range as you set it. The or
 The sums are compared exactly, and in each step a tie goes to the record that was added first.
 
 **Ask for a new plan after the last review, before you publish.** `:enough` is judged by today's tolerances, and a review can change one that's in percent. If a large business turns out to have closed, the tolerance shrinks, a gap that was trusted may become an effect, and more records may need a look. A round is done when a plan is `:enough` and has no picks.
+
+**Look at the estimates before you publish, because a checked value is always believed.** The package can't tell a slip from a true value. If you type 100,000 for 100, a tolerance in percent widens with it, other errors can drop off the list, and the round can look done. Correcting the record again mends that, and uses no further review.
 
 With one total and nothing put off, no shorter list would do. With several that overlap, one sometimes would, since the choice is greedy. So the budget can run out when another list would fit. In return, a larger budget only adds to the end of the list.
 

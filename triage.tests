@@ -35,6 +35,23 @@ test "a record that's corrected twice is counted once" {
   expect review.reviews_left() == 1 and review.record("a").reported.is_empty()
 }
 
+test "a mistyped correction is believed, and correcting it again uses no further review" {
+  total = Total { name: "all", variable: "sales", tolerance: :percent(2) }
+  var review = Review(Survey { ..shop_survey(0), totals: [total] }, budget: 50)
+  review.add(shop("a", "north", 5000))
+  review.add(shop("b", "north", 1900))
+  for number in 0..100 { review.add(shop("{number}", "north", 100)) }
+  expect review.listed() == "ab"
+
+  review.correct("a", [("sales", 100_000)])
+  expect review.plan().standings[0].tolerance == 2202
+  expect review.listed() == "" and review.plan().outcome == :enough
+
+  review.correct("a", [("sales", 100)])
+  expect review.plan().standings[0].tolerance == 204
+  expect review.listed() == "b" and review.reviews_left() == 49
+}
+
 test "of two changes to one variable, the later one counts" {
   var review = three_shops(budget: 2)
   review.correct("a", [("sales", none), ("sales", 7)])
