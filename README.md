@@ -59,6 +59,8 @@ fn main() {
 }
 ```
 
+**A total covers only the records that are in all of its groups.** So `groups: ["north", "south"]` means those in both, and not those in either. A record that's in no total is listed only if it breaks a hard rule, however wrong it looks. A total with no groups covers every record.
+
 demo/main.stet is a longer example, which also prints why each record was picked.
 
 ## Choosing a tolerance
