@@ -4,8 +4,8 @@ import big { Integer }
 import random { Rng }
 import ./calls { Call, make_call, resumed }
 import triage {
-  Amount, Condition, Effect, Pick, Plan, Problem, Range, Record, Review, Rule, Shortfall, Standing,
-  Survey, Tolerance, Total, Weight,
+  Amount, Condition, Effect, Magnitude, Pick, Plan, Problem, Range, Record, Review, Rule, Shortfall,
+  Standing, Survey, Tolerance, Total, Weight,
 }
 
 // A weight times an amount has ten places, which is six more than an Amount.
@@ -476,6 +476,33 @@ test "a review matches the model after every call" (seed: u32, grain: Grain) {
     expect review.suggest_range(variable, within, trim)
       == model_suggestion(rows, survey, variable, within, trim)
   }
+}
+
+// Such records have long scores that fall again and again, and that tie at once or only later.
+test "records that are alike match the model, with many totals" (seed: u32, grain: Grain) {
+  set_time_limit(120s)
+  var rng = random.new(seed)
+  totals = List.filled_by(60, number => Total {
+    name: "total {number}",
+    variable: random_variable(edit rng),
+    groups: if rng.chance(0.2) { random_groups(edit rng, 1) } else { [] },
+    tolerance: :percent(Magnitude(Amount(rng.below(100)))),
+  })
+
+  survey = Survey { variables, groups, totals }
+  var model = Model { survey, budget: 6 + rng.below(12) }
+  var review = Review(survey, model.budget)
+  expected = Map.of(variables, variable => (variable, grain.amount * (1 + rng.below(9))))
+  for number in 0..14 {
+    var record = Record { id: "{number}", reported: Map(), expected }
+    if rng.chance(0.3) { record.groups = random_groups(edit rng, 1) }
+    if rng.chance(0.3) { record.reported[random_variable(edit rng)] = 0.0001 }
+    var calls: List<Call> = [:add(record)]
+    if rng.chance(0.2) { calls.push(:put_off(record.id)) }
+    for call in calls { expect refusal_of(edit review, call) == model.apply(call) }
+  }
+
+  expect review.plan() == model_plan(model.rows, survey, model.budget)
 }
 
 // Each total's figures, apart from the one that depends on the list.
