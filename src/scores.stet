@@ -8,34 +8,61 @@ import big { Integer }
 // The units in a rough score of 1. It only affects how often the exact sum is needed.
 const rough_scale = 1 << 52
 
+// Terms are dropped singly while that's no more than one in this many. Past that, it's quicker to
+// go through them all.
+const terms_per_drop = 16
+
 pub type Positive = Int where it >= 1
 
 // A record's effect on the total at this position, divided by that total's tolerance.
-pub data Term { total: Size, effect: Positive, tolerance: Positive }
+pub data Term { total: Size, effect: Int where it >= 0, tolerance: Positive }
 
 pub type Score {
+  // One that's been dropped may be left in place with an effect of 0, to save moving the rest.
   pub readonly terms: List<Term>,
+  dropped: Size = 0,
   // The sum of the terms, with each rounded down. So it's short by less than a unit for each term.
   // It's none if it doesn't fit, which takes thousands of huge terms.
   rough: i128?,
 }
+  claim are_in_order(@terms)
+  claim @dropped == @terms.count(term => term.effect == 0)
   claim if @rough is some(sum) { sum == @terms.sum(rough_value) }
 
-pub fn Score.new(take terms: List<Term>) -> Score { Score { rough: rough_sum(terms), terms } }
+pub fn Score.new(take terms: List<Term>) -> Score {
+  proved require are_in_order(terms), every term in terms { term.effect > 0 }
 
-// Drops the terms of the totals that no longer count, and returns true if there were any.
-pub fn Score.narrow(edit self, counts: pure fn(Size) -> Bool) -> Bool {
-  claim result == (@terms.size < old @terms.size)
-  claim every term in @terms { counts(term.total) and (old @terms).has(term) }
-  claim every term in old @terms {
-    if counts(term.total) { @terms.has(term) }
+  Score { rough: rough_sum(terms), terms }
+}
+
+pub fn Score.is_zero(self) -> Bool {
+  claim result == every term in @terms { term.effect == 0 }
+
+  @dropped == @terms.size
+}
+
+// Drops the terms of the totals that no longer count, and returns true if there were any. Those
+// totals are all among the lapsed ones.
+pub fn Score.narrow(edit self, lapsed: [Size], counts: pure fn(Size) -> Bool) -> Bool {
+  before = @terms.size - @dropped
+  if lapsed.size + @dropped <= @terms.size / terms_per_drop {
+    for total in lapsed { @drop(total) }
+  } else {
+    @terms.retain(term => term.effect > 0 and counts(term.total))
+    @dropped = 0
+    if @terms.size < before { @rough = rough_sum(@terms) }
   }
 
-  before = @terms.size
-  @terms.retain(term => counts(term.total))
-  if @terms.size == before { return false }
-  @rough = rough_sum(@terms)
-  true
+  @terms.size - @dropped < before
+}
+
+fn Score.drop(edit self, total: Size) {
+  at = @terms.partition_point(term => term.total < total)
+  term = @terms.get(at) else return
+  if term.total != total or term.effect == 0 { return }
+  @rough = @rough.map(sum => sum - i128(term.effect) * rough_scale / term.tolerance)
+  @terms[at].effect = 0
+  @dropped += 1
 }
 
 // Returns -1, 0 or 1, as this score is less than, equal to or greater than the other.
@@ -108,9 +135,22 @@ fn compare_exactly(left: [Term], right: [Term]) -> Int {
 
 // Records with the same answers often have these, even if they're in different subgroups.
 fn are_same_fractions(left: [Term], right: [Term]) -> Bool {
-  left.size == right.size and every at, term in left {
-    term.effect == right[at].effect and term.tolerance == right[at].tolerance
+  var ours = 0, theirs = 0
+  while ours < left.size and theirs < right.size {
+    if left[ours].effect == right[theirs].effect
+        and left[ours].tolerance == right[theirs].tolerance {
+      ours += 1
+      theirs += 1
+    } else if left[ours].effect == 0 {
+      ours += 1
+    } else if right[theirs].effect == 0 {
+      theirs += 1
+    } else {
+      return false
+    }
   }
+
+  left[ours..].all(term => term.effect == 0) and right[theirs..].all(term => term.effect == 0)
 }
 
 fn add_to_lead(edit leads: Leads, tolerance: Positive, effect: Int, common: ProofOnly<Common>) {
@@ -159,6 +199,12 @@ fn sign_of_sum(leads: Leads, common: ProofOnly<Common>) -> Int {
 }
 
 // The claims above are written in these terms.
+
+pub spec fn are_in_order(terms: [Term]) -> Bool {
+  every later, term in terms {
+    every earlier in 0..later { terms[earlier].total < term.total }
+  }
+}
 
 // The sign of one sum of fractions minus the other.
 spec fn order(left: [Term], right: [Term]) -> Int {

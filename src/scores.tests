@@ -1,3 +1,5 @@
+import random
+
 fn sum_of(fractions: [(Positive, Positive)]) -> Score {
   Score(List.filled_by(fractions.size, total => {
     Term { total, effect: fractions[total].0, tolerance: fractions[total].1 }
@@ -24,9 +26,30 @@ test "a difference counts, however small it is" {
 
 test "a score falls when a total stops counting" {
   var score = sum_of([(9, 1), (1, 2)])
-  expect not score.narrow(_ => true)
-  expect score.narrow(total => total == 1)
+  expect not score.narrow([], _ => true)
+  expect score.narrow([0], total => total == 1)
   expect score.compare(sum_of([(1, 2)])) == 0
+}
+
+test "a long score is the sum of what's left, however many terms it loses at once" (seed: u32) {
+  var rng = random.new(seed)
+  var terms = List.filled_by(100, at => Term {
+    total: 2 * at,
+    effect: 1 + rng.below(9),
+    tolerance: 1 + rng.below(9),
+  })
+
+  var score = Score(terms), counted = List.filled_by(200, total => Size(total))
+  rng.shuffle(edit counted)
+  while not counted.is_empty() {
+    lapsed = counted.split_off(max(counted.size - rng.below(6), 0))
+    before = Score(terms)
+    terms.retain(term => not lapsed.has(term.total))
+    has_fallen = score.narrow(lapsed, total => counted.has(total))
+    expect has_fallen == (terms.size < before.terms.size) and score.is_zero() == terms.is_empty()
+    expect score.compare(Score(terms)) == 0 and Score(terms).compare(score) == 0
+    expect before.compare(score) == Int(has_fallen)
+  }
 }
 
 test "a score that's too large for a rough sum is still compared" {

@@ -10,7 +10,12 @@ import ./entries { Entry }
 import ./records { Amount, Magnitude }
 import ./scores { Score, Term }
 
-type Candidate { position: Size, score: Score }
+type Candidate {
+  position: Size,
+  score: Score,
+  // How many totals had come to fit when the score was last narrowed.
+  fitted_seen: Size = 0,
+}
 
 // Returns the positions of all the entries that need a review, most urgent first. A budget only
 // cuts this list short, so a larger one never drops a record that a smaller one had.
@@ -105,9 +110,13 @@ fn choose(
 
     if entry.breaks_a_rule() or entry.is_last_resort() != from_last_resorts { continue }
     urgency = score(entry, balances, total => is_outside(total, balances, remaining))
-    queue.push(Candidate { position, score: urgency }, ranks_above)
+    if not urgency.is_zero() {
+      queue.push(Candidate { position, score: urgency }, ranks_above)
+    }
   }
 
+  // The totals that have come to fit, in that order.
+  var fitted = List<Size>()
   while queue.pop(ranks_above) is some(first) {
     // A candidate only goes back in the queue with fewer terms.
     decreases queue.items().sum(candidate => 1 + candidate.score.terms.size)
@@ -142,13 +151,13 @@ fn choose(
     // has lost none, it really is the best, and the others needn't be worked out again.
     var best = take first
     prove is_scored_for(best, entries, balances, remaining)
-    has_fallen = best.score.narrow(total => is_outside(total, balances, remaining))
+    has_fallen =
+      best.score.narrow(fitted[best.fitted_seen..], total => is_outside(total, balances, remaining))
+    best.fitted_seen = fitted.size
     prove is_scored_for(best, entries, balances, remaining)
-    prove if best.score.terms.is_empty() {
-      not could_help(entries[best.position], balances, remaining)
-    }
+    prove if best.score.is_zero() { not could_help(entries[best.position], balances, remaining) }
 
-    if best.score.terms.is_empty() { continue }
+    if best.score.is_zero() { continue }
     if has_fallen {
       queue.push(best, ranks_above)
     } else {
@@ -160,6 +169,11 @@ fn choose(
       proof choosing_deducts(chosen, entries, best.position)
       chosen.push(best.position)
       deduct(edit remaining, entries[best.position], balances)
+      for term in best.score.terms {
+        if term.effect > 0 and not is_outside(term.total, balances, remaining) {
+          fitted.push(term.total)
+        }
+      }
     }
   }
 }
@@ -269,7 +283,7 @@ pub fn last_resorts_left(
 
     if not entry.is_last_resort() or on_list.has(position) { continue }
     urgency = score(entry, balances, total => is_outside(total, balances, remaining))
-    if not urgency.terms.is_empty() { left.push(Candidate { position, score: urgency }) }
+    if not urgency.is_zero() { left.push(Candidate { position, score: urgency }) }
   }
 
   left.sort_with(ranks_above)
