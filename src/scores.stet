@@ -23,7 +23,7 @@ pub type Score {
   dropped: Size = 0,
   // The sum of the terms, with each rounded down. So it's short by less than a unit for each term.
   // It's none if it doesn't fit, which takes thousands of huge terms.
-  rough: i128?,
+  pub readonly rough: i128?,
 }
   claim are_in_order(@terms)
   claim @dropped == @terms.count(term => term.effect == 0)
@@ -63,6 +63,21 @@ fn Score.drop(edit self, total: Size) {
   @rough = @rough.map(sum => sum - i128(term.effect) * rough_scale / term.tolerance)
   @terms[at].effect = 0
   @dropped += 1
+}
+
+pub fn Score.has_same_terms(self, other: Score) -> Bool {
+  @terms.filter(term => term.effect > 0) == other.terms.filter(term => term.effect > 0)
+}
+
+// It's equal for scores that have the same terms, and seldom for others.
+pub fn Score.fingerprint(self) -> u64 {
+  var sum: u64 = 0
+  for term in @terms {
+    scattered = u64(term.total + 1) *% 0x9e37_79b9_7f4a_7c15
+    sum = sum +% u64(term.effect) *% (scattered ^ (scattered >> 32))
+  }
+
+  sum
 }
 
 // Returns -1, 0 or 1, as this score is less than, equal to or greater than the other.

@@ -6,16 +6,13 @@
 part proofs/selection
 
 import ./balances { Balance }
+import ./candidates { Candidate, merge_twins, ranks_above }
 import ./entries { Entry }
 import ./records { Amount, Magnitude }
 import ./scores { Score, Term }
 
-type Candidate {
-  position: Size,
-  score: Score,
-  // How many totals had come to fit when the score was last narrowed.
-  fitted_seen: Size = 0,
-}
+// How often the average score in the queue has to fall before it's worth looking for twins.
+const falls_per_merge = 8
 
 // Returns the positions of all the entries that need a review, most urgent first. A budget only
 // cuts this list short, so a larger one never drops a record that a smaller one had.
@@ -117,6 +114,7 @@ fn choose(
 
   // The totals that have come to fit, in that order.
   var fitted = List<Size>()
+  var falls = 0
   while queue.pop(ranks_above) is some(first) {
     // A candidate only goes back in the queue with fewer terms.
     decreases queue.items().sum(candidate => 1 + candidate.score.terms.size)
@@ -160,6 +158,11 @@ fn choose(
     if best.score.is_zero() { continue }
     if has_fallen {
       queue.push(best, ranks_above)
+      falls += 1
+      if falls > queue.size * falls_per_merge {
+        queue = Heap.of(merge_twins(queue.into_list()), ranks_above)
+        falls = 0
+      }
     } else {
       spec helped = best.score.terms[0].total
       spec tolerance = balances[helped].tolerance
@@ -168,13 +171,23 @@ fn choose(
           > tolerance.units
       proof choosing_deducts(chosen, entries, best.position)
       chosen.push(best.position)
-      deduct(edit remaining, entries[best.position], balances)
-      for term in best.score.terms {
-        if term.effect > 0 and not is_outside(term.total, balances, remaining) {
-          fitted.push(term.total)
-        }
-      }
+      deduct_score(edit remaining, edit fitted, best.score, balances)
+      if best.pass_to_twin() { queue.push(best, ranks_above) }
     }
+  }
+}
+
+// Deducts a chosen entry's effects on the totals that were outside, and notes those that now fit.
+fn deduct_score(
+  edit remaining: List<Amount>,
+  edit fitted: List<Size>,
+  score: Score,
+  balances: [Balance],
+) {
+  for term in score.terms {
+    if term.effect == 0 { continue }
+    remaining[term.total] -= Amount.units(term.effect)
+    if not is_outside(term.total, balances, remaining) { fitted.push(term.total) }
   }
 }
 
@@ -323,11 +336,6 @@ fn score(entry: Entry, balances: [Balance], counts: pure fn(Size) -> Bool) -> Sc
   }
 
   Score(terms)
-}
-
-fn ranks_above(a: Candidate, b: Candidate) -> Bool {
-  order = a.score.compare(b.score)
-  order > 0 or (order == 0 and a.position < b.position)
 }
 
 // The claims above are written in these terms.

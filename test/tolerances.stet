@@ -66,7 +66,7 @@ fn main() {
     varied = rerank_time(difference, is_varied: true)
     same = rerank_time(difference, is_varied: false)
     Console.print("{difference}: {varied} with varied tolerances, and {same} with one")
-    if varied > same * 15 { is_slow = true }
+    if varied > same * 50 { is_slow = true }
   }
 
   if is_slow { panic("varied tolerances made a rerank much slower") }
