@@ -11,7 +11,7 @@ import ./surveys { Names, Survey }
 import ./tallies { Contribution, contribution }
 import ./totals { Total }
 
-// Keyed by a total's position in the survey. It has only the totals that cover the record and
+// Keyed by a total's position, in order. It has only the totals that cover the record and
 // whose variable it has a value for, which in a large survey may be few of them.
 pub type Contributions = Map<Size, Contribution>
 
@@ -62,6 +62,7 @@ pub fn assess(
   contributions.reserve(applying.size)
   for done, at in applying {
     invariant every other: Size { contributions.has(other) == applying[..done].has(other) }
+    invariant contributions.keys().is_sorted()
     invariant every other, made in contributions {
       other < survey.totals.size and made.is_of(survey.totals[other], record, is_reviewed)
     }
@@ -131,6 +132,7 @@ pub fn Entry.effect_on(self, total: Size, tolerance: Magnitude) -> Magnitude {
 // The entry's broken rules and its contributions are those of its record as it stands now.
 pub spec fn Entry.is_assessed_for(self, survey: Survey) -> Bool {
   @broken_rules == names_broken(survey.rules, @record)
+    and @contributions.keys().is_sorted()
     and (every total, _ in @contributions { total < survey.totals.size })
     and every at, total in survey.totals {
       contribution_to(@contributions, at).is_of(total, @record, @is_reviewed)

@@ -27,7 +27,7 @@ pub type Score {
 }
   claim are_in_order(@terms)
   claim @dropped == @terms.count(term => term.effect == 0)
-  claim if @rough is some(sum) { sum == @terms.sum(rough_value) }
+  claim if @rough is some(sum) { 0 <= sum and sum == @terms.sum(rough_value) }
 
 pub fn Score.new(take terms: List<Term>) -> Score {
   proved require are_in_order(terms), every term in terms { term.effect > 0 }
@@ -35,28 +35,54 @@ pub fn Score.new(take terms: List<Term>) -> Score {
   Score { rough: rough_sum(terms), terms }
 }
 
+// How many terms haven't been dropped.
+pub fn Score.size(self) -> Size { @terms.size - @dropped }
+
 pub fn Score.is_zero(self) -> Bool {
   claim result == every term in @terms { term.effect == 0 }
 
-  @dropped == @terms.size
+  @size() == 0
 }
 
 // Drops the terms of the totals that no longer count, and returns true if there were any. Those
 // totals are all among the lapsed ones.
 pub fn Score.narrow(edit self, lapsed: [Size], counts: pure fn(Size) -> Bool) -> Bool {
-  before = @terms.size - @dropped
+  claim result == (@size() < (old self).size())
+  claim @size() <= (old self).size()
+  claim every term in @terms {
+    term.effect == 0
+      or ((old @terms).has(term) and (not lapsed.has(term.total) or counts(term.total)))
+  }
+
+  claim every term in old @terms {
+    term.effect == 0 or @terms.has(term) or lapsed.has(term.total) or not counts(term.total)
+  }
+
+  before = @size()
   if lapsed.size + @dropped <= @terms.size / terms_per_drop {
-    for total in lapsed { @drop(total) }
+    for done, total in lapsed {
+      invariant @terms.size == old @terms.size
+      invariant every at, term in old @terms {
+        @terms[at] == if lapsed[..done].has(term.total) { Term { ..term, effect: 0 } } else { term }
+      }
+
+      @drop(total)
+    }
   } else {
     @terms.retain(term => term.effect > 0 and counts(term.total))
     @dropped = 0
     if @terms.size < before { @rough = rough_sum(@terms) }
   }
 
-  @terms.size - @dropped < before
+  @size() < before
 }
 
 fn Score.drop(edit self, total: Size) {
+  claim @terms.size == old @terms.size
+  claim every at, term in old @terms {
+    @terms[at] == if term.total == total { Term { ..term, effect: 0 } } else { term }
+  }
+
   at = @terms.partition_point(term => term.total < total)
   term = @terms.get(at) else return
   if term.total != total or term.effect == 0 { return }
@@ -66,6 +92,8 @@ fn Score.drop(edit self, total: Size) {
 }
 
 pub fn Score.has_same_terms(self, other: Score) -> Bool {
+  claim if result { @is_twin_of(other) }
+
   @terms.filter(term => term.effect > 0) == other.terms.filter(term => term.effect > 0)
 }
 
@@ -114,14 +142,10 @@ type Leads = Map<Positive, i128>
 fn compare_exactly(left: [Term], right: [Term]) -> Int {
   claim result == order(left, right)
 
-  if are_same_fractions(left, right) {
-    proof same_fractions_tie(left, right)
-    return 0
-  }
-
   // The proof counts every fraction in parts of this denominator.
   spec common = denominator(left) * denominator(right)
   proof order_is_of_parts(left, right, common)
+  if are_same_fractions(left, right, proof_only(Common { value: common })) { return 0 }
 
   var leads = Leads()
   for at, term in left {
@@ -149,9 +173,15 @@ fn compare_exactly(left: [Term], right: [Term]) -> Int {
 }
 
 // Records with the same answers often have these, even if they're in different subgroups.
-fn are_same_fractions(left: [Term], right: [Term]) -> Bool {
+fn are_same_fractions(left: [Term], right: [Term], common: ProofOnly<Common>) -> Bool {
+  claim if result { parts(left, common.value) == parts(right, common.value) }
+
   var ours = 0, theirs = 0
   while ours < left.size and theirs < right.size {
+    decreases left.size + right.size - ours - theirs
+    invariant 0 <= ours <= left.size and 0 <= theirs <= right.size
+    invariant parts(left[..ours], common.value) == parts(right[..theirs], common.value)
+
     if left[ours].effect == right[theirs].effect
         and left[ours].tolerance == right[theirs].tolerance {
       ours += 1
@@ -214,6 +244,20 @@ fn sign_of_sum(leads: Leads, common: ProofOnly<Common>) -> Int {
 }
 
 // The claims above are written in these terms.
+
+pub spec fn Score.is_rest_of(self, before: Score, lapsed: [Size]) -> Bool {
+  (every term in @terms {
+    term.effect == 0 or (before.terms.has(term) and not lapsed.has(term.total))
+  })
+    and every term in before.terms {
+      term.effect == 0 or lapsed.has(term.total) or @terms.has(term)
+    }
+}
+
+pub spec fn Score.is_twin_of(self, other: Score) -> Bool {
+  (every term in @terms { term.effect == 0 or other.terms.has(term) })
+    and every term in other.terms { term.effect == 0 or @terms.has(term) }
+}
 
 pub spec fn are_in_order(terms: [Term]) -> Bool {
   every later, term in terms {
@@ -350,17 +394,4 @@ proof fn order_is_of_parts(left: [Term], right: [Term], common: Int) {
   // Each side's parts are just what `order` cross-multiplies.
   prove parts(left, common) == numerator(left) * denominator(right)
     and parts(right, common) == numerator(right) * denominator(left)
-}
-
-proof fn same_fractions_tie(left: [Term], right: [Term]) {
-  require left.size == right.size
-  require every at, term in left {
-    term.effect == right[at].effect and term.tolerance == right[at].tolerance
-  }
-
-  claim numerator(left) == numerator(right) and denominator(left) == denominator(right)
-
-  if left.size > 0 {
-    same_fractions_tie(left[..left.size - 1], right[..right.size - 1])
-  }
 }

@@ -6,13 +6,13 @@
 part proofs/selection
 
 import ./balances { Balance }
-import ./candidates { Candidate, merge_twins, ranks_above }
+import ./candidates { Candidate, ranks_above, times_queued }
 import ./entries { Entry }
+import ./queues {
+  Queue, could_help, fits, has_effect, is_effect_of, is_outside, is_score_of, is_sound,
+}
 import ./records { Amount, Magnitude }
 import ./scores { Score, Term }
-
-// How often the average score in the queue has to fall before it's worth looking for twins.
-const falls_per_merge = 8
 
 // Returns the positions of all the entries that need a review, most urgent first. A budget only
 // cuts this list short, so a larger one never drops a record that a smaller one had.
@@ -93,88 +93,78 @@ fn choose(
   var remaining = remaining_after(chosen, entries, balances)
   for total, effect in left_out { remaining[total] -= effect }
 
-  var queue = Heap<Candidate>()
-  for position, entry in entries {
-    invariant every other in 0..entries.size {
-      times_queued(queue.items(), other)
-        == if other < position and is_candidate(entries[other], from_last_resorts) { 1 } else { 0 }
-    }
+  var queue = Queue { heap: scored(entries, balances, remaining, from_last_resorts) }
+  while queue.pop_best(entries, balances, remaining) is some(first) {
+    decreases queue.most_pops()
 
-    // The prover can do without this, but only by a long search, which each importer would repeat.
-    invariant every candidate in queue.items() {
-      is_scored_for(candidate, entries, balances, remaining)
-    }
-
-    if entry.breaks_a_rule() or entry.is_last_resort() != from_last_resorts { continue }
-    urgency = score(entry, balances, total => is_outside(total, balances, remaining))
-    if not urgency.is_zero() {
-      queue.push(Candidate { position, score: urgency }, ranks_above)
-    }
-  }
-
-  // The totals that have come to fit, in that order.
-  var fitted = List<Size>()
-  var falls = 0
-  while queue.pop(ranks_above) is some(first) {
-    // A candidate only goes back in the queue with fewer terms.
-    decreases queue.items().sum(candidate => 1 + candidate.score.terms.size)
-
-    // Deducting the chosen entries gives the same as adding up all the others.
-    invariant every total, effect in remaining {
-      effect.units + left_out[total].units
-        == effect_left(chosen, entries, total, balances[total].tolerance)
-    }
-
+    // Deducting the chosen entries gives the same as adding up all the others, until a total fits.
+    invariant is_remaining(remaining, chosen, entries, balances, left_out)
     invariant has_added_helpers(chosen, old chosen, entries, balances, left_out, from_last_resorts)
+    invariant queue.is_sound(entries, balances, remaining)
 
     // Each candidate that could still help is queued just once. So when the queue is empty, none of
     // them has an effect left on a total that's outside its tolerance.
     invariant every position, entry in entries {
-      times_queued(queue.items(), position)
+      queue.times(position)
         <= if chosen.has(position) or not is_candidate(entry, from_last_resorts) { 0 } else { 1 }
     }
 
     invariant every position, entry in entries {
       chosen.has(position)
         or not is_candidate(entry, from_last_resorts)
-        or times_queued(queue.items(), position) > 0
+        or queue.times(position) > 0
         or not could_help(entry, balances, remaining)
     }
 
-    invariant every candidate in queue.items() {
-      is_scored_for(candidate, entries, balances, remaining)
+    var best = take first
+    spec before = remaining
+    spec earlier = queue
+    prove best.times(best.position) > 0
+    prove helps(entries[best.position], chosen, entries, balances, left_out)
+    deduct_score(edit remaining, edit queue.fitted, best.score, balances)
+    proof deducting_keeps_count(remaining, before, best, chosen, entries, balances, left_out)
+    proof deducting_keeps_scores(queue, earlier, best, entries, balances, remaining, before)
+    chosen.push(best.position)
+    if best.pass_to_twin() { queue.push(best) }
+  }
+}
+
+// Returns the last resorts, or else the other entries, that would help a total that's outside.
+fn scored(
+  entries: [Entry],
+  balances: [Balance],
+  remaining: [Amount],
+  from_last_resorts: Bool,
+) -> Heap<Candidate> {
+  proved require are_in_step(entries, balances), remaining.size == balances.size
+  claim every candidate in result.items() { is_sound(candidate, [], entries, balances, remaining) }
+  claim every position, entry in entries {
+    times_queued(result.items(), position)
+      == Int(is_candidate(entry, from_last_resorts) and could_help(entry, balances, remaining))
+  }
+
+  var heap = Heap<Candidate>()
+  for position, entry in entries {
+    invariant every candidate in heap.items() {
+      is_sound(candidate, [], entries, balances, remaining)
     }
 
-    // A score only changes by losing terms, as totals come to fit. So if the best one in the queue
-    // has lost none, it really is the best, and the others needn't be worked out again.
-    var best = take first
-    prove is_scored_for(best, entries, balances, remaining)
-    has_fallen =
-      best.score.narrow(fitted[best.fitted_seen..], total => is_outside(total, balances, remaining))
-    best.fitted_seen = fitted.size
-    prove is_scored_for(best, entries, balances, remaining)
-    prove if best.score.is_zero() { not could_help(entries[best.position], balances, remaining) }
+    invariant every at, other in entries {
+      times_queued(heap.items(), at) == Int(
+        at < position
+          and is_candidate(other, from_last_resorts)
+          and could_help(other, balances, remaining)
+      )
+    }
 
-    if best.score.is_zero() { continue }
-    if has_fallen {
-      queue.push(best, ranks_above)
-      falls += 1
-      if falls > queue.size * falls_per_merge {
-        queue = Heap.of(merge_twins(queue.into_list()), ranks_above)
-        falls = 0
-      }
-    } else {
-      spec helped = best.score.terms[0].total
-      spec tolerance = balances[helped].tolerance
-      prove entries[best.position].effect_on(helped, tolerance) > 0
-        and effect_left(chosen, entries, helped, tolerance) - left_out[helped].units
-          > tolerance.units
-      proof choosing_deducts(chosen, entries, best.position)
-      chosen.push(best.position)
-      deduct_score(edit remaining, edit fitted, best.score, balances)
-      if best.pass_to_twin() { queue.push(best, ranks_above) }
+    if entry.breaks_a_rule() or entry.is_last_resort() != from_last_resorts { continue }
+    urgency = score(entry, balances, total => is_outside(total, balances, remaining))
+    if not urgency.is_zero() {
+      heap.push(Candidate { position, score: urgency }, ranks_above)
     }
   }
+
+  heap
 }
 
 // Deducts a chosen entry's effects on the totals that were outside, and notes those that now fit.
@@ -184,7 +174,18 @@ fn deduct_score(
   score: Score,
   balances: [Balance],
 ) {
-  for term in score.terms {
+  proved require remaining.size == balances.size
+  proved require every term in score.terms {
+    term.effect == 0 or (term.total < balances.size and not fits(term.total, balances, remaining))
+  }
+
+  claim has_deducted(remaining, old remaining, score.terms)
+  claim has_noted(fitted, old fitted, balances, remaining, old remaining)
+
+  for done, term in score.terms {
+    invariant has_deducted(remaining, old remaining, score.terms[..done])
+    invariant has_noted(fitted, old fitted, balances, remaining, old remaining)
+
     if term.effect == 0 { continue }
     remaining[term.total] -= Amount.units(term.effect)
     if not is_outside(term.total, balances, remaining) { fitted.push(term.total) }
@@ -303,19 +304,12 @@ pub fn last_resorts_left(
   left.map(found => found.position)
 }
 
-fn is_outside(total: Size, balances: [Balance], remaining: [Amount]) -> Bool {
-  if total >= balances.size or total >= remaining.size {
-    panic("a score has only the survey's totals")
-  }
-
-  remaining[total] > balances[total].tolerance
-}
-
 // Has a term for each total that counts, and that the entry has an effect on.
 fn score(entry: Entry, balances: [Balance], counts: pure fn(Size) -> Bool) -> Score {
   proved require every total, _ in entry.contributions { total < balances.size }
+  proved require entry.contributions.keys().is_sorted()
   claim every term in result.terms {
-    has_effect(entry, term.total, balances) and counts(term.total)
+    term.effect > 0 and is_effect_of(term, entry, balances) and counts(term.total)
   }
 
   claim every total, _ in entry.contributions {
@@ -375,6 +369,7 @@ pub spec fn are_in_step(entries: [Entry], balances: [Balance]) -> Bool {
   (every entry in entries {
     every total, _ in entry.contributions { total < balances.size }
   })
+    and (every entry in entries { entry.contributions.keys().is_sorted() })
     and every total, balance in balances {
       balance.effect.units == entries.sum(entry => entry.effect_on(total, balance.tolerance).units)
     }
@@ -493,18 +488,6 @@ spec fn has_no_helper_left(
   }
 }
 
-spec fn has_effect(entry: Entry, total: Size, balances: [Balance]) -> Bool {
-  total < balances.size and entry.effect_on(total, balances[total].tolerance) > 0
-}
-
-spec fn could_help(entry: Entry, balances: [Balance], remaining: [Amount]) -> Bool {
-  any total, _ in entry.contributions {
-    total < remaining.size
-      and has_effect(entry, total, balances)
-      and remaining[total] > balances[total].tolerance
-  }
-}
-
 pub spec fn are_last_resorts_left(
   left: [Size],
   listed: [Size],
@@ -530,27 +513,50 @@ spec fn is_last_resort_left(
     and could_help(entry, balances, remaining)
 }
 
-// The score has only totals that its entry has an effect on, and all of those that are still
-// outside.
-spec fn is_scored_for(
-  candidate: Candidate,
+spec fn is_remaining(
+  remaining: [Amount],
+  chosen: [Size],
   entries: [Entry],
   balances: [Balance],
-  remaining: [Amount],
+  left_out: [Magnitude],
 ) -> Bool {
-  entry = entries.get(candidate.position) else return false
-  terms = candidate.score.terms
   remaining.size == balances.size
-    and (every term in terms { has_effect(entry, term.total, balances) })
-    and every total, _ in entry.contributions {
-      if has_effect(entry, total, balances) and remaining[total] > balances[total].tolerance {
-        any term in terms { term.total == total }
-      }
+    and left_out.size == balances.size
+    and every total, effect in remaining {
+      left = effect_left(chosen, entries, total, balances[total].tolerance) - left_out[total].units
+      if effect > balances[total].tolerance { effect.units == left } else { effect.units >= left }
     }
 }
 
-spec fn times_queued(queue: [Candidate], position: Int) -> Int {
-  queue.count(candidate => candidate.position == position)
+spec fn has_deducted(remaining: [Amount], before: [Amount], terms: [Term]) -> Bool {
+  remaining.size == before.size
+    and (every term in terms {
+      term.effect == 0
+        or (term.total < before.size
+          and remaining[term.total].units == before[term.total].units - term.effect)
+    })
+    and every total, effect in before {
+      remaining[total] == effect or any term in terms { term.total == total and term.effect > 0 }
+    }
+}
+
+// The totals that have come to fit were added to the list, and no others were.
+spec fn has_noted(
+  fitted: [Size],
+  earlier: [Size],
+  balances: [Balance],
+  remaining: [Amount],
+  before: [Amount],
+) -> Bool {
+  earlier.size <= fitted.size
+    and (every at, total in fitted {
+      if at < earlier.size { total == earlier[at] } else { fits(total, balances, remaining) }
+    })
+    and every total: Size {
+      if fits(total, balances, remaining) and not fits(total, balances, before) {
+        any at in earlier.size..fitted.size { fitted[at] == total }
+      }
+    }
 }
 
 proof fn choosing_deducts(chosen: [Size], entries: [Entry], position: Size) {

@@ -138,3 +138,47 @@ proof fn last_resorts_do_the_rest(
     }
   }
 }
+
+proof fn deducting_keeps_count(
+  remaining: [Amount],
+  before: [Amount],
+  best: Candidate,
+  chosen: [Size],
+  entries: [Entry],
+  balances: [Balance],
+  left_out: [Magnitude],
+) {
+  require entries.size <= Size.max_items(),
+    best.position < entries.size,
+    not chosen.has(best.position)
+  require balances.size <= Size.max_items()
+  require is_remaining(before, chosen, entries, balances, left_out)
+  require is_score_of(best.score, entries[best.position], balances, before)
+  require has_deducted(remaining, before, best.score.terms)
+  claim is_remaining(remaining, chosen + [best.position], entries, balances, left_out)
+
+  choosing_deducts(chosen, entries, best.position)
+}
+
+proof fn deducting_keeps_scores(
+  queue: Queue,
+  earlier: Queue,
+  best: Candidate,
+  entries: [Entry],
+  balances: [Balance],
+  remaining: [Amount],
+  before: [Amount],
+) {
+  require earlier.is_sound(entries, balances, before),
+    is_sound(best, earlier.fitted, entries, balances, before)
+  require identical(queue.heap, earlier.heap), queue.falls == earlier.falls
+  require has_deducted(remaining, before, best.score.terms)
+  require has_noted(queue.fitted, earlier.fitted, balances, remaining, before)
+  claim queue.is_sound(entries, balances, remaining)
+  claim is_sound(best, queue.fitted, entries, balances, remaining)
+  claim every entry in entries {
+    could_help(entry, balances, before) or not could_help(entry, balances, remaining)
+  }
+
+  prove every total, effect in before { remaining[total] <= effect }
+}
