@@ -94,6 +94,7 @@ fn choose(
   for total, effect in left_out { remaining[total] -= effect }
 
   var queue = Queue { heap: scored(entries, balances, remaining, from_last_resorts) }
+  var first_outside: Size = 0
   while queue.pop_best(entries, balances, remaining) is some(first) {
     decreases queue.most_pops()
 
@@ -101,6 +102,7 @@ fn choose(
     invariant is_remaining(remaining, chosen, entries, balances, left_out)
     invariant has_added_helpers(chosen, old chosen, entries, balances, left_out, from_last_resorts)
     invariant queue.is_sound(entries, balances, remaining)
+    invariant every total in 0..first_outside { fits(total, balances, remaining) }
 
     // Each candidate that could still help is queued just once. So when the queue is empty, none of
     // them has an effect left on a total that's outside its tolerance.
@@ -125,8 +127,22 @@ fn choose(
     proof deducting_keeps_count(remaining, before, best, chosen, entries, balances, left_out)
     proof deducting_keeps_scores(queue, earlier, best, entries, balances, remaining, before)
     chosen.push(best.position)
+    first_outside = next_outside(first_outside, balances, remaining) else break
     if best.pass_to_twin() { queue.push(best) }
   }
+
+  proof none_is_left_to_help(remaining, chosen, entries, balances, left_out, from_last_resorts)
+}
+
+fn next_outside(from: Size, balances: [Balance], remaining: [Amount]) -> Size? {
+  proved require remaining.size == balances.size
+  claim every total in from..(result else balances.size) { fits(total, balances, remaining) }
+
+  for total in from..balances.size {
+    if is_outside(total, balances, remaining) { return total }
+  }
+
+  none
 }
 
 // Returns the last resorts, or else the other entries, that would help a total that's outside.

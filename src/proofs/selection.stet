@@ -182,3 +182,22 @@ proof fn deducting_keeps_scores(
 
   prove every total, effect in before { remaining[total] <= effect }
 }
+
+proof fn none_is_left_to_help(
+  remaining: [Amount],
+  chosen: [Size],
+  entries: [Entry],
+  balances: [Balance],
+  left_out: [Magnitude],
+  from_last_resorts: Bool,
+) {
+  require is_remaining(remaining, chosen, entries, balances, left_out),
+    balances.size <= Size.max_items()
+  require every position, entry in entries {
+    is_chosen(position, chosen)
+      or not is_candidate(entry, from_last_resorts)
+      or not could_help(entry, balances, remaining)
+  }
+
+  claim has_no_helper_left(chosen, entries, balances, left_out, from_last_resorts)
+}
