@@ -19,12 +19,15 @@ Whether a total fits goes by its effects, which are the gaps that it doesn't tru
 11. Putting off a record or bringing it back uses no review. It changes no estimate, tolerance, effect now, trusted sum or suggested range, nor any record's effects.
 12. Once I've brought every record back, the plan is what it would be if I'd never put one off.
 13. Every put-off record with an effect on a named total is listed or named, exactly once.
+14. A round that's resumed as README.md says has the same plan and reviews left.
 
 ## Other rules that a user would notice
 - A gap is the weighted distance between the reported and the expected value. On each total it's either trusted or an effect, whole.
 - A blank counts as 0. So all of a new business's reported value is a gap, and so is all that was expected of a question left unanswered.
 - A weight isn't doubted. It comes from the sample design, and a custom rule can check it.
 - A record that's too large to add up is refused, and isn't listed, even if it breaks a hard rule. No floor or range changes what's too large.
+- If several totals would be too large, a correction's refusal names the first that the record was already in, blank or not, or else the first.
+- 10,000 records that each have 5 of 2,000 products load and plan within 2 s and 300 MB, with or without ranges. 10,000 returns of 1,000 questions, each with one total, rerank within 3 s when 3,000 are blank.
 - The list is greedy, and can run out of budget when another list would fit. It matters more that a larger budget only adds to its end.
 - `:enough` is judged by the tolerances as they stand, and not by what the picks may do to them. The user plans again before publishing.
 - Records that break a hard rule count against the budget. If there are more of them than it allows, the result names those left over.

@@ -218,7 +218,19 @@ An error that leaves a value close to the expected one can only be caught by a h
 
 A review vouches for the whole record, even if it corrects only one value. A second error in that record stays in its totals, and is no longer counted as in doubt.
 
-With 10,000 records and 1,365 totals, loading took 0.04 s and a rerank 8 to 16 ms. With 500,000 records, they took 1.4 s and 1.1 s, or 3 s and 1.3 s with 315,105 totals. The time grows with the number of totals that each record is in. With a range for each of the 1,365 totals, loading took up to twice as long, and a rerank no longer. Setting the ranges or suggesting one goes through every record, which took about as long as a rerank or two. Putting off a record or bringing it back is one lookup, and a rerank took about as long with any number put off.
+## Time and memory
+| Survey | Loading | A rerank | Memory |
+|-|-|-|-|
+| 10,000 records, with 5 questions and 1,365 totals | 0.04 s | 0.01 s | 40 MB |
+| 500,000 of those records | 1.4 s | 1.1 s | 1.9 GB |
+| 10,000 records, each with 5 of 2,000 products, and 42,000 totals | 0.1 s | 0.01 s | 55 MB |
+| 10,000 records of 1,000 questions, with 3,000 that report nothing, and varied tolerances | 2 s | 0.4 to 1.5 s | 2.2 GB |
+
+A record's memory and time follow the questions for which it has a reported or an expected value, and how many of their totals it's in. A question that's blank in both periods costs it nothing, unless a rule has to read it. A `:custom` rule, or one that a blank would break, is tried on every record.
+
+With a range for each of the 1,365 totals, loading took about twice as long, and a rerank a little longer. Setting the ranges or suggesting one goes through every record, which took about as long as a rerank or two. Putting off a record or bringing it back is one lookup. A shortfall has to rank the put-off records that it names, which made a rerank up to three times as long with every record put off.
+
+A wide survey still reranks slowly if thousands of records tie exactly, each through a total of its own. With a subgroup for each of those 3,000 blank returns, it took 8 s.
 
 ## What's proved
 These hold for every input and after any series of calls, as long as the call returns. They go by the records, ranges and tolerances as they stand at that call. Where they speak of a record that breaks a hard rule, they mean one that was found to. What each kind of rule accepts is only tested.
@@ -247,6 +259,7 @@ These hold for every input and after any series of calls, as long as the call re
 - `put_off` and `bring_back` change only whether that record is put off, and not even that if it's reviewed.
 - What's put off makes no difference to the reviews used, to any estimate, tolerance, effect now, trusted sum or suggested range, or to any record's effects. Once every record is back, the plan is what it would be if none had been put off, whatever records, reviews and ranges came in between.
 - A suggestion is the narrowest range that leaves out no more changes at either end than the trim drops. It has the variable and the groups that you asked for, and a limit of 0. There's no suggestion if and only if there are no changes.
+- A record is stored with no figures for the totals of a question that's blank in both periods. Time and memory are otherwise only tested.
 - `record` and `effects` answer for every record that was added, as it stands. `reviews_left` is the budget less the records reviewed, and never below 0.
 
 **Refusals**
@@ -269,6 +282,6 @@ tests/model.tests compares the package with a slow model after each of a random 
 - What each kind of rule accepts, which variables it names, and which rules are named as broken.
 - Which `Problem` a refusal gives.
 
-That the list is the shortest for one total, with nothing put off, is checked by trying every other list on small surveys. test/full_size.stet runs a whole round on 10,000 returns, and test/new_businesses.stet checks that a floor keeps the worst errors on the list for a detailed table. test/growth.stet checks that with a suggested range, a short list leaves the totals of a growing survey truly within their tolerances. test/unreachable.stet checks that putting off an error that's over the tolerance of each of its totals doesn't lengthen the list. The other scripts in test/ check that ties and detailed tables don't slow the calls down. slow/importer.sh, which is run by hand, checks that a program which imports the package, such as the examples above, can be released.
+Resuming is checked by repeating a random round's accepted calls, after each of them. That the list is the shortest for one total, with nothing put off, is checked by trying every other list on small surveys. test/full_size.stet runs a whole round on 10,000 returns, and test/new_businesses.stet checks that a floor keeps the worst errors on the list for a detailed table. test/growth.stet checks that with a suggested range, a short list leaves the totals of a growing survey truly within their tolerances. test/unreachable.stet checks that putting off an error that's over the tolerance of each of its totals doesn't lengthen the list. The other scripts in test/ check that ties, detailed tables, blank questions and varied tolerances don't slow the calls down much, and that blanks don't fill the memory. slow/importer.sh, which is run by hand, checks that a program which imports the package, such as the examples above, can be released.
 
 One check is left for run time: that a score is made up only of the survey's totals. Nothing is proved about your own `:custom` rule. If it panics or never returns, so does the call that adds or reviews the record.
