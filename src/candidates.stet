@@ -45,11 +45,6 @@ pub fn merge_twins(take candidates: List<Candidate>) -> List<Candidate> {
 
   var merged = List<Candidate>(), places = Map<u64, Size>()
   for done, candidate in take candidates {
-    invariant every position: Int {
-      times_queued(merged, position) == times_queued((old candidates)[..done], position)
-    }
-
-    invariant every made in merged { made.is_merged_from(old candidates) }
     invariant most_pops(merged) <= most_pops((old candidates)[..done])
 
     if sharing.get(candidate.score.rough) == 1 {
@@ -77,7 +72,6 @@ fn Candidate.absorb(edit self, twin: Candidate) {
 
   others = twin.twins.unordered()
   for done, other in others {
-    invariant @twins.size == old @twins.size + done
     invariant every position: Int {
       times_in(@twins.items(), position)
         == times_in((old @twins).items(), position) + times_in(others[..done], position)

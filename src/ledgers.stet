@@ -151,6 +151,7 @@ fn Ledger.changed_tallies(
       if too_large.is_empty() { changed.has(other) == touched[..done].has(other) }
     }
 
+    // So the call only fails for a total that really has no room.
     invariant every refused in too_large {
       refused.1 < @tallies.size and not @can_exchange(refused.1, removed, added)
     }

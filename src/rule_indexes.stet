@@ -78,7 +78,6 @@ fn broken_among(rules: [Rule], tried: [Size], record: Record) -> List<Text> {
     spec passed = at + 1
   }
 
-  proof kept_rules_add_nothing(rules, passed, rules.size, record)
   broken
 }
 

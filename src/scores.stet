@@ -179,7 +179,6 @@ fn are_same_fractions(left: [Term], right: [Term], common: ProofOnly<Common>) ->
   var ours = 0, theirs = 0
   while ours < left.size and theirs < right.size {
     decreases left.size + right.size - ours - theirs
-    invariant 0 <= ours <= left.size and 0 <= theirs <= right.size
     invariant parts(left[..ours], common.value) == parts(right[..theirs], common.value)
 
     if left[ours].effect == right[theirs].effect

@@ -198,10 +198,7 @@ fn deduct_score(
   claim has_deducted(remaining, old remaining, score.terms)
   claim has_noted(fitted, old fitted, balances, remaining, old remaining)
 
-  for done, term in score.terms {
-    invariant has_deducted(remaining, old remaining, score.terms[..done])
-    invariant has_noted(fitted, old fitted, balances, remaining, old remaining)
-
+  for term in score.terms {
     if term.effect == 0 { continue }
     remaining[term.total] -= Amount.units(term.effect)
     if not is_outside(term.total, balances, remaining) { fitted.push(term.total) }

@@ -180,6 +180,7 @@ proof fn deducting_keeps_scores(
     could_help(entry, balances, before) or not could_help(entry, balances, remaining)
   }
 
+  // Effects only go down, so a total that fitted still does.
   prove every total, effect in before { remaining[total] <= effect }
 }
 
