@@ -226,7 +226,7 @@ A review vouches for the whole record, even if it corrects only one value. A sec
 | 10,000 records, each with 5 of 2,000 products, and 42,000 totals | 0.1 s | 0.01 s | 55 MB |
 | 10,000 records of 1,000 questions, with 3,000 that report nothing, and varied tolerances | 2 s | 0.4 to 1.5 s | 2.2 GB |
 
-A record's memory and time follow the questions for which it has a reported or an expected value, and how many of their totals it's in. A question that's blank in both periods costs it nothing, unless a rule has to read it. A `:custom` rule, or one that a blank would break, is tried on every record.
+A record's memory and time follow the questions for which it has a reported or an expected value, and how many of their totals it's in. A question that's blank in both periods costs it next to nothing, unless a rule has to read it. A `:custom` rule, or one that a blank would break, is tried on every record.
 
 With a range for each of the 1,365 totals, loading took about twice as long, and a rerank a little longer. Setting the ranges or suggesting one goes through every record, which took about as long as a rerank or two. Putting off a record or bringing it back is one lookup. A shortfall has to rank the put-off records that it names, which made a rerank up to three times as long with every record put off.
 

@@ -28,6 +28,9 @@ pub fn Record.expected_value(self, variable: Str) -> Amount { @expected.get(vari
 
 // The variable isn't blank in both periods.
 pub fn Record.has_value_for(self, variable: Str) -> Bool {
+  // The claims call this too, so they couldn't catch a slip in it.
+  claim result != (@reported.get(variable) is none and @expected.get(variable) is none)
+
   @reported.has(variable) or @expected.has(variable)
 }
 
