@@ -34,6 +34,12 @@ fn rerank_time(step: Amount, expected_list: [Text]) -> Duration {
     review.add(Record { id: "{number}", reported: usual, expected: usual })
   }
 
+  // It's the best of a few tries, since the machine may be busy.
+  times = List.filled_by(3, _ => time_for_plan(review, expected_list))
+  times.min() else panic("there were three tries")
+}
+
+fn time_for_plan(review: Review, expected_list: [Text]) -> Duration {
   started = Clock.monotonic()
   plan = review.plan()
   time = Clock.monotonic() - started
