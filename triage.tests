@@ -1,4 +1,5 @@
 import ./src/shops { shop, shop_survey }
+import ./tests/helpers { listed }
 
 fn three_shops(budget: Size, tolerance: Tolerance = :absolute(5)) -> Review {
   var survey = shop_survey(0)
@@ -10,22 +11,20 @@ fn three_shops(budget: Size, tolerance: Tolerance = :absolute(5)) -> Review {
   review
 }
 
-fn Review.listed(self) -> Text { @plan().picks.map(pick => pick.id).join("") }
-
 test "a correction takes its record off the list, moves the estimate and uses up one review" {
   var review = three_shops(budget: 2)
-  expect review.listed() == "ab"
+  expect listed(review) == "a b"
   review.correct("a", [("sales", 1000)])
-  expect review.listed() == "b" and review.reviews_left() == 1
+  expect listed(review) == "b" and review.reviews_left() == 1
   expect review.record("a").reported_value("sales") == 1000
   expect review.plan().standings[0].estimate == 1230
 }
 
 test "a confirmed fall tightens a tolerance in percent, and brings another record onto the list" {
   var review = three_shops(budget: 3, tolerance: :percent(10))
-  expect review.listed() == "a"
+  expect listed(review) == "a"
   review.confirm("a")
-  expect review.listed() == "b"
+  expect listed(review) == "b"
 }
 
 test "a record that's corrected twice is counted once" {
@@ -41,15 +40,15 @@ test "a mistyped correction is believed, and correcting it again uses no further
   review.add(shop("a", "north", 5000))
   review.add(shop("b", "north", 1900))
   for number in 0..100 { review.add(shop("{number}", "north", 100)) }
-  expect review.listed() == "ab"
+  expect listed(review) == "a b"
 
   review.correct("a", [("sales", 100_000)])
   expect review.plan().standings[0].tolerance == 2202
-  expect review.listed() == "" and review.plan().outcome == :enough
+  expect listed(review) == "" and review.plan().outcome == :enough
 
   review.correct("a", [("sales", 100)])
   expect review.plan().standings[0].tolerance == 204
-  expect review.listed() == "b" and review.reviews_left() == 49
+  expect listed(review) == "b" and review.reviews_left() == 49
 }
 
 test "of two changes to one variable, the later one counts" {
@@ -63,7 +62,7 @@ test "a correction is taken even if it wasn't asked for and the budget is spent"
   review.correct("c", [("sales", 99)])
   expect review.reviews_left() == 0 and review.plan().standings[2].estimate == 99
   review.budget = 2
-  expect review.listed() == "a"
+  expect listed(review) == "a"
 }
 
 test "a late record that breaks a rule goes first, and stays there until it's mended" {
@@ -71,9 +70,9 @@ test "a late record that breaks a rule goes first, and stays there until it's me
   review.confirm("c")
   review.add(shop("d", "south", -1, expected: 0))
   expect review.confirm("d") fails :breaks_rules(["not negative"])
-  expect review.listed() == "da"
+  expect listed(review) == "d a"
   review.correct("d", [("sales", 1)])
-  expect review.listed() == "a"
+  expect listed(review) == "a"
 }
 
 test "a correction with a slip in it changes nothing" {

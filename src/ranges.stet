@@ -1,7 +1,7 @@
 // Ranges of ordinary change, and which of a record's values are within them.
 
 import ./figures
-import ./indexes { Scoped, Index }
+import ./indexes { Index, Scoped }
 import ./problems { Problem }
 import ./records { Amount, Magnitude, Record, hundred_percent }
 import ./surveys { Names, Survey }

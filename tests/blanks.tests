@@ -1,17 +1,9 @@
 // Questions that are blank in both periods, as a caller sees them.
 
-import triage { Amount, Effect, Magnitude, Record, Review, Rule, Survey, Total }
+import triage { Amount, Effect, Magnitude, Record, Review, Rule, Survey }
+import ./helpers { listed, totals_of_x_and_y }
 
-fn survey_of_x_and_y() -> Survey {
-  Survey {
-    variables: ["x", "y"],
-    groups: ["north"],
-    totals: [
-      Total { name: "x", variable: "x", tolerance: :absolute(10) },
-      Total { name: "y", variable: "y", tolerance: :percent(10) },
-    ],
-  }
-}
+fn two_questions() -> Survey { totals_of_x_and_y(x: :absolute(10), y: :percent(10)) }
 
 fn with_only(variable: Text, id: Str, reported: Amount) -> Record {
   Record {
@@ -21,28 +13,26 @@ fn with_only(variable: Text, id: Str, reported: Amount) -> Record {
   }
 }
 
-fn Review.listed(self) -> Text { @plan().picks.map(pick => pick.id).join(" ") }
-
 fn Review.estimates_and_tolerances(self) -> List<(Amount, Magnitude)> {
   @plan().standings.map(standing => (standing.estimate, standing.tolerance))
 }
 
 test "a correction can fill in a blank, and make one" {
-  var review = Review(survey_of_x_and_y(), budget: 50)
+  var review = Review(two_questions(), budget: 50)
   review.add(with_only("x", "a", 150))
   review.add(with_only("y", "b", 120))
-  expect review.listed() == "a b"
+  expect listed(review) == "a b"
 
   review.correct("a", [("x", none), ("y", 150)])
-  expect review.listed() == "" and review.estimates_and_tolerances() == [(0, 10), (270, 25)]
+  expect listed(review) == "" and review.estimates_and_tolerances() == [(0, 10), (270, 25)]
 
   review.correct("a", [("y", none)])
-  expect review.listed() == "b" and review.estimates_and_tolerances() == [(0, 10), (120, 10)]
+  expect listed(review) == "b" and review.estimates_and_tolerances() == [(0, 10), (120, 10)]
   expect review.reviews_left() == 49
 }
 
 test "a value in either period counts, and effects stay in the survey's order" {
-  var review = Review(survey_of_x_and_y(), budget: 50)
+  var review = Review(two_questions(), budget: 50)
   review.add(Record { ..with_only("y", "a", 7), expected: Map.of_pairs([("x", 30)]) })
   expect review.effects("a") == [Effect { total: "x", size: 30 }, Effect { total: "y", size: 7 }]
 }
@@ -55,14 +45,14 @@ test "a blank breaks a rule that requires it, and counts as 0 in the others" {
     Rule { name: "y is positive", condition: :at_least("y", 1) },
     Rule { name: "x is part of y", condition: :no_more_than("x", "y") },
   ]
-  var review = Review(Survey { ..survey_of_x_and_y(), rules }, budget: 50)
+  var review = Review(Survey { ..two_questions(), rules }, budget: 50)
   review.add(with_only("x", "a", 100))
   expect review.plan().picks[0].broken_rules
     == ["has y", "x is small", "y is positive", "x is part of y"]
 }
 
 test "a refusal names the first total that's too large, starting with those that the record was in" {
-  var survey = survey_of_x_and_y()
+  var survey = two_questions()
   joins_x = each(false, true)
   if joins_x { survey.totals[0].groups = ["north"] }
 

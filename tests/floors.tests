@@ -1,17 +1,7 @@
 // A tolerance in percent with a floor, as a caller sees it.
 
-import triage { Amount, Magnitude, Record, Review, Rule, Shortfall, Survey, Tolerance, Total }
-
-fn business(id: Str, sales: Amount, expected: Amount?) -> Record {
-  var record = Record { id, reported: Map.of_pairs([("sales", sales)]), expected: Map() }
-  if expected is some(value) { record.expected["sales"] = value }
-  record
-}
-
-fn one_total(percent: Magnitude, floor: Magnitude) -> Survey {
-  total = Total { name: "all", variable: "sales", tolerance: :percent_with_floor(percent, floor) }
-  Survey { variables: ["sales"], totals: [total] }
-}
+import triage { Amount, Magnitude, Record, Review, Shortfall, Survey, Tolerance, Total }
+import ./helpers { business, listed, needs_just, not_negative, one_total }
 
 // The mill's sales are a thousand times too large, and the stall is the isle's first business.
 fn mill_and_stall(isle: Tolerance) -> Review {
@@ -30,8 +20,6 @@ fn mill_and_stall(isle: Tolerance) -> Review {
   review
 }
 
-fn Review.listed(self) -> List<Text> { @plan().picks.map(pick => pick.id) }
-
 fn Review.tolerances(self) -> List<Magnitude> {
   @plan().standings.map(standing => standing.tolerance)
 }
@@ -39,62 +27,61 @@ fn Review.tolerances(self) -> List<Magnitude> {
 test "with a floor, a new business in an empty subgroup doesn't outrank a huge error" {
   floor: Magnitude = each(5, 5.9999)
   review = mill_and_stall(:percent_with_floor(2, floor))
-  expect review.tolerances() == [20, floor] and review.listed() == ["mill"]
+  expect review.tolerances() == [20, floor] and listed(review) == "mill"
   expect review.plan().outcome
     == :out_of_budget(Shortfall { totals: ["isle"], rule_breakers: [], more_reviews: 1 })
 }
 
 test "an effect that just reaches the floor fits" {
   review = mill_and_stall(:percent_with_floor(2, floor: 6))
-  expect review.listed() == ["mill"] and review.plan().outcome == :enough
+  expect needs_just(review, "mill")
 }
 
 test "a floor of 0 gives the same plan as the plain percent" {
   review = mill_and_stall(:percent_with_floor(2, floor: 0))
   expect review.plan() == mill_and_stall(:percent(2)).plan()
-  expect review.listed() == ["stall"]
+  expect listed(review) == "stall"
   expect review.plan().outcome
     == :out_of_budget(Shortfall { totals: ["all"], rule_breakers: [], more_reviews: 1 })
 }
 
 test "the floor is for the sum of the effects, and not for each record" {
-  var review = Review(one_total(percent: 2, floor: 5), budget: 5)
+  var review = Review(one_total(:percent_with_floor(2, floor: 5)), budget: 5)
   review.add(business("a", 4, expected: none))
   review.add(business("b", 0, expected: 4))
   standing = review.plan().standings[0]
   expect standing.tolerance == 5 and standing.effect_now == 8 and standing.effect_after == 4
-  expect review.listed() == ["a"] and review.plan().outcome == :enough
+  expect needs_just(review, "a")
 }
 
 test "a tolerance falls to its floor after a review, and rises again with a new record" {
-  var review = Review(one_total(percent: 2, floor: 100), budget: 5)
+  var review = Review(one_total(:percent_with_floor(2, floor: 100)), budget: 5)
   review.add(business("works", 0, expected: 1_000_000))
   review.add(business("shop", 1090, expected: 1000))
-  expect review.tolerances() == [20_020] and review.listed() == ["works"]
+  expect review.tolerances() == [20_020] and listed(review) == "works"
 
   review.confirm("works")
   expect review.tolerances() == [100] and review.plan().standings[0].effect_now == 90
-  expect review.listed() == [] and review.plan().outcome == :enough
+  expect needs_just(review, "")
 
   review.add(business("depot", 9000, expected: 9000))
   expect review.tolerances() == [200]
 }
 
 test "a loss has the percent of its size, and the floor once a profit cancels it" {
-  var review = Review(one_total(percent: 10, floor: 50), budget: 5)
+  var review = Review(one_total(:percent_with_floor(10, floor: 50)), budget: 5)
   review.add(business("a", -1850, expected: -2000))
-  expect review.tolerances() == [200] and review.listed() == []
+  expect review.tolerances() == [200] and listed(review) == ""
 
   review.add(business("b", 2000, expected: 2000))
-  expect review.tolerances() == [50] and review.listed() == ["a"]
+  expect review.tolerances() == [50] and listed(review) == "a"
 }
 
 test "no floor excuses a record that breaks a hard rule" {
-  var survey = one_total(percent: 2, floor: 1000)
-  survey.rules.push(Rule { name: "not negative", condition: :at_least("sales", 0) })
+  survey = one_total(:percent_with_floor(2, floor: 1000), [not_negative("sales")])
   var review = Review(survey, budget: 1)
   review.add(business("kiosk", -1, expected: 1))
-  expect review.listed() == ["kiosk"] and review.plan().outcome == :enough
+  expect needs_just(review, "kiosk")
 
   review.budget = 0
   expect review.plan().outcome
@@ -103,5 +90,5 @@ test "no floor excuses a record that breaks a hard rule" {
 
 test "a total with no records has its floor as its tolerance" {
   floor: Magnitude = each(0, 5, Amount.units(Int.max_value()))
-  expect Review(one_total(percent: 2, floor), budget: 0).tolerances() == [floor]
+  expect Review(one_total(:percent_with_floor(2, floor)), budget: 0).tolerances() == [floor]
 }

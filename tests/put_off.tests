@@ -1,20 +1,11 @@
 // Putting off a record, as a caller sees it.
 
-import triage { Amount, Magnitude, Outcome, Range, Record, Review, Rule, Shortfall, Survey, Total }
-
-fn business(id: Str, sales: Amount, take groups: List<Text> = []) -> Record {
-  reported = Map<Text, Amount>.of_pairs([("sales", sales)])
-  Record { id, groups, reported, expected: Map.of_pairs([("sales", 100)]) }
+import triage { Amount, Magnitude, Outcome, Review, Shortfall, Survey, Total }
+import ./helpers {
+  business, listed, needs_just, not_negative, one_total, sales_range, shortfall_of,
 }
 
-fn one_total(allowed: Magnitude) -> Survey {
-  Survey {
-    variables: ["sales"],
-    groups: ["north"],
-    totals: [Total { name: "all", variable: "sales", tolerance: :absolute(allowed) }],
-    rules: [Rule { name: "not negative", condition: :at_least("sales", 0) }],
-  }
-}
+fn allowing(amount: Magnitude) -> Survey { one_total(:absolute(amount), [not_negative("sales")]) }
 
 fn four_businesses(survey: Survey, sales_of_a: Amount = 120) -> Review {
   var review = Review(survey, budget: 5)
@@ -24,15 +15,6 @@ fn four_businesses(survey: Survey, sales_of_a: Amount = 120) -> Review {
   review.add(business("d", 104))
   review
 }
-
-fn sales_up_to(highest: Amount) -> Range { Range { variable: "sales", lowest: 0, highest } }
-
-// The picks' ids, with those that are put off in parentheses.
-fn Review.listed(self) -> Text {
-  @plan().picks.map(pick => if pick.is_put_off { "({pick.id})" } else { pick.id }).join(" ")
-}
-
-fn Review.needs_just(self, ids: Str) -> Bool { @listed() == ids and @plan().outcome == :enough }
 
 // Each total's effect now, and after the picks.
 fn Review.now_and_after(self) -> List<(Magnitude, Magnitude)> {
@@ -48,19 +30,14 @@ fn one_review_short(total: Text, put_off: Text) -> Outcome {
   })
 }
 
-fn Review.shortfall(self) -> Shortfall {
-  :out_of_budget(shortfall) = @plan().outcome else panic("the budget should have run out")
-  shortfall
-}
-
 test "others take a put-off record's place, until it's brought back" {
-  var review = four_businesses(one_total(25))
+  var review = four_businesses(allowing(25))
   first = review.plan()
-  expect review.needs_just("a") and review.now_and_after() == [(45, 25)]
+  expect needs_just(review, "a") and review.now_and_after() == [(45, 25)]
 
   review.put_off("a")
   second = review.plan()
-  expect review.needs_just("b c") and review.now_and_after() == [(45, 24)]
+  expect needs_just(review, "b c") and review.now_and_after() == [(45, 24)]
   expect review.reviews_left() == 5
 
   review.put_off("a")
@@ -72,36 +49,36 @@ test "others take a put-off record's place, until it's brought back" {
 }
 
 test "a huge error that's put off comes last, and doesn't bring the others onto the list" {
-  var review = four_businesses(one_total(15), sales_of_a: 200)
-  expect review.needs_just("a b")
+  var review = four_businesses(allowing(15), sales_of_a: 200)
+  expect needs_just(review, "a b")
 
   review.put_off("a")
-  expect review.needs_just("b (a)") and review.now_and_after() == [(125, 13)]
+  expect needs_just(review, "b (a)") and review.now_and_after() == [(125, 13)]
 
   review.budget = 1
-  expect review.listed() == "b" and review.now_and_after() == [(125, 113)]
+  expect listed(review) == "b" and review.now_and_after() == [(125, 113)]
   expect review.plan().outcome == one_review_short("all", put_off: "a")
 }
 
 test "a put-off effect is only left out if it's more than the tolerance" {
-  var just_fits = four_businesses(one_total(20))
+  var just_fits = four_businesses(allowing(20))
   just_fits.put_off("a")
-  expect just_fits.needs_just("b c d") and just_fits.now_and_after() == [(45, 20)]
+  expect needs_just(just_fits, "b c d") and just_fits.now_and_after() == [(45, 20)]
 
-  var just_over = four_businesses(one_total(19.9999))
+  var just_over = four_businesses(allowing(19.9999))
   just_over.put_off("a")
-  expect just_over.needs_just("b (a)") and just_over.now_and_after() == [(45, 13)]
+  expect needs_just(just_over, "b (a)") and just_over.now_and_after() == [(45, 13)]
 }
 
 test "put-off effects are added up, and a review takes one out of the sum" {
-  var review = four_businesses(one_total(25))
+  var review = four_businesses(allowing(25))
   review.put_off("b")
   review.put_off("a")
-  expect review.needs_just("(a)") and review.now_and_after() == [(45, 25)]
+  expect needs_just(review, "(a)") and review.now_and_after() == [(45, 25)]
 
   review.confirm("b")
   confirmed = review.plan()
-  expect review.needs_just("c") and review.now_and_after() == [(33, 24)]
+  expect needs_just(review, "c") and review.now_and_after() == [(33, 24)]
   expect review.reviews_left() == 4
 
   review.put_off("b")
@@ -109,65 +86,65 @@ test "put-off effects are added up, and a review takes one out of the sum" {
 }
 
 test "a put-off effect can count in one total, and be left out of another" {
-  var survey = one_total(25)
+  var survey = allowing(25)
   north = Total { name: "north", variable: "sales", groups: ["north"], tolerance: :absolute(10) }
   survey.totals.push(north)
   var review = four_businesses(survey)
-  expect review.needs_just("a")
+  expect needs_just(review, "a")
 
   review.put_off("a")
-  expect review.needs_just("b c (a)") and review.now_and_after() == [(45, 4), (20, 0)]
+  expect needs_just(review, "b c (a)") and review.now_and_after() == [(45, 4), (20, 0)]
 
   review.budget = 1
-  expect review.listed() == "b"
-  expect review.shortfall().totals == ["all", "north"] and review.shortfall().put_off == ["a"]
+  expect listed(review) == "b"
+  expect shortfall_of(review).totals == ["all", "north"] and shortfall_of(review).put_off == ["a"]
 
   review.budget = 2
-  expect review.listed() == "b c"
+  expect listed(review) == "b c"
   expect review.plan().outcome == one_review_short("north", put_off: "a")
 
   review.budget = 3
-  expect review.needs_just("b c (a)")
+  expect needs_just(review, "b c (a)")
 }
 
 test "ranges judge a put-off record as they do any other" {
-  var review = four_businesses(one_total(25))
+  var review = four_businesses(allowing(25))
   review.put_off("a")
-  review.set_ranges([sales_up_to(10)])
-  expect review.needs_just("b") and review.now_and_after() == [(32, 20)]
+  review.set_ranges([sales_range(0, 10)])
+  expect needs_just(review, "b") and review.now_and_after() == [(32, 20)]
   expect review.plan().standings[0].trusted == 13
 
-  review.set_ranges([sales_up_to(20)])
-  expect review.needs_just("") and review.plan().standings[0].trusted == 45
+  review.set_ranges([sales_range(0, 20)])
+  expect needs_just(review, "") and review.plan().standings[0].trusted == 45
 
   review.set_ranges([])
-  expect review.needs_just("b c")
+  expect needs_just(review, "b c")
 }
 
 test "of two put-off records that tie, the one that was added first is taken" {
-  var review = four_businesses(one_total(20), sales_of_a: 88)
+  var review = four_businesses(allowing(20), sales_of_a: 88)
   for id in ["d", "c", "b", "a"] { review.put_off(id) }
-  expect review.needs_just("(a) (b)")
+  expect needs_just(review, "(a) (b)")
 }
 
 test "a put-off record that breaks a rule goes behind only the others that do" {
-  var review = four_businesses(one_total(25))
+  var review = four_businesses(allowing(25))
   review.add(business("x", -50))
   review.add(business("y", -1))
-  expect review.needs_just("x y a")
+  expect needs_just(review, "x y a")
 
   review.put_off("x")
-  expect review.needs_just("y (x) a")
+  expect needs_just(review, "y (x) a")
 
   // x will be reviewed anyway, so its effect doesn't stop others from taking a's place.
   review.put_off("a")
-  expect review.needs_just("y (x) b c")
+  expect needs_just(review, "y (x) b c")
 }
 
 test "a put-off record that breaks a rule is listed or named, even if every total fits" {
-  var review = four_businesses(one_total(1000), sales_of_a: -1)
+  var review = four_businesses(allowing(1000), sales_of_a: -1)
   review.put_off("a")
-  expect review.needs_just("(a)")
+  expect needs_just(review, "(a)")
 
   review.budget = 0
   expect review.plan().outcome
@@ -175,25 +152,25 @@ test "a put-off record that breaks a rule is listed or named, even if every tota
 }
 
 test "a pick says that it's put off, until it's brought back" {
-  var review = four_businesses(one_total(0))
+  var review = four_businesses(allowing(0))
   review.put_off("d")
-  expect review.listed() == "a b c (d)" and review.reviews_left() == 5
+  expect listed(review) == "a b c (d)" and review.reviews_left() == 5
   review.bring_back("d")
-  expect review == four_businesses(one_total(0))
+  expect review == four_businesses(allowing(0))
 }
 
 test "a record stays put off through a refused review, a new record, a budget and ranges" {
-  var review = four_businesses(one_total(0))
+  var review = four_businesses(allowing(0))
   review.put_off("d")
   expect review.correct("d", [("sales", -1)]) fails :breaks_rules(["not negative"])
   review.add(business("e", 150))
   review.budget = 9
-  review.set_ranges([sales_up_to(1)])
-  expect review.listed() == "e a b c (d)"
+  review.set_ranges([sales_range(0, 1)])
+  expect listed(review) == "e a b c (d)"
 }
 
 test "a review ends the putting off, and a reviewed record can't be put off" {
-  var review = four_businesses(one_total(0)), never_put_off = four_businesses(one_total(0))
+  var review = four_businesses(allowing(0)), never_put_off = four_businesses(allowing(0))
   for id in ["a", "b", "c"] { review.put_off(id) }
   review_three(edit review)
   review_three(edit never_put_off)
@@ -209,26 +186,26 @@ fn review_three(edit review: Review) {
 }
 
 test "an unknown id is refused, and changes nothing" {
-  var review = four_businesses(one_total(25))
+  var review = four_businesses(allowing(25))
   expect review.put_off("z") fails :unknown_record("z")
   expect review.bring_back("z") fails :unknown_record("z")
-  expect review == four_businesses(one_total(25))
+  expect review == four_businesses(allowing(25))
 }
 
 test "a shortfall names the put-off record that would save the round" {
-  var review = Review(one_total(20_000), budget: 50)
+  var review = Review(allowing(20_000), budget: 50)
   review.add(business("big", 19_100))
   others = List.filled_by(9999, number => "{number}")
   for id in others { review.add(business(id, 101)) }
-  expect review.needs_just("big")
+  expect needs_just(review, "big")
 
   review.put_off("big")
-  expect review.listed() == others[..50].join(" ")
-  expect review.shortfall()
+  expect listed(review) == others[..50].join(" ")
+  expect shortfall_of(review)
     == Shortfall { totals: ["all"], rule_breakers: [], put_off: ["big"], more_reviews: 8949 }
 
   review.bring_back("big")
-  expect review.needs_just("big")
+  expect needs_just(review, "big")
 }
 
 test "put-off records are named by their effects on the named totals, apart from rule breakers" {
@@ -236,22 +213,22 @@ test "put-off records are named by their effects on the named totals, apart from
     Total { name: "north", variable: "sales", groups: ["north"], tolerance: :absolute(10) },
     Total { name: "south", variable: "sales", groups: ["south"], tolerance: :absolute(100) },
   ]
-  var review = Review(Survey { ..one_total(0), groups: ["north", "south"], totals }, budget: 0)
+  var review = Review(Survey { ..allowing(0), totals }, budget: 0)
   for (id, sales) in [("p", 115), ("q", 130), ("r", 85), ("s", 150), ("t", 104), ("u", -1)] {
     review.add(business(id, Amount(sales), groups: [if id == "s" { "south" } else { "north" }]))
   }
 
   for id in ["u", "t", "s", "r", "q", "p"] { review.put_off(id) }
-  expect review.shortfall() == Shortfall {
+  expect shortfall_of(review) == Shortfall {
     totals: ["north"],
     rule_breakers: ["u"],
     put_off: ["q", "p", "r", "t"],
     more_reviews: 4,
   }
 
-  review.set_ranges([sales_up_to(5)])
-  expect review.shortfall().put_off == ["q", "p", "r"]
+  review.set_ranges([sales_range(0, 5)])
+  expect shortfall_of(review).put_off == ["q", "p", "r"]
 
   review.budget = 2
-  expect review.listed() == "(u) (q)" and review.shortfall().put_off == ["p", "r"]
+  expect listed(review) == "(u) (q)" and shortfall_of(review).put_off == ["p", "r"]
 }
