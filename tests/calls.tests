@@ -1,6 +1,6 @@
 // The calls that change a round, as data that the tests can draw and repeat.
 
-import triage { Amount, Range, Record, Review, Survey }
+import triage { Amount, Problem, Range, Record, Review, Survey }
 
 pub type Call =
   | add(Record)
@@ -23,6 +23,11 @@ pub fn make_call(edit review: Review, call: Call) {
     :put_off(id) => review.put_off(id)
     :bring_back(id) => review.bring_back(id)
   }
+}
+
+pub fn refusal_of(edit review: Review, call: Call) -> Problem? {
+  make_call(edit review, call) catch problem { return problem }
+  none
 }
 
 // Follows README.md's steps for resuming a round.

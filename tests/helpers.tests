@@ -36,6 +36,15 @@ pub fn totals_of_x_and_y(x: Tolerance, y: Tolerance) -> Survey {
   }
 }
 
+// It expects 100 for both.
+pub fn reporting(id: Str, x: Amount, y: Amount) -> Record {
+  Record {
+    id,
+    reported: Map.of_pairs([("x", x), ("y", y)]),
+    expected: Map.of_pairs([("x", 100), ("y", 100)]),
+  }
+}
+
 pub fn not_negative(variable: Str) -> Rule {
   Rule { name: "not negative", condition: :at_least(variable, 0) }
 }

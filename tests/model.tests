@@ -2,7 +2,7 @@
 
 import big { Integer }
 import random { Rng }
-import ./calls { Call, make_call, resumed }
+import ./calls { Call, refusal_of, resumed }
 import triage {
   Amount, Condition, Effect, Magnitude, Pick, Plan, Problem, Range, Record, Review, Rule, Shortfall,
   Standing, Survey, Tolerance, Total, Weight,
@@ -304,11 +304,6 @@ fn misspelling_in(record: Record) -> Problem? {
   }
 
   if record.groups.has(misspelled) { :unknown_group(misspelled) } else { none }
-}
-
-fn refusal_of(edit review: Review, call: Call) -> Problem? {
-  make_call(edit review, call) catch problem { return problem }
-  none
 }
 
 const misspelled = "slaes"

@@ -2,7 +2,8 @@
 
 import triage { Amount, Magnitude, Outcome, Review, Shortfall, Survey, Total }
 import ./helpers {
-  business, listed, needs_just, not_negative, one_total, sales_range, shortfall_of,
+  business, listed, needs_just, not_negative, one_total, reporting, sales_range, shortfall_of,
+  totals_of_x_and_y,
 }
 
 fn allowing(amount: Magnitude) -> Survey { one_total(:absolute(amount), [not_negative("sales")]) }
@@ -231,4 +232,21 @@ test "put-off records are named by their effects on the named totals, apart from
 
   review.budget = 2
   expect listed(review) == "(u) (q)" and shortfall_of(review).put_off == ["p", "r"]
+}
+
+test "put-off records are named by effect ÷ tolerance, even where a tolerance is 0" {
+  is_strict = each(false, true)
+  survey = totals_of_x_and_y(x: :absolute(10), y: :absolute(if is_strict { 0 } else { 100 }))
+  var review = Review(survey, budget: 0)
+  review.add(reporting("p", x: 100, y: 430))
+  review.add(reporting("q", x: 133, y: 100))
+  review.add(reporting("r", x: 111, y: 320))
+  review.add(reporting("s", x: 140, y: 100))
+  for id in ["s", "r", "q", "p"] { review.put_off(id) }
+  expect shortfall_of(review) == Shortfall {
+    totals: ["x", "y"],
+    rule_breakers: [],
+    put_off: if is_strict { ["p", "r", "s", "q"] } else { ["s", "p", "q", "r"] },
+    more_reviews: 4,
+  }
 }
