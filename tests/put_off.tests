@@ -1,6 +1,9 @@
 // Putting off a record, as a caller sees it.
 
-import triage { Amount, Magnitude, Outcome, Review, Shortfall, Survey, Total }
+import random
+import triage { Amount, Magnitude, Outcome, Review, Shortfall, Standing, Survey, Total }
+import ./calls { refusal_of }
+import ./generators { Grain, random_call, random_survey, random_variable }
 import ./helpers {
   business, listed, needs_just, not_negative, one_total, reporting, sales_range, shortfall_of,
   totals_of_x_and_y,
@@ -248,5 +251,36 @@ test "put-off records are named by effect ÷ tolerance, even where a tolerance i
     rule_breakers: [],
     put_off: if is_strict { ["p", "r", "s", "q"] } else { ["s", "p", "q", "r"] },
     more_reviews: 4,
+  }
+}
+
+// Each total's figures, apart from the one that depends on the list.
+fn figures_now(review: Review) -> List<Standing> {
+  review.plan().standings.map(standing => Standing { ..standing, effect_after: 0 })
+}
+
+test "putting off changes only the list, and bringing back undoes it" (seed: u32, grain: Grain) {
+  var rng = random.new(seed)
+  survey = random_survey(edit rng, grain, rng.below(7))
+  budget = rng.below(24)
+  var review = Review(survey, budget), never_put_off = Review(survey, budget), ids = List<Text>()
+  for _ in 0..60 {
+    call = random_call(edit rng, grain, ids.size)
+    refusal = refusal_of(edit review, call)
+    if call is not (:put_off(_) | :bring_back(_)) {
+      expect refusal_of(edit never_put_off, call) == refusal
+    }
+
+    if call is :add(record) and refusal is none { ids.push(record.id) }
+    expect review.reviews_left() == never_put_off.reviews_left()
+    expect figures_now(review) == figures_now(never_put_off)
+    for id in ids { expect review.effects(id) == never_put_off.effects(id) }
+    variable = random_variable(edit rng)
+    expect review.suggest_range(variable, trim: 10)
+      == never_put_off.suggest_range(variable, trim: 10)
+
+    var all_back = copy review
+    for id in ids { all_back.bring_back(id) }
+    expect all_back.plan() == never_put_off.plan()
   }
 }
