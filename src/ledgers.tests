@@ -8,18 +8,18 @@ fn two_shops() -> Ledger {
   ledger
 }
 
-fn Ledger.estimates_and_effects(self) -> List<(Amount, Amount)> {
+fn Ledger.estimates_and_gaps(self) -> List<(Amount, Amount)> {
   @tallies.map(tally => (tally.estimate, tally.sum.gap))
 }
 
 test "a record counts toward the overall total and its own subgroup's" {
-  expect two_shops().estimates_and_effects() == [(210, 50), (130, 30), (80, 20)]
+  expect two_shops().estimates_and_gaps() == [(210, 50), (130, 30), (80, 20)]
 }
 
 test "a settled record can change its value, its weight and its group" {
   var ledger = two_shops()
   ledger.settle(Record { ..shop("a", "south", 103), weight: 2 })
-  expect ledger.estimates_and_effects() == [(286, 20), (0, 0), (286, 20)]
+  expect ledger.estimates_and_gaps() == [(286, 20), (0, 0), (286, 20)]
 }
 
 test "whatever is refused changes nothing" {

@@ -1,48 +1,41 @@
-import ./shops { shop_survey }
+import ./shops { grocer, shop_survey }
 import ./surveys { check_survey }
 
 fn sales(lowest: Amount, highest: Amount, limit: Magnitude = 0) -> Range {
   Range { variable: "sales", lowest, highest, limit }
 }
 
-fn shop(reported: Amount?, expected: Amount?) -> Record {
-  var record = Record { id: "shop", groups: ["north", "food"], reported: Map(), expected: Map() }
-  if reported is some(value) { record.reported["sales"] = value }
-  if expected is some(value) { record.expected["sales"] = value }
-  record
-}
-
 test "a range includes its ends, and nothing beyond them" {
-  expect sales(-10, 20).admits(shop(each(90, 100, 120), 100))
-  expect not sales(-10, 20).admits(shop(each(89.9999, 120.0001), 100))
+  expect sales(-10, 20).admits(grocer(each(90, 100, 120), 100))
+  expect not sales(-10, 20).admits(grocer(each(89.9999, 120.0001), 100))
 }
 
 test "a loss that deepens is a fall" {
-  expect sales(-80, -80).admits(shop(-36, -20))
-  expect not sales(0, 100).admits(shop(-36, -20))
+  expect sales(-80, -80).admits(grocer(-36, -20))
+  expect not sales(0, 100).admits(grocer(-36, -20))
 }
 
 test "a change isn't rounded before it's compared" {
-  expect not sales(0, 33.3333).admits(shop(4, 3)) and sales(0, 33.3334).admits(shop(4, 3))
-  expect not sales(-33.3333, 0).admits(shop(2, 3)) and sales(-33.3334, 0).admits(shop(2, 3))
+  expect not sales(0, 33.3333).admits(grocer(4, 3)) and sales(0, 33.3334).admits(grocer(4, 3))
+  expect not sales(-33.3333, 0).admits(grocer(2, 3)) and sales(-33.3334, 0).admits(grocer(2, 3))
 }
 
 test "with nothing expected, only the limit counts" {
   expected: Amount? = each(none, 0)
-  expect sales(5, 10, limit: 40).admits(shop(each(0, 40), expected))
-  expect not sales(-1000, 1000, limit: 40).admits(shop(each(-0.0001, 40.0001), expected))
+  expect sales(5, 10, limit: 40).admits(grocer(each(0, 40), expected))
+  expect not sales(-1000, 1000, limit: 40).admits(grocer(each(-0.0001, 40.0001), expected))
 }
 
 test "a reported blank is never ordinary, though a reported 0 can be" {
-  expect not sales(-100, 0, limit: 40).admits(shop(none, each(30, 0, none)))
-  expect sales(-100, 0).admits(shop(0, 30))
+  expect not sales(-100, 0, limit: 40).admits(grocer(none, each(30, 0, none)))
+  expect sales(-100, 0).admits(grocer(0, 30))
 }
 
 test "the most extreme values and ends don't overflow" {
   least = Amount.units(Int.min_value())
   most = Amount.units(Int.max_value())
-  expect sales(least, most).admits(shop(each(least, most), each(least, most)))
-  expect not sales(least, most).admits(shop(each(least, most), 0.0001))
+  expect sales(least, most).admits(grocer(each(least, most), each(least, most)))
+  expect not sales(least, most).admits(grocer(each(least, most), 0.0001))
 }
 
 test "a value is judged only by the first range for its variable and its record's groups" {
@@ -51,9 +44,9 @@ test "a value is judged only by the first range for its variable and its record'
     Range { ..sales(-50, 50), groups: ["north", "fuel"] },
   ]
   wide = Range { ..sales(-50, 50), groups: ["food", "north"] }
-  expect Ranges(others).verdicts(shop(130, 100)).get("sales") is none
-  expect Ranges(others + [wide, sales(-5, 5)]).verdicts(shop(130, 100)).get("sales") == true
-  expect Ranges(others + [sales(-5, 5), wide]).verdicts(shop(130, 100)).get("sales") == false
+  expect Ranges(others).verdicts(grocer(130, 100)).get("sales") is none
+  expect Ranges(others + [wide, sales(-5, 5)]).verdicts(grocer(130, 100)).get("sales") == true
+  expect Ranges(others + [sales(-5, 5), wide]).verdicts(grocer(130, 100)).get("sales") == false
 }
 
 test "a range has to use the survey's names, and can't run backward" {

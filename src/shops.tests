@@ -1,6 +1,6 @@
-// A small survey that the tests share.
+// A small survey and its records, which the modules' own tests share.
 
-import ./records { Amount, Magnitude, Record }
+import ./records { Amount, Magnitude, Record, Weight }
 import ./rules { Rule }
 import ./surveys { Survey }
 import ./totals { Total }
@@ -26,4 +26,13 @@ pub fn shop(id: Str, region: Str, reported: Amount, expected: Amount = 100) -> R
     reported: Map.of_pairs([("sales", reported)]),
     expected: Map.of_pairs([("sales", expected)]),
   }
+}
+
+// A shop in two groups, "north" and "food", whose sales may be blank in either period.
+pub fn grocer(reported: Amount?, expected: Amount?, weight: Weight = 1) -> Record {
+  groups: List<Text> = ["north", "food"]
+  var record = Record { id: "grocer", weight, groups, reported: Map(), expected: Map() }
+  if reported is some(value) { record.reported["sales"] = value }
+  if expected is some(value) { record.expected["sales"] = value }
+  record
 }
