@@ -1,7 +1,9 @@
 // Adding or correcting a record should cost about the same, however much of the survey has nothing
 // to do with it. That includes the questions that it leaves blank.
 
-import triage { Range, Record, Review, Rule, Survey, Total }
+import triage { Range, Record, Review, Rule, Survey }
+import ./support/tables { by_group, by_pair, overall, totals_of }
+import ./support/timing { best_time }
 
 const return_count = 5000
 const industries: List<Text> = List.filled_by(20, number => "industry {number}")
@@ -26,20 +28,14 @@ fn grown_survey(growth: Growth, extra_count: Size) -> Survey {
     else => variables = extras + variables
   }
 
-  var domains: List<List<Text>> = [[]]
-  for group in counties + industries { domains.push([group]) }
-  for county in counties {
-    for industry in industries {
-      domains.push(
-        if growth is :industries_by_county { [industry, county] } else { [county, industry] }
-      )
-    }
+  pairs = if growth is :industries_by_county {
+    by_pair(industries, counties)
+  } else {
+    by_pair(counties, industries)
   }
 
   published: List<Text> = if growth is :blanks_with_totals { variables } else { ["sales"] }
-  totals = published.flat_map(variable => domains.map(groups => {
-    Total { name: "{variable} {groups}", variable, groups, tolerance: :percent(2) }
-  }))
+  totals = totals_of(published, overall + by_group(counties + industries) + pairs, :percent(2))
 
   checked: List<Text> = if growth is :blanks_with_rules { variables } else { [] }
   rules = checked.map(name => Rule { name, condition: :at_least(name, 0) })
@@ -64,10 +60,9 @@ fn ranges_for(survey: Survey, growth: Growth) -> List<Range> {
   }
 }
 
-// It's the best of a few tries, since the machine may be busy.
 fn time_for_calls(growth: Growth, extra_count: Size, has_ranges: Bool) -> Duration {
   survey = grown_survey(growth, extra_count)
-  times = List.filled_by(5, _ => {
+  best_time(tries: 5, () => {
     var review = Review(survey, budget: 50)
     if has_ranges { review.set_ranges(ranges_for(survey, growth).reversed()) }
     started = Clock.monotonic()
@@ -78,8 +73,6 @@ fn time_for_calls(growth: Growth, extra_count: Size, has_ranges: Bool) -> Durati
 
     Clock.monotonic() - started
   })
-
-  times.min() else panic("there were five tries")
 }
 
 fn main() {

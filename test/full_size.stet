@@ -2,7 +2,8 @@
 // total of five variables for every region, every industry and every pair of the two.
 
 import random { Rng }
-import triage { Amount, Record, Review, Rule, Survey, Total, Weight }
+import triage { Amount, Record, Review, Rule, Survey, Weight }
+import ./support/tables { by_group, by_pair, overall, totals_of }
 
 const return_count = 10_000
 const budget = 50
@@ -11,16 +12,8 @@ const regions: List<Text> = List.filled_by(12, number => "region {number}")
 const industries: List<Text> = List.filled_by(20, number => "industry {number}")
 
 fn business_survey() -> Survey {
-  var domains: List<List<Text>> = [[]]
-  for group in regions + industries { domains.push([group]) }
-  for region in regions {
-    for industry in industries { domains.push([region, industry]) }
-  }
-
-  totals = domains.flat_map(groups => variables.map(variable => {
-    Total { name: "{variable} {groups}", variable, groups, tolerance: :percent(2) }
-  }))
-
+  cells = overall + by_group(regions + industries) + by_pair(regions, industries)
+  totals = totals_of(variables, cells, :percent(2))
   rule = Rule { name: "has sales", condition: :required("sales") }
   Survey { variables, groups: regions + industries, totals, rules: [rule] }
 }

@@ -2,18 +2,16 @@
 // suggested range, a short list has to leave every total truly within its tolerance.
 
 import random { Rng }
-import triage { Amount, Record, Review, Survey, Total }
+import triage { Amount, Record, Review, Survey }
+import ./support/tables { by_group, overall, totals_of }
 
 const return_count = 10_000
 const budget = 50
 const regions: List<Text> = List.filled_by(12, number => "region {number}")
 
 fn regional_survey() -> Survey {
-  var totals: List<Total> = [Total { name: "all", variable: "sales", tolerance: :percent(1) }]
-  for name in regions {
-    totals.push(Total { name, variable: "sales", groups: [name], tolerance: :percent(2) })
-  }
-
+  totals = totals_of(["sales"], overall, :percent(1))
+    + totals_of(["sales"], by_group(regions), :percent(2))
   Survey { variables: ["sales"], groups: regions, totals }
 }
 

@@ -2,7 +2,8 @@
 // floor under each tolerance, those mustn't crowd the worst errors off the list.
 
 import random
-import triage { Amount, Plan, Record, Review, Survey, Tolerance, Total }
+import triage { Amount, Plan, Record, Review, Survey, Tolerance }
+import ./support/tables { by_pair, overall, totals_of }
 
 const return_count = 10_000
 const counties: List<Text> = List.filled_by(300, number => "county {number}")
@@ -12,12 +13,7 @@ const industries: List<Text> = List.filled_by(12, number => "industry {number}")
 const unit_errors: List<Text> = List.filled_by(12, number => "{number * 800 + 1}")
 
 fn detailed_survey(tolerance: Tolerance) -> Survey {
-  var domains: List<List<Text>> = [[]]
-  for county in counties {
-    for industry in industries { domains.push([county, industry]) }
-  }
-
-  totals = domains.map(groups => Total { name: "{groups}", variable: "sales", groups, tolerance })
+  totals = totals_of(["sales"], overall + by_pair(counties, industries), tolerance)
   Survey { variables: ["sales"], groups: counties + industries, totals }
 }
 

@@ -1,8 +1,9 @@
 // Ten thousand businesses each have five products out of two thousand. The rest are blank, and
 // should cost neither time nor memory.
 
-import triage { Amount, Magnitude, Range, Record, Review, Standing, Survey, Total }
+import triage { Amount, Magnitude, Range, Record, Review, Standing, Survey }
 import unix
+import ./support/tables { by_group, overall, totals_of }
 
 const time_limit = 2s
 const memory_limit = 300_000_000
@@ -13,11 +14,7 @@ const regions: List<Text> = List.filled_by(10, number => "region {number}")
 const industries: List<Text> = List.filled_by(10, number => "industry {number}")
 
 fn product_survey() -> Survey {
-  domains: List<List<Text>> = [[]] + (regions + industries).map(group => [group])
-  totals = products.flat_map(variable => domains.map(groups => {
-    Total { name: "{variable} {groups}", variable, groups, tolerance: :percent(10) }
-  }))
-
+  totals = totals_of(products, overall + by_group(regions + industries), :percent(10))
   Survey { variables: products, groups: regions + industries, totals }
 }
 

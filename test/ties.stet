@@ -2,6 +2,8 @@
 
 import random { Rng }
 import triage { Amount, Record, Review, Survey, Tolerance, Total }
+import ./support/tables { by_group, totals_of }
+import ./support/timing { best_rerank_time }
 
 const return_count = 2000
 const questions: List<Text> = List.filled_by(100, number => "question {number}")
@@ -30,16 +32,10 @@ fn regional_survey(tolerance_count: Size) -> Survey {
     Total { name: questions[at], variable: questions[at], tolerance }
   })
 
-  for region in regions {
-    totals += questions.map(variable => {
-      Total { name: "{variable} {region}", variable, groups: [region], tolerance: :absolute(10) }
-    })
-  }
-
+  for cell in by_group(regions) { totals += totals_of(questions, [cell], :absolute(10)) }
   Survey { variables: questions, groups: regions, totals }
 }
 
-// It's the best of a few tries, since the machine may be busy.
 fn rerank_time(survey: Survey, answers: Answers, is_blurred: Bool) -> Duration {
   var rng = random.new(1)
   var review = Review(survey, budget: 50)
@@ -49,13 +45,9 @@ fn rerank_time(survey: Survey, answers: Answers, is_blurred: Bool) -> Duration {
     review.add(Record { id: "{number}", groups, reported, expected: Map() })
   }
 
-  times = List.filled_by(5, _ => {
-    started = Clock.monotonic()
-    if review.plan().picks.size != review.budget { panic("the budget should have run out") }
-    Clock.monotonic() - started
+  best_rerank_time(review, tries: 5, plan => {
+    if plan.picks.size != review.budget { panic("the budget should have run out") }
   })
-
-  times.min() else panic("there were five tries")
 }
 
 fn main() {

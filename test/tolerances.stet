@@ -3,6 +3,8 @@
 
 import random { Rng }
 import triage { Amount, Magnitude, Record, Review, Survey, Total }
+import ./support/tables { by_group, totals_of }
+import ./support/timing { best_rerank_time }
 
 const return_count = 1200
 const questions: List<Text> = List.filled_by(1500, number => "question {number}")
@@ -39,25 +41,17 @@ fn survey_with(is_varied: Bool) -> Survey {
     Total { name: questions[at], variable: questions[at], tolerance: :percent(percent) }
   })
 
-  totals += regions.map(name => {
-    Total { name, variable: questions[0], groups: [name], tolerance: :percent(10) }
-  })
-
+  totals += totals_of(questions[..1], by_group(regions), :percent(10))
   Survey { variables: questions, groups: regions, totals }
 }
 
-// It's the best of a few tries, since the machine may be busy.
 fn rerank_time(difference: Difference, is_varied: Bool) -> Duration {
   var rng = random.new(1)
   var review = Review(survey_with(is_varied), budget: 50)
   for number in 0..return_count { review.add(blank_return(number, difference, edit rng)) }
-  times = List.filled_by(3, _ => {
-    started = Clock.monotonic()
-    if review.plan().picks.size != review.budget { panic("the budget should have run out") }
-    Clock.monotonic() - started
+  best_rerank_time(review, tries: 3, plan => {
+    if plan.picks.size != review.budget { panic("the budget should have run out") }
   })
-
-  times.min() else panic("there were three tries")
 }
 
 fn main() {

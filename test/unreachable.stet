@@ -2,17 +2,14 @@
 // make the list any longer, and putting off every record mustn't change it.
 
 import random
-import triage { Amount, Plan, Record, Review, Survey, Total }
+import triage { Amount, Plan, Record, Review, Survey }
+import ./support/tables { by_group, overall, totals_of }
 
 const return_count = 10_000
 const regions: List<Text> = List.filled_by(12, number => "region {number}")
 
 fn regional_survey() -> Survey {
-  domains: List<List<Text>> = [[]] + regions.map(region => [region])
-  totals = domains.map(groups => {
-    Total { name: "{groups}", variable: "sales", groups, tolerance: :percent(3) }
-  })
-
+  totals = totals_of(["sales"], overall + by_group(regions), :percent(3))
   Survey { variables: ["sales"], groups: regions, totals }
 }
 

@@ -1,7 +1,8 @@
 // Ten thousand returns of a thousand questions, of which three thousand came back blank. Each total
 // allows a different percent, so they come to fit one at a time, and every score keeps falling.
 
-import triage { Amount, Magnitude, Record, Review, Survey, Total }
+import triage { Amount, Magnitude, Plan, Record, Review, Survey, Total }
+import ./support/timing { best_rerank_time }
 
 const time_limit = 3s
 
@@ -34,21 +35,14 @@ fn rerank_time(step: Amount, expected_list: [Text]) -> Duration {
     review.add(Record { id: "{number}", reported: usual, expected: usual })
   }
 
-  // It's the best of a few tries, since the machine may be busy.
-  times = List.filled_by(3, _ => time_for_plan(review, expected_list))
-  times.min() else panic("there were three tries")
+  best_rerank_time(review, tries: 3, plan => check_plan(plan, expected_list))
 }
 
-fn time_for_plan(review: Review, expected_list: [Text]) -> Duration {
-  started = Clock.monotonic()
-  plan = review.plan()
-  time = Clock.monotonic() - started
-
+fn check_plan(plan: Plan, expected_list: [Text]) {
   if plan.picks.map(pick => pick.id) != expected_list { panic("the ranking is wrong") }
   :out_of_budget(shortfall) = plan.outcome else panic("the budget should have run out")
   if shortfall.totals != questions { panic("every total should be named") }
   if shortfall.more_reviews != 2450 { panic("it asks for {shortfall.more_reviews} more reviews") }
-  time
 }
 
 fn main() {
