@@ -8,8 +8,8 @@ import ./support/timing { best_time }
 const return_count = 5000
 const industries: List<Text> = List.filled_by(20, number => "industry {number}")
 
-// The ways in which a survey can grow, and how many names are added to make a large one.
-table Growth           | extra_count: Size {
+// What a large survey has more of than a small one, and how many extra names that takes.
+table Padding          | extra_count: Size {
   counties_by_industry | 3000
   industries_by_county | 3000
   unused_groups        | 50_000
@@ -19,25 +19,25 @@ table Growth           | extra_count: Size {
   blanks_with_rules    | 5000
 }
 
-fn grown_survey(growth: Growth, extra_count: Size) -> Survey {
+fn padded_survey(padding: Padding, extra_count: Size) -> Survey {
   extras = List.filled_by(extra_count, number => "extra {number}")
   var variables: List<Text> = ["sales"], counties: List<Text> = ["home"], unused = List<Text>()
-  match growth {
+  match padding {
     :counties_by_industry | :industries_by_county => counties = extras + counties
     :unused_groups => unused = extras
     else => variables = extras + variables
   }
 
-  pairs = if growth is :industries_by_county {
+  pairs = if padding is :industries_by_county {
     by_pair(industries, counties)
   } else {
     by_pair(counties, industries)
   }
 
-  published: List<Text> = if growth is :blanks_with_totals { variables } else { ["sales"] }
+  published: List<Text> = if padding is :blanks_with_totals { variables } else { ["sales"] }
   totals = totals_of(published, overall + by_group(counties + industries) + pairs, :percent(2))
 
-  checked: List<Text> = if growth is :blanks_with_rules { variables } else { [] }
+  checked: List<Text> = if padding is :blanks_with_rules { variables } else { [] }
   rules = checked.map(name => Rule { name, condition: :at_least(name, 0) })
   Survey { variables, groups: unused + counties + industries, totals, rules }
 }
@@ -51,20 +51,20 @@ fn shop(number: Size) -> Record {
   }
 }
 
-fn ranges_for(survey: Survey, growth: Growth) -> List<Range> {
+fn ranges_for(survey: Survey, padding: Padding) -> List<Range> {
   usual = Range { variable: "sales", lowest: -20, highest: 20 }
-  if growth is :blanks_with_ranges {
+  if padding is :blanks_with_ranges {
     survey.variables.map(variable => Range { ..usual, variable })
   } else {
     survey.totals.map(total => Range { ..usual, variable: total.variable, groups: total.groups })
   }
 }
 
-fn time_for_calls(growth: Growth, extra_count: Size, has_ranges: Bool) -> Duration {
-  survey = grown_survey(growth, extra_count)
+fn time_for_calls(padding: Padding, extra_count: Size, has_ranges: Bool) -> Duration {
+  survey = padded_survey(padding, extra_count)
   best_time(tries: 5, () => {
     var review = Review(survey, budget: 50)
-    if has_ranges { review.set_ranges(ranges_for(survey, growth).reversed()) }
+    if has_ranges { review.set_ranges(ranges_for(survey, padding).reversed()) }
     started = Clock.monotonic()
     for number in 0..return_count {
       review.add(shop(number))
@@ -77,11 +77,11 @@ fn time_for_calls(growth: Growth, extra_count: Size, has_ranges: Bool) -> Durati
 
 fn main() {
   var is_slow = false
-  for growth in Growth.all {
+  for padding in Padding.all {
     for has_ranges in [false, true] {
-      small = time_for_calls(growth, 0, has_ranges)
-      large = time_for_calls(growth, growth.extra_count, has_ranges)
-      title = if has_ranges { "{growth}, with ranges" } else { "{growth}" }
+      small = time_for_calls(padding, 0, has_ranges)
+      large = time_for_calls(padding, padding.extra_count, has_ranges)
+      title = if has_ranges { "{padding}, with ranges" } else { "{padding}" }
       Console.print("{title}: {large} for the large survey, and {small} for the small one")
       if large > small * 10 { is_slow = true }
     }
