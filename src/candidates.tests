@@ -1,4 +1,4 @@
-import ./scores { Term }
+import ./fractions { Term }
 
 fn half_of(total: Size, position: Size) -> Candidate {
   Candidate { position, score: Score([Term { total, effect: 1, tolerance: 2 }]) }

@@ -6,8 +6,9 @@ part proofs/queues
 import ./balances { Balance }
 import ./candidates { Candidate, merge_twins, most_pops, ranks_above, times_queued }
 import ./entries { Entry }
+import ./fractions { Term }
 import ./records { Amount }
-import ./scores { Score, Term }
+import ./scores { Score }
 
 // How often the average score in the queue has to fall before it's worth looking for twins.
 const falls_per_merge = 8

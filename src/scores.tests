@@ -1,4 +1,5 @@
 import random
+import ./fractions { Positive }
 
 fn sum_of(fractions: [(Positive, Positive)]) -> Score {
   Score(List.filled_by(fractions.size, total => {

@@ -8,11 +8,12 @@ part proofs/selection
 import ./balances { Balance }
 import ./candidates { Candidate, ranks_above, times_queued }
 import ./entries { Entry }
+import ./fractions { Term }
 import ./queues {
   Queue, could_help, fits, has_effect, is_effect_of, is_outside, is_score_of, is_sound,
 }
 import ./records { Amount, Magnitude }
-import ./scores { Score, Term }
+import ./scores { Score }
 
 // Returns the positions of all the entries that need a review, most urgent first. A budget only
 // cuts this list short, so a larger one never drops a record that a smaller one had.
