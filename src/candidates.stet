@@ -115,10 +115,11 @@ pub spec fn most_pops(queue: [Candidate]) -> Int {
 // It has the score of one of them, and each entry that it stands for had the same terms.
 pub spec fn Candidate.is_merged_from(self, others: [Candidate]) -> Bool {
   (any other in others {
-    @score.terms == other.score.terms and @fitted_seen == other.fitted_seen
+    @score.terms() == other.score.terms() and @fitted_seen == other.fitted_seen
   })
     and every position: Int {
-      @times(position) == 0
-        or any other in others { other.times(position) > 0 and @score.is_twin_of(other.score) }
+      @times(position) == 0 or any other in others {
+        other.times(position) > 0 and @score.terms() == other.score.terms()
+      }
     }
 }

@@ -159,9 +159,8 @@ spec fn can_catch_up(
   balances: [Balance],
   remaining: [Amount],
 ) -> Bool {
-  candidate.fitted_seen <= fitted.size and every term in candidate.score.terms {
-    term.effect == 0
-      or not fits(term.total, balances, remaining)
+  candidate.fitted_seen <= fitted.size and every term in candidate.score.terms() {
+    not fits(term.total, balances, remaining)
       or any at in candidate.fitted_seen..fitted.size { fitted[at] == term.total }
   }
 }
@@ -173,12 +172,10 @@ spec fn is_current(
   balances: [Balance],
   remaining: [Amount],
 ) -> Bool {
-  terms = candidate.score.terms
-  candidate.fitted_seen == fitted.size
-    and (any term in terms { term.effect > 0 })
-    and every term in terms {
-      term.effect == 0 or (term.total < balances.size and not fits(term.total, balances, remaining))
-    }
+  terms = candidate.score.terms()
+  candidate.fitted_seen == fitted.size and not terms.is_empty() and every term in terms {
+    (term.total < balances.size and not fits(term.total, balances, remaining))
+  }
 }
 
 // The entry is queued as often as before, or less often if it can't help.
@@ -200,10 +197,10 @@ pub spec fn is_score_of(
   remaining: [Amount],
 ) -> Bool {
   remaining.size == balances.size
-    and (every term in score.terms { term.effect == 0 or is_effect_of(term, entry, balances) })
+    and (every term in score.terms() { is_effect_of(term, entry, balances) })
     and every total, _ in entry.contributions {
       if has_effect(entry, total, balances) and remaining[total] > balances[total].tolerance {
-        any term in score.terms { term.total == total and term.effect > 0 }
+        any term in score.terms() { term.total == total }
       }
     }
 }

@@ -47,9 +47,15 @@ test "a long score is the sum of what's left, however many terms it loses at onc
     before = Score(terms)
     terms.retain(term => not lapsed.has(term.total))
     has_fallen = score.narrow(lapsed, total => counted.has(total))
-    expect has_fallen == (terms.size < before.terms.size) and score.is_zero() == terms.is_empty()
+    expect has_fallen == (terms.size < before.size()) and score.is_zero() == terms.is_empty()
     expect score.compare(Score(terms)) == 0 and Score(terms).compare(score) == 0
     expect before.compare(score) == Int(has_fallen)
+
+    // Nothing shows whether the dropped terms left holes.
+    var visited = List<Term>()
+    score.for_each_term(term => visited.push(term))
+    expect visited == terms and score.has_same_terms(Score(terms))
+    expect score.fingerprint() == Score(terms).fingerprint()
   }
 }
 

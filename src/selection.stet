@@ -192,18 +192,18 @@ fn deduct_score(
   balances: [Balance],
 ) {
   proved require remaining.size == balances.size
-  proved require every term in score.terms {
-    term.effect == 0 or (term.total < balances.size and not fits(term.total, balances, remaining))
+  proved require every term in score.terms() {
+    (term.total < balances.size and not fits(term.total, balances, remaining))
   }
 
-  claim has_deducted(remaining, old remaining, score.terms)
+  claim has_deducted(remaining, old remaining, score.terms())
   claim has_noted(fitted, old fitted, balances, remaining, old remaining)
 
-  for term in score.terms {
-    if term.effect == 0 { continue }
+  score.for_each_term(term => {
+    prove term.total < remaining.size and remaining[term.total] > 0
     remaining[term.total] -= Amount.units(term.effect)
     if not is_outside(term.total, balances, remaining) { fitted.push(term.total) }
-  }
+  })
 }
 
 // Returns the effect that would be left on each total once the chosen entries had been reviewed.
@@ -322,13 +322,11 @@ pub fn last_resorts_left(
 fn score(entry: Entry, balances: [Balance], counts: pure fn(Size) -> Bool) -> Score {
   proved require every total, _ in entry.contributions { total < balances.size }
   proved require entry.contributions.keys().is_sorted()
-  claim every term in result.terms {
-    term.effect > 0 and is_effect_of(term, entry, balances) and counts(term.total)
-  }
+  claim every term in result.terms() { is_effect_of(term, entry, balances) and counts(term.total) }
 
   claim every total, _ in entry.contributions {
     if has_effect(entry, total, balances) and counts(total) {
-      any term in result.terms { term.total == total }
+      any term in result.terms() { term.total == total }
     }
   }
 
@@ -545,12 +543,11 @@ spec fn is_remaining(
 spec fn has_deducted(remaining: [Amount], before: [Amount], terms: [Term]) -> Bool {
   remaining.size == before.size
     and (every term in terms {
-      term.effect == 0
-        or (term.total < before.size
-          and remaining[term.total].units == before[term.total].units - term.effect)
+      (term.total < before.size
+        and remaining[term.total].units == before[term.total].units - term.effect)
     })
     and every total, effect in before {
-      remaining[total] == effect or any term in terms { term.total == total and term.effect > 0 }
+      remaining[total] == effect or any term in terms { term.total == total }
     }
 }
 

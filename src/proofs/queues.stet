@@ -11,10 +11,9 @@ proof fn lapsed_are_those_that_fit(
 ) {
   require is_sound(stale, fitted, entries, balances, remaining)
   require every total in fitted { fits(total, balances, remaining) }
-  claim remaining.size == balances.size and every term in stale.score.terms {
-    term.effect == 0
-      or (term.total < balances.size
-        and fits(term.total, balances, remaining) == fitted[stale.fitted_seen..].has(term.total))
+  claim remaining.size == balances.size and every term in stale.score.terms() {
+    (term.total < balances.size
+      and fits(term.total, balances, remaining) == fitted[stale.fitted_seen..].has(term.total))
   }
 
   prove stale.times(stale.position) > 0

@@ -154,7 +154,7 @@ proof fn deducting_keeps_count(
   require balances.size <= Size.max_items()
   require is_remaining(before, chosen, entries, balances, left_out)
   require is_score_of(best.score, entries[best.position], balances, before)
-  require has_deducted(remaining, before, best.score.terms)
+  require has_deducted(remaining, before, best.score.terms())
   claim is_remaining(remaining, chosen + [best.position], entries, balances, left_out)
 
   choosing_deducts(chosen, entries, best.position)
@@ -172,7 +172,7 @@ proof fn deducting_keeps_scores(
   require earlier.is_sound(entries, balances, before),
     is_sound(best, earlier.fitted, entries, balances, before)
   require identical(queue.heap, earlier.heap), queue.falls == earlier.falls
-  require has_deducted(remaining, before, best.score.terms)
+  require has_deducted(remaining, before, best.score.terms())
   require has_noted(queue.fitted, earlier.fitted, balances, remaining, before)
   claim queue.is_sound(entries, balances, remaining)
   claim is_sound(best, queue.fitted, entries, balances, remaining)
