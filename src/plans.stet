@@ -3,14 +3,15 @@
 part proofs/plans
 
 import ./balances { Balance, are_balances_of, balances_of }
+import ./choices { effect_after, effects_after, is_choice }
 import ./entries { Entry }
 import ./figures { effect }
 import ./ledgers { Ledger }
 import ./promises { is_listed, is_worth_a_review, unlisted_effect }
 import ./records { Amount, Magnitude }
 import ./selection {
-  are_last_resorts_left, effect_left, has_breakers_first, has_last_resorts_last, is_called_for,
-  is_choice, last_resorts_effect, last_resorts_left, remaining_after, select,
+  are_last_resorts_left, has_breakers_first, has_last_resorts_last, is_called_for,
+  last_resorts_effect, last_resorts_left, select,
 }
 
 pub data Plan {
@@ -66,8 +67,8 @@ pub fn plan(ledger: Ledger, budget: Size) -> Plan {
   spec entries = ledger.entries
   spec survey = ledger.survey
   spec ranges = ledger.ranges.list
-  spec balance = budget - entries.count(entry => entry.is_reviewed)
-  spec reviews_left = max(balance, 0)
+  spec unspent = budget - entries.count(entry => entry.is_reviewed)
+  spec reviews_left = max(unspent, 0)
 
   claim promises.keeps_to_budget(result, reviews_left)
   claim promises.asks_for_nothing_twice(result.picks, entries)
@@ -85,7 +86,7 @@ pub fn plan(ledger: Ledger, budget: Size) -> Plan {
   claim result.picks.size == min(selection.size, reviews_left)
   claim every rank, pick in result.picks { pick.id == entries[selection[rank]].record.id }
   claim if result.outcome is :out_of_budget(shortfall) {
-    shortfall.more_reviews > 0 and balance + shortfall.more_reviews == selection.size
+    shortfall.more_reviews > 0 and unspent + shortfall.more_reviews == selection.size
   } else {
     selection.size <= reviews_left
   }
@@ -102,13 +103,13 @@ pub fn plan(ledger: Ledger, budget: Size) -> Plan {
   needed = select(ledger.entries, balances)
   done = ledger.reviews_done()
   listed = needed.first_items(max(budget - done, 0))
-  remaining = remaining_after(listed, ledger.entries, balances)
-  standings = standings_of(ledger, balances, remaining)
-  put_off = last_resorts_left(listed, ledger.entries, balances, remaining)
+  after_picks = effects_after(listed, ledger.entries, balances)
+  standings = standings_of(ledger, balances, after_picks)
+  put_off = last_resorts_left(listed, ledger.entries, balances, after_picks)
   picks = listed.map(position => pick_of(position, ledger))
   proof ids_stand_for_positions(picks, listed, ledger)
   proof balances_are_true(ledger, balances)
-  proof effects_left_agree(picks, listed, ledger)
+  proof effects_after_agree(picks, listed, ledger)
   proof picks_are_needed(picks, listed, ledger, balances)
   proof breakers_stay_first(picks, needed, ledger, balances)
   proof last_resorts_stay_last(picks, needed, ledger)
@@ -130,7 +131,7 @@ pub fn plan(ledger: Ledger, budget: Size) -> Plan {
   // That includes each record that breaks a rule and was cut off the list.
   proof breakers_are_named(made, needed, ledger, balances)
   proof shortfall_names_something(made, needed, ledger, balances)
-  proof put_off_are_named(made, listed, put_off, ledger, balances, remaining)
+  proof put_off_are_named(made, listed, put_off, ledger, balances, after_picks)
   made
 }
 
@@ -176,16 +177,16 @@ fn pick_of(position: Size, ledger: Ledger) -> Pick {
   }
 }
 
-fn standings_of(ledger: Ledger, balances: [Balance], remaining: [Amount]) -> List<Standing> {
-  proved require balances.size == ledger.tallies.size, remaining.size == balances.size
-  proved require every effect in remaining { effect >= 0 }
+fn standings_of(ledger: Ledger, balances: [Balance], after_picks: [Amount]) -> List<Standing> {
+  proved require balances.size == ledger.tallies.size, after_picks.size == balances.size
+  proved require every effect in after_picks { effect >= 0 }
 
   List.filled_by(ledger.tallies.size, total => Standing {
     total: ledger.survey.totals[total].name,
     estimate: ledger.tallies[total].estimate,
     tolerance: ledger.tallies[total].tolerance,
     effect_now: balances[total].effect,
-    effect_after: remaining[total],
+    effect_after: after_picks[total],
     trusted: balances[total].trusted,
   })
 }

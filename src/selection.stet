@@ -7,6 +7,9 @@ part proofs/selection
 
 import ./balances { Balance }
 import ./candidates { Candidate, ranks_above, times_queued }
+import ./choices {
+  are_in_step, choosing_deducts, effect_after, effects_after, is_choice, is_chosen,
+}
 import ./entries { Entry }
 import ./fractions { Term }
 import ./queues {
@@ -26,7 +29,7 @@ pub fn select(entries: [Entry], balances: [Balance]) -> List<Size> {
 
   claim has_breakers_first(result, entries) and has_last_resorts_last(result, entries)
   claim every total, balance in balances {
-    effect_left(result, entries, total, balance.tolerance) <= balance.tolerance.units
+    effect_after(result, entries, total, balance.tolerance) <= balance.tolerance.units
   }
 
   claim every rank in 0..result.size {
@@ -62,7 +65,7 @@ fn effects_left_out(entries: [Entry], balances: [Balance]) -> List<Magnitude> {
     if entry.is_last_resort() { last_resorts.push(position) }
   }
 
-  others = remaining_after(last_resorts, entries, balances)
+  others = effects_after(last_resorts, entries, balances)
   prove every total, balance in balances {
     balance.effect.units - others[total].units
       == last_resorts_effect(entries, total, balance.tolerance)
@@ -91,7 +94,7 @@ fn choose(
   claim has_added_helpers(chosen, old chosen, entries, balances, left_out, from_last_resorts)
   claim has_no_helper_left(chosen, entries, balances, left_out, from_last_resorts)
 
-  var remaining = remaining_after(chosen, entries, balances)
+  var remaining = effects_after(chosen, entries, balances)
   for total, effect in left_out { remaining[total] -= effect }
 
   var queue = Queue { heap: scored(entries, balances, remaining, from_last_resorts) }
@@ -206,51 +209,6 @@ fn deduct_score(
   })
 }
 
-// Returns the effect that would be left on each total once the chosen entries had been reviewed.
-pub fn remaining_after(chosen: [Size], entries: [Entry], balances: [Balance]) -> List<Amount> {
-  proved require are_in_step(entries, balances), is_choice(chosen, entries)
-  claim result.size == balances.size
-  claim every total, effect in result {
-    effect.units == effect_left(chosen, entries, total, balances[total].tolerance)
-  }
-
-  var remaining: List<Amount> = balances.map(balance => balance.effect)
-  for rank, position in chosen {
-    invariant every total, effect in remaining {
-      effect.units == effect_left(chosen[..rank], entries, total, balances[total].tolerance)
-    }
-
-    proof choosing_deducts(chosen[..rank], entries, position)
-    deduct(edit remaining, entries[position], balances)
-  }
-
-  remaining
-}
-
-fn deduct(edit remaining: List<Amount>, entry: Entry, balances: [Balance]) {
-  proved require remaining.size == balances.size
-  proved require every total, _ in entry.contributions {
-    total < remaining.size
-      and remaining[total].units - entry.effect_on(total, balances[total].tolerance).units
-        >= Int.min_value()
-  }
-
-  claim remaining.size == old remaining.size
-  claim every total, effect in remaining {
-    effect == (old remaining)[total] - entry.effect_on(total, balances[total].tolerance)
-  }
-
-  for total, contribution in entry.contributions {
-    invariant every at, before in old remaining {
-      remaining[at]
-        == if _rest.has(at) { before } else { before - entry.effect_on(at, balances[at].tolerance) }
-    }
-
-    if entry.is_trusted(total, contribution.gap, balances[total].tolerance) { continue }
-    remaining[total] -= contribution.gap
-  }
-}
-
 // These need a review even if every total fits, so they're ranked by their effects on all totals.
 // Those that are put off then go to the back.
 fn rule_breakers(entries: [Entry], balances: [Balance]) -> List<Size> {
@@ -346,53 +304,6 @@ fn score(entry: Entry, balances: [Balance], counts: pure fn(Size) -> Bool) -> Sc
 
 // The claims above are written in these terms.
 
-// The summed effects, on one total, of the entries that aren't chosen.
-pub spec fn effect_left(
-  chosen: [Size],
-  entries: [Entry],
-  total: Size,
-  tolerance: Magnitude,
-) -> Int {
-  claim result >= 0
-  claim if chosen.size == 0 {
-    result == entries.sum(entry => entry.effect_on(total, tolerance).units)
-  }
-
-  claim every position, entry in entries {
-    is_chosen(position, chosen) or entry.effect_on(total, tolerance).units <= result
-  }
-
-  claim result == 0 or any position, entry in entries {
-    not is_chosen(position, chosen) and entry.effect_on(total, tolerance) > 0
-  }
-
-  last = entries.last() else return 0
-  earlier = entries[..entries.size - 1]
-  effect_left(chosen, earlier, total, tolerance)
-    + if is_chosen(earlier.size, chosen) { 0 } else { last.effect_on(total, tolerance).units }
-}
-
-// This stands in for `has`, which can't take a position in a proof's list, since that has no limit.
-spec fn is_chosen(position: Int, chosen: [Size]) -> Bool {
-  any other in chosen { other == position }
-}
-
-pub spec fn are_in_step(entries: [Entry], balances: [Balance]) -> Bool {
-  (every entry in entries {
-    every total, _ in entry.contributions { total < balances.size }
-  })
-    and (every entry in entries { entry.contributions.keys().is_sorted() })
-    and every total, balance in balances {
-      balance.effect.units == entries.sum(entry => entry.effect_on(total, balance.tolerance).units)
-    }
-}
-
-// Each position is that of an entry, and none comes twice.
-pub spec fn is_choice(chosen: [Size], entries: [Entry]) -> Bool {
-  (every position in chosen { position < entries.size })
-    and chosen.all_distinct(position => position)
-}
-
 pub spec fn has_breakers_first(chosen: [Size], entries: [Entry]) -> Bool {
   require is_choice(chosen, entries)
 
@@ -443,7 +354,7 @@ pub spec fn is_called_for(
   balances: [Balance],
 ) -> Bool {
   entry.breaks_a_rule() or any total, balance in balances {
-    excess = effect_left(earlier, entries, total, balance.tolerance) - balance.tolerance.units
+    excess = effect_after(earlier, entries, total, balance.tolerance) - balance.tolerance.units
     left_out = effect_left_out(entries, total, balance.tolerance)
     entry.effect_on(total, balance.tolerance) > 0
       and if entry.is_last_resort() { excess > 0 and left_out > 0 } else { excess > left_out }
@@ -464,7 +375,7 @@ spec fn helps(
 ) -> Bool {
   left_out.size == balances.size and any total, balance in balances {
     entry.effect_on(total, balance.tolerance) > 0
-      and effect_left(earlier, entries, total, balance.tolerance) - left_out[total].units
+      and effect_after(earlier, entries, total, balance.tolerance) - left_out[total].units
         > balance.tolerance.units
   }
 }
@@ -535,7 +446,7 @@ spec fn is_remaining(
   remaining.size == balances.size
     and left_out.size == balances.size
     and every total, effect in remaining {
-      left = effect_left(chosen, entries, total, balances[total].tolerance) - left_out[total].units
+      left = effect_after(chosen, entries, total, balances[total].tolerance) - left_out[total].units
       if effect > balances[total].tolerance { effect.units == left } else { effect.units >= left }
     }
 }
@@ -568,23 +479,4 @@ spec fn has_noted(
         any at in earlier.size..fitted.size { fitted[at] == total }
       }
     }
-}
-
-proof fn choosing_deducts(chosen: [Size], entries: [Entry], position: Size) {
-  require entries.size <= Size.max_items(), not chosen.has(position)
-  claim every total: Size {
-    every tolerance: Magnitude {
-      effect_left(chosen + [position], entries, total, tolerance)
-        == effect_left(chosen, entries, total, tolerance)
-          - if position < entries.size {
-            entries[position].effect_on(total, tolerance).units
-          } else {
-            0
-          }
-    }
-  }
-
-  if entries.size > 0 {
-    choosing_deducts(chosen, entries[..entries.size - 1], position)
-  }
 }

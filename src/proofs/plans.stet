@@ -42,11 +42,11 @@ proof fn balances_are_true(ledger: Ledger, balances: [Balance]) {
   }
 }
 
-proof fn effects_left_agree(picks: [Pick], listed: [Size], ledger: Ledger) {
+proof fn effects_after_agree(picks: [Pick], listed: [Size], ledger: Ledger) {
   require are_picks_at(picks, listed, ledger)
   claim every at, total in ledger.survey.totals {
     unlisted_effect(total, picks, ledger.ranges.list, ledger.entries)
-      == effect_left(listed, ledger.entries, at, ledger.tallies[at].tolerance)
+      == effect_after(listed, ledger.entries, at, ledger.tallies[at].tolerance)
   } by {
     sums_agree(
       picks,
@@ -73,7 +73,7 @@ proof fn sums_agree(
 
   require every entry in entries { effect_of(entry) == entry.effect_on(at, tolerance).units }
   claim entries.sum(entry => if is_listed(entry, picks) { 0 } else { effect_of(entry) })
-    == effect_left(listed, entries, at, tolerance)
+    == effect_after(listed, entries, at, tolerance)
 
   if entries.size > 0 {
     sums_agree(picks, listed, entries[..entries.size - 1], effect_of, at, tolerance)
@@ -126,7 +126,7 @@ proof fn pick_is_worth_a_review(
   )
   claim not entries[listed[rank]].is_reviewed
 
-  effects_left_agree(picks[..rank], listed[..rank], ledger)
+  effects_after_agree(picks[..rank], listed[..rank], ledger)
   last_resorts_effects_agree(ledger)
 }
 
@@ -159,7 +159,7 @@ spec fn is_selection(needed: [Size], ledger: Ledger, balances: [Balance]) -> Boo
       if entry.breaks_a_rule() { needed.has(position) }
     })
     and (every at, balance in balances {
-      effect_left(needed, entries, at, balance.tolerance) <= balance.tolerance.units
+      effect_after(needed, entries, at, balance.tolerance) <= balance.tolerance.units
     })
     and every rank in 0..needed.size {
       is_called_for(entries[needed[rank]], needed[..rank], entries, balances)
@@ -206,7 +206,7 @@ proof fn totals_are_named(plan: Plan, needed: [Size], ledger: Ledger, balances: 
     plan, ledger.survey.totals, ledger.ranges.list, ledger.entries,
   )
 
-  if plan.outcome is :enough { effects_left_agree(plan.picks, needed, ledger) }
+  if plan.outcome is :enough { effects_after_agree(plan.picks, needed, ledger) }
 }
 
 spec fn are_breakers_among(ids: [Text], left_over: [Size], entries: [Entry]) -> Bool {
@@ -253,7 +253,7 @@ proof fn shortfall_names_something(
 
   if cut < needed.size {
     next = ledger.entries[needed[cut]]
-    effects_left_agree(plan.picks, needed[..cut], ledger)
+    effects_after_agree(plan.picks, needed[..cut], ledger)
     prove not is_listed(next, plan.picks)
   }
 }
@@ -270,7 +270,7 @@ proof fn put_off_are_named(
   put_off: [Size],
   ledger: Ledger,
   balances: [Balance],
-  remaining: [Amount],
+  after_picks: [Amount],
 ) {
   spec entries = ledger.entries
   spec totals = ledger.survey.totals
@@ -278,12 +278,12 @@ proof fn put_off_are_named(
 
   require are_picks_at(plan.picks, listed, ledger),
     are_balances_of(balances, entries, ledger.tallies)
-  require remaining.size == balances.size
-  require every at, left in remaining {
-    left.units == effect_left(listed, entries, at, balances[at].tolerance)
+  require after_picks.size == balances.size
+  require every at, after in after_picks {
+    after.units == effect_after(listed, entries, at, balances[at].tolerance)
   }
 
-  require are_last_resorts_left(put_off, listed, entries, balances, remaining)
+  require are_last_resorts_left(put_off, listed, entries, balances, after_picks)
   require promises.names_totals_outside(plan, totals, ranges, entries)
   require if plan.outcome is :out_of_budget(shortfall) {
     are_ids_at(shortfall.put_off, put_off, entries)
@@ -292,10 +292,10 @@ proof fn put_off_are_named(
   claim promises.names_put_off_left(plan, totals, ranges, entries)
 
   ids_stand_for_positions(plan.picks, listed, ledger)
-  effects_left_agree(plan.picks, listed, ledger)
+  effects_after_agree(plan.picks, listed, ledger)
   prove every at, total in totals {
     promises.is_outside(total, plan.picks, ranges, entries)
-      == (remaining[at] > balances[at].tolerance)
+      == (after_picks[at] > balances[at].tolerance)
   }
 
   prove every entry in entries {

@@ -12,7 +12,7 @@ proof fn last_resorts_split_the_effect(
     is_chosen(position, last_resorts) == entry.is_last_resort()
   }
 
-  claim effect_left(last_resorts, entries, total, tolerance)
+  claim effect_after(last_resorts, entries, total, tolerance)
       + last_resorts_effect(entries, total, tolerance)
     == entries.sum(entry => entry.effect_on(total, tolerance).units)
 
@@ -28,7 +28,7 @@ proof fn only_last_resorts_are_left(
   total: Size,
   tolerance: Magnitude,
 ) {
-  claim effect_left(chosen, entries, total, tolerance)
+  claim effect_after(chosen, entries, total, tolerance)
       <= last_resorts_effect(entries, total, tolerance)
     or any position, entry in entries {
       not is_chosen(position, chosen)
@@ -50,8 +50,8 @@ proof fn choosing_last_resorts_deducts(
   total: Size,
   tolerance: Magnitude,
 ) {
-  spec deducted =
-    effect_left(others, entries, total, tolerance) - effect_left(chosen, entries, total, tolerance)
+  spec deducted = effect_after(others, entries, total, tolerance)
+    - effect_after(chosen, entries, total, tolerance)
 
   require every position, entry in entries {
     if is_chosen(position, others) { is_chosen(position, chosen) and not entry.is_last_resort() }
@@ -77,7 +77,7 @@ spec fn all_fit_without(
   balances: [Balance],
 ) -> Bool {
   left_out.size == balances.size and every total, balance in balances {
-    effect_left(chosen, entries, total, balance.tolerance) - left_out[total].units
+    effect_after(chosen, entries, total, balance.tolerance) - left_out[total].units
       <= balance.tolerance.units
   }
 }
@@ -99,7 +99,7 @@ proof fn others_do_all_they_can(
   // A total that was still outside would have only the last resorts' effects left. But those either
   // fit its tolerance, or are left out.
   prove every total, balance in balances {
-    effect_left(others, entries, total, balance.tolerance) - left_out[total].units
+    effect_after(others, entries, total, balance.tolerance) - left_out[total].units
       <= balance.tolerance.units
   } by {
     only_last_resorts_are_left(others, entries, total, balance.tolerance)
@@ -122,7 +122,7 @@ proof fn last_resorts_do_the_rest(
   require has_no_helper_left(chosen, entries, balances, nothing, true)
 
   claim every total, balance in balances {
-    effect_left(chosen, entries, total, balance.tolerance) <= balance.tolerance.units
+    effect_after(chosen, entries, total, balance.tolerance) <= balance.tolerance.units
   } by {
     choosing_last_resorts_deducts(others, chosen, entries, total, balance.tolerance)
   }
@@ -131,8 +131,8 @@ proof fn last_resorts_do_the_rest(
     is_called_for(entries[chosen[rank]], chosen[..rank], entries, balances)
   } by {
     prove every total, balance in balances {
-      effect_left(chosen[..rank], entries, total, balance.tolerance)
-        <= effect_left(others, entries, total, balance.tolerance)
+      effect_after(chosen[..rank], entries, total, balance.tolerance)
+        <= effect_after(others, entries, total, balance.tolerance)
     } by {
       choosing_last_resorts_deducts(others, chosen[..rank], entries, total, balance.tolerance)
     }
