@@ -74,7 +74,7 @@ fn add_trusted(edit trusted: List<Amount>, entry: Entry, tallies: [Tally]) {
   }
 }
 
-// The claims above are written in these terms.
+// The claims above, and those of the selection, are written in these terms.
 
 pub spec fn are_balances_of(balances: [Balance], entries: [Entry], tallies: [Tally]) -> Bool {
   balances.size == tallies.size and every total, balance in balances {
@@ -84,6 +84,10 @@ pub spec fn are_balances_of(balances: [Balance], entries: [Entry], tallies: [Tal
       and balance.trusted.units == summed_trusted(entries, total, tolerance)
       and balance.effect + balance.trusted == tallies[total].sum.gap
   }
+}
+
+pub spec fn has_effect(entry: Entry, total: Size, balances: [Balance]) -> Bool {
+  total < balances.size and entry.effect_on(total, balances[total].tolerance) > 0
 }
 
 spec fn summed_effects(entries: [Entry], total: Size, tolerance: Magnitude) -> Int {

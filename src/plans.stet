@@ -5,6 +5,7 @@ part proofs/plans
 import ./balances { Balance, are_balances_of, balances_of }
 import ./choices { effect_after, effects_after, is_choice }
 import ./entries { Entry }
+import ./excesses { Excesses }
 import ./figures { effect }
 import ./ledgers { Ledger }
 import ./promises { is_listed, is_worth_a_review, unlisted_effect }
@@ -105,7 +106,8 @@ pub fn plan(ledger: Ledger, budget: Size) -> Plan {
   listed = needed.first_items(max(budget - done, 0))
   after_picks = effects_after(listed, ledger.entries, balances)
   standings = standings_of(ledger, balances, after_picks)
-  put_off = last_resorts_left(listed, ledger.entries, balances, after_picks)
+  excesses = Excesses(after_picks, balances)
+  put_off = last_resorts_left(listed, ledger.entries, balances, excesses)
   picks = listed.map(position => pick_of(position, ledger))
   proof ids_stand_for_positions(picks, listed, ledger)
   proof balances_are_true(ledger, balances)
@@ -131,7 +133,7 @@ pub fn plan(ledger: Ledger, budget: Size) -> Plan {
   // That includes each record that breaks a rule and was cut off the list.
   proof breakers_are_named(made, needed, ledger, balances)
   proof shortfall_names_something(made, needed, ledger, balances)
-  proof put_off_are_named(made, listed, put_off, ledger, balances, after_picks)
+  proof put_off_are_named(made, listed, put_off, ledger, balances, excesses)
   made
 }
 

@@ -3,62 +3,62 @@
 
 part proofs/queues
 
-import ./balances { Balance }
+import ./balances { Balance, has_effect }
 import ./candidates { Candidate, merge_twins, most_pops, ranks_above, times_queued }
 import ./entries { Entry }
+import ./excesses { Excesses, could_help }
 import ./fractions { Term }
-import ./records { Amount }
 import ./scores { Score }
 
 // How often the average score in the queue has to fall before it's worth looking for twins.
 const falls_per_merge = 8
 
-pub data Queue {
+pub type Queue {
   heap: Heap<Candidate>,
-  // The totals that have come to fit, in that order.
-  fitted: List<Size> = [],
   // How many scores have fallen since twins were last merged.
   falls: Int = 0,
 }
 
+pub fn Queue.new(take heap: Heap<Candidate>) -> Queue { Queue { heap } }
+
 // Takes out the candidate that matters most to the totals that are still outside, if any would
-// help.
+// help. Only the proof reads the entries and the balances.
 pub fn Queue.pop_best(
   edit self,
   _entries: [Entry],
-  balances: [Balance],
-  remaining: [Amount],
+  _balances: [Balance],
+  excesses: Excesses,
 ) -> Candidate? {
-  proved require @is_sound(_entries, balances, remaining)
-  claim @is_sound(_entries, balances, remaining)
+  proved require @is_sound(_entries, _balances, excesses)
+  claim @is_sound(_entries, _balances, excesses)
   claim if result is some(best) {
-    is_sound(best, @fitted, _entries, balances, remaining)
-      and is_current(best, @fitted, balances, remaining)
+    is_sound(best, _entries, _balances, excesses)
+      and is_current(best, excesses)
       and @most_pops() + best.most_pops() <= (old self).most_pops()
   }
 
   claim every position, entry in _entries {
     left = if result is some(best) { @times(position) + best.times(position) } else { 0 }
-    is_kept_if_helpful(entry, left, (old self).times(position), balances, remaining)
+    is_kept_if_helpful(entry, left, (old self).times(position), _balances, excesses)
   }
 
   while @pop() is some(first) {
     decreases @most_pops()
-    invariant @is_sound(_entries, balances, remaining)
+    invariant @is_sound(_entries, _balances, excesses)
     invariant @most_pops() <= (old self).most_pops()
     invariant every position, entry in _entries {
-      is_kept_if_helpful(entry, @times(position), (old self).times(position), balances, remaining)
+      is_kept_if_helpful(entry, @times(position), (old self).times(position), _balances, excesses)
     }
 
     // A score only changes by losing terms, as totals come to fit. So if the best one in the queue
     // has lost none, it really is the best, and the others needn't be worked out again.
     var best = take first
     spec stale = best
-    lapsed = @fitted[best.fitted_seen..]
-    proof lapsed_are_those_that_fit(stale, @fitted, _entries, balances, remaining)
-    has_fallen = best.score.narrow(lapsed, total => is_outside(total, balances, remaining))
-    best.fitted_seen = @fitted.size
-    proof narrowing_catches_up(best, stale, @fitted, _entries, balances, remaining)
+    lapsed = excesses.fitted[best.fitted_seen..]
+    proof lapsed_are_those_that_fit(stale, _entries, _balances, excesses)
+    has_fallen = best.score.narrow(lapsed, total => excesses.is_outside(total))
+    best.fitted_seen = excesses.fitted.size
+    proof narrowing_catches_up(best, stale, _entries, _balances, excesses)
     if best.score.is_zero() { continue }
     if not has_fallen { return best }
     @push(best)
@@ -67,7 +67,7 @@ pub fn Queue.pop_best(
       @falls = 0
       spec unmerged = @heap.items()
       @merge()
-      proof merging_keeps_scores(@heap.items(), unmerged, @fitted, _entries, balances, remaining)
+      proof merging_keeps_scores(@heap.items(), unmerged, _entries, _balances, excesses)
     }
   }
 
@@ -101,14 +101,6 @@ fn Queue.merge(edit self) {
   @heap = Heap.of(merge_twins(replace(edit @heap, Heap()).into_list()), ranks_above)
 }
 
-pub fn is_outside(total: Size, balances: [Balance], remaining: [Amount]) -> Bool {
-  if total >= balances.size or total >= remaining.size {
-    panic("a score has only the survey's totals")
-  }
-
-  remaining[total] > balances[total].tolerance
-}
-
 // The claims above, and those of the selection, are written in these terms.
 
 pub spec fn Queue.times(self, position: Int) -> Int { times_queued(@heap.items(), position) }
@@ -119,63 +111,49 @@ pub spec fn Queue.is_sound(
   self,
   entries: [Entry],
   balances: [Balance],
-  remaining: [Amount],
+  excesses: Excesses,
 ) -> Bool {
   0 <= @falls <= Size.max_items() * falls_per_merge
-    and (every total in @fitted { fits(total, balances, remaining) })
-    and every candidate in @heap.items() {
-      is_sound(candidate, @fitted, entries, balances, remaining)
-    }
+    and every candidate in @heap.items() { is_sound(candidate, entries, balances, excesses) }
 }
 
 pub spec fn is_sound(
   candidate: Candidate,
-  fitted: [Size],
   entries: [Entry],
   balances: [Balance],
-  remaining: [Amount],
+  excesses: Excesses,
 ) -> Bool {
-  is_scored_for(candidate, entries, balances, remaining)
-    and can_catch_up(candidate, fitted, balances, remaining)
+  is_scored_for(candidate, entries, balances, excesses) and can_catch_up(candidate, excesses)
 }
 
 spec fn is_scored_for(
   candidate: Candidate,
   entries: [Entry],
   balances: [Balance],
-  remaining: [Amount],
+  excesses: Excesses,
 ) -> Bool {
   every position: Int {
     candidate.times(position) == 0
       or (0 <= position < entries.size
-        and is_score_of(candidate.score, entries[position], balances, remaining))
+        and is_score_of(candidate.score, entries[position], balances, excesses))
   }
 }
 
 // Each total in the score is still outside, or has come to fit since it was last narrowed.
-spec fn can_catch_up(
-  candidate: Candidate,
-  fitted: [Size],
-  balances: [Balance],
-  remaining: [Amount],
-) -> Bool {
+spec fn can_catch_up(candidate: Candidate, excesses: Excesses) -> Bool {
+  fitted = excesses.fitted
   candidate.fitted_seen <= fitted.size and every term in candidate.score.terms() {
-    not fits(term.total, balances, remaining)
+    excesses.has_excess(term.total)
       or any at in candidate.fitted_seen..fitted.size { fitted[at] == term.total }
   }
 }
 
 // It has a term, and each is for a total that's outside.
-spec fn is_current(
-  candidate: Candidate,
-  fitted: [Size],
-  balances: [Balance],
-  remaining: [Amount],
-) -> Bool {
+spec fn is_current(candidate: Candidate, excesses: Excesses) -> Bool {
   terms = candidate.score.terms()
-  candidate.fitted_seen == fitted.size and not terms.is_empty() and every term in terms {
-    (term.total < balances.size and not fits(term.total, balances, remaining))
-  }
+  candidate.fitted_seen == excesses.fitted.size
+    and not terms.is_empty()
+    and every term in terms { excesses.has_excess(term.total) }
 }
 
 // The entry is queued as often as before, or less often if it can't help.
@@ -184,9 +162,9 @@ spec fn is_kept_if_helpful(
   times: Int,
   before: Int,
   balances: [Balance],
-  remaining: [Amount],
+  excesses: Excesses,
 ) -> Bool {
-  times == before or (times < before and not could_help(entry, balances, remaining))
+  times == before or (times < before and not could_help(entry, balances, excesses))
 }
 
 // The score has only the entry's effects, and all of those on totals that are still outside.
@@ -194,12 +172,12 @@ pub spec fn is_score_of(
   score: Score,
   entry: Entry,
   balances: [Balance],
-  remaining: [Amount],
+  excesses: Excesses,
 ) -> Bool {
-  remaining.size == balances.size
+  excesses.amounts.size == balances.size
     and (every term in score.terms() { is_effect_of(term, entry, balances) })
     and every total, _ in entry.contributions {
-      if has_effect(entry, total, balances) and remaining[total] > balances[total].tolerance {
+      if has_effect(entry, total, balances) and excesses.has_excess(total) {
         any term in score.terms() { term.total == total }
       }
     }
@@ -208,22 +186,6 @@ pub spec fn is_score_of(
 pub spec fn is_effect_of(term: Term, entry: Entry, balances: [Balance]) -> Bool {
   term.total < balances.size
     and term.effect == entry.effect_on(term.total, balances[term.total].tolerance).units
-}
-
-pub spec fn has_effect(entry: Entry, total: Size, balances: [Balance]) -> Bool {
-  total < balances.size and entry.effect_on(total, balances[total].tolerance) > 0
-}
-
-pub spec fn could_help(entry: Entry, balances: [Balance], remaining: [Amount]) -> Bool {
-  any total, _ in entry.contributions {
-    total < remaining.size
-      and has_effect(entry, total, balances)
-      and remaining[total] > balances[total].tolerance
-  }
-}
-
-pub spec fn fits(total: Size, balances: [Balance], remaining: [Amount]) -> Bool {
-  total < balances.size and total < remaining.size and remaining[total] <= balances[total].tolerance
 }
 
 spec fn has_one_more(queue: [Candidate], others: [Candidate], extra: Candidate) -> Bool {

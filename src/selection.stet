@@ -5,16 +5,15 @@
 
 part proofs/selection
 
-import ./balances { Balance }
+import ./balances { Balance, has_effect }
 import ./candidates { Candidate, ranks_above, times_queued }
 import ./choices {
   are_in_step, choosing_deducts, effect_after, effects_after, is_choice, is_chosen,
 }
 import ./entries { Entry }
+import ./excesses { Excesses, could_help }
 import ./fractions { Term }
-import ./queues {
-  Queue, could_help, fits, has_effect, is_effect_of, is_outside, is_score_of, is_sound,
-}
+import ./queues { Queue, is_effect_of, is_score_of, is_sound }
 import ./records { Amount, Magnitude }
 import ./scores { Score }
 
@@ -94,19 +93,18 @@ fn choose(
   claim has_added_helpers(chosen, old chosen, entries, balances, left_out, from_last_resorts)
   claim has_no_helper_left(chosen, entries, balances, left_out, from_last_resorts)
 
-  var remaining = effects_after(chosen, entries, balances)
-  for total, effect in left_out { remaining[total] -= effect }
+  var effects = effects_after(chosen, entries, balances)
+  for total, effect in left_out { effects[total] -= effect }
 
-  var queue = Queue { heap: scored(entries, balances, remaining, from_last_resorts) }
-  var first_outside: Size = 0
-  while queue.pop_best(entries, balances, remaining) is some(first) {
+  var excesses = Excesses(effects, balances)
+  var queue = Queue(scored(entries, balances, excesses, from_last_resorts))
+  while queue.pop_best(entries, balances, excesses) is some(first) {
     decreases queue.most_pops()
 
-    // Deducting the chosen entries gives the same as adding up all the others, until a total fits.
-    invariant is_remaining(remaining, chosen, entries, balances, left_out)
+    // Deducting the chosen entries gives the same as adding up all the others.
+    invariant are_excesses_after(excesses, chosen, entries, balances, left_out)
     invariant has_added_helpers(chosen, old chosen, entries, balances, left_out, from_last_resorts)
-    invariant queue.is_sound(entries, balances, remaining)
-    invariant every total in 0..first_outside { fits(total, balances, remaining) }
+    invariant queue.is_sound(entries, balances, excesses)
 
     // Each candidate that could still help is queued just once. So when the queue is empty, none of
     // them has an effect left on a total that's outside its tolerance.
@@ -119,94 +117,58 @@ fn choose(
       chosen.has(position)
         or not is_candidate(entry, from_last_resorts)
         or queue.times(position) > 0
-        or not could_help(entry, balances, remaining)
+        or not could_help(entry, balances, excesses)
     }
 
     var best = take first
-    spec before = remaining
-    spec earlier = queue
+    spec before = excesses
     prove best.times(best.position) > 0
     prove helps(entries[best.position], chosen, entries, balances, left_out)
-    deduct_score(edit remaining, edit queue.fitted, best.score, balances)
-    proof deducting_keeps_count(remaining, before, best, chosen, entries, balances, left_out)
-    proof deducting_keeps_scores(queue, earlier, best, entries, balances, remaining, before)
+    excesses.deduct(best.score)
+    proof deducting_keeps_count(excesses, before, best, chosen, entries, balances, left_out)
+    proof deducting_keeps_scores(queue, best, entries, balances, excesses, before)
     chosen.push(best.position)
-    first_outside = next_outside(first_outside, balances, remaining) else break
+    if excesses.all_fit() { break }
     if best.pass_to_twin() { queue.push(best) }
   }
 
-  proof none_is_left_to_help(remaining, chosen, entries, balances, left_out, from_last_resorts)
-}
-
-fn next_outside(from: Size, balances: [Balance], remaining: [Amount]) -> Size? {
-  proved require remaining.size == balances.size
-  claim every total in from..(result else balances.size) { fits(total, balances, remaining) }
-
-  for total in from..balances.size {
-    if is_outside(total, balances, remaining) { return total }
-  }
-
-  none
+  proof none_is_left_to_help(excesses, chosen, entries, balances, left_out, from_last_resorts)
 }
 
 // Returns the last resorts, or else the other entries, that would help a total that's outside.
 fn scored(
   entries: [Entry],
   balances: [Balance],
-  remaining: [Amount],
+  excesses: Excesses,
   from_last_resorts: Bool,
 ) -> Heap<Candidate> {
-  proved require are_in_step(entries, balances), remaining.size == balances.size
-  claim every candidate in result.items() { is_sound(candidate, [], entries, balances, remaining) }
+  proved require are_in_step(entries, balances), excesses.amounts.size == balances.size
+  claim every candidate in result.items() { is_sound(candidate, entries, balances, excesses) }
   claim every position, entry in entries {
     times_queued(result.items(), position)
-      == Int(is_candidate(entry, from_last_resorts) and could_help(entry, balances, remaining))
+      == Int(is_candidate(entry, from_last_resorts) and could_help(entry, balances, excesses))
   }
 
   var heap = Heap<Candidate>()
   for position, entry in entries {
-    invariant every candidate in heap.items() {
-      is_sound(candidate, [], entries, balances, remaining)
-    }
+    invariant every candidate in heap.items() { is_sound(candidate, entries, balances, excesses) }
 
     invariant every at, other in entries {
       times_queued(heap.items(), at) == Int(
         at < position
           and is_candidate(other, from_last_resorts)
-          and could_help(other, balances, remaining)
+          and could_help(other, balances, excesses)
       )
     }
 
     if entry.breaks_a_rule() or entry.is_last_resort() != from_last_resorts { continue }
-    urgency = score(entry, balances, total => is_outside(total, balances, remaining))
+    urgency = score(entry, balances, total => excesses.is_outside(total))
     if not urgency.is_zero() {
       heap.push(Candidate { position, score: urgency }, ranks_above)
     }
   }
 
   heap
-}
-
-// Deducts a chosen entry's effects on the totals that were outside, and notes those that now fit.
-fn deduct_score(
-  edit remaining: List<Amount>,
-  edit fitted: List<Size>,
-  score: Score,
-  balances: [Balance],
-) {
-  proved require remaining.size == balances.size
-  proved require every term in score.terms() {
-    (term.total < balances.size and not fits(term.total, balances, remaining))
-  }
-
-  claim has_deducted(remaining, old remaining, score.terms())
-  claim has_noted(fitted, old fitted, balances, remaining, old remaining)
-
-  score.for_each_term(term => {
-    prove term.total < remaining.size and remaining[term.total] > 0
-    remaining[term.total] -= Amount.units(term.effect)
-    if not is_outside(term.total, balances, remaining) { fitted.push(term.total) }
-  })
 }
 
 // These need a review even if every total fits, so they're ranked by their effects on all totals.
@@ -245,30 +207,30 @@ pub fn last_resorts_left(
   listed: [Size],
   entries: [Entry],
   balances: [Balance],
-  remaining: [Amount],
+  excesses: Excesses,
 ) -> List<Size> {
-  proved require are_in_step(entries, balances), remaining.size == balances.size
-  claim are_last_resorts_left(result, listed, entries, balances, remaining)
+  proved require are_in_step(entries, balances), excesses.amounts.size == balances.size
+  claim are_last_resorts_left(result, listed, entries, balances, excesses)
 
   // A list that's enough needn't pay for scoring them.
-  if every total, effect in remaining { effect <= balances[total].tolerance } { return [] }
+  if excesses.all_fit() { return [] }
   on_list = Set.of(listed)
   var left = List<Candidate>()
   for position, entry in entries {
     invariant every found in left {
       found.position < position
-        and is_last_resort_left(found.position, listed, entries, balances, remaining)
+        and is_last_resort_left(found.position, listed, entries, balances, excesses)
     }
 
     invariant left.all_distinct(found => found.position)
     invariant every done in 0..position {
-      if is_last_resort_left(done, listed, entries, balances, remaining) {
+      if is_last_resort_left(done, listed, entries, balances, excesses) {
         any found in left { found.position == done }
       }
     }
 
     if not entry.is_last_resort() or on_list.has(position) { continue }
-    urgency = score(entry, balances, total => is_outside(total, balances, remaining))
+    urgency = score(entry, balances, total => excesses.is_outside(total))
     if not urgency.is_zero() { left.push(Candidate { position, score: urgency }) }
   }
 
@@ -416,10 +378,10 @@ pub spec fn are_last_resorts_left(
   listed: [Size],
   entries: [Entry],
   balances: [Balance],
-  remaining: [Amount],
+  excesses: Excesses,
 ) -> Bool {
   is_choice(left, entries) and every position in 0..entries.size {
-    is_chosen(position, left) == is_last_resort_left(position, listed, entries, balances, remaining)
+    is_chosen(position, left) == is_last_resort_left(position, listed, entries, balances, excesses)
   }
 }
 
@@ -428,55 +390,25 @@ spec fn is_last_resort_left(
   listed: [Size],
   entries: [Entry],
   balances: [Balance],
-  remaining: [Amount],
+  excesses: Excesses,
 ) -> Bool {
   entry = entries.get(position) else return false
   entry.is_last_resort()
     and not is_chosen(position, listed)
-    and could_help(entry, balances, remaining)
+    and could_help(entry, balances, excesses)
 }
 
-spec fn is_remaining(
-  remaining: [Amount],
+spec fn are_excesses_after(
+  excesses: Excesses,
   chosen: [Size],
   entries: [Entry],
   balances: [Balance],
   left_out: [Magnitude],
 ) -> Bool {
-  remaining.size == balances.size
+  excesses.amounts.size == balances.size
     and left_out.size == balances.size
-    and every total, effect in remaining {
-      left = effect_after(chosen, entries, total, balances[total].tolerance) - left_out[total].units
-      if effect > balances[total].tolerance { effect.units == left } else { effect.units >= left }
-    }
-}
-
-spec fn has_deducted(remaining: [Amount], before: [Amount], terms: [Term]) -> Bool {
-  remaining.size == before.size
-    and (every term in terms {
-      (term.total < before.size
-        and remaining[term.total].units == before[term.total].units - term.effect)
-    })
-    and every total, effect in before {
-      remaining[total] == effect or any term in terms { term.total == total }
-    }
-}
-
-// The totals that have come to fit were added to the list, and no others were.
-spec fn has_noted(
-  fitted: [Size],
-  earlier: [Size],
-  balances: [Balance],
-  remaining: [Amount],
-  before: [Amount],
-) -> Bool {
-  earlier.size <= fitted.size
-    and (every at, total in fitted {
-      if at < earlier.size { total == earlier[at] } else { fits(total, balances, remaining) }
-    })
-    and every total: Size {
-      if fits(total, balances, remaining) and not fits(total, balances, before) {
-        any at in earlier.size..fitted.size { fitted[at] == total }
-      }
+    and every total, balance in balances {
+      counted = effect_after(chosen, entries, total, balance.tolerance) - left_out[total].units
+      excesses.amounts[total].units == max(counted - balance.tolerance.units, 0)
     }
 }

@@ -270,7 +270,7 @@ proof fn put_off_are_named(
   put_off: [Size],
   ledger: Ledger,
   balances: [Balance],
-  after_picks: [Amount],
+  excesses: Excesses,
 ) {
   spec entries = ledger.entries
   spec totals = ledger.survey.totals
@@ -278,12 +278,13 @@ proof fn put_off_are_named(
 
   require are_picks_at(plan.picks, listed, ledger),
     are_balances_of(balances, entries, ledger.tallies)
-  require after_picks.size == balances.size
-  require every at, after in after_picks {
-    after.units == effect_after(listed, entries, at, balances[at].tolerance)
+  require excesses.amounts.size == balances.size
+  require every at, balance in balances {
+    excesses.amounts[at].units
+      == max(effect_after(listed, entries, at, balance.tolerance) - balance.tolerance.units, 0)
   }
 
-  require are_last_resorts_left(put_off, listed, entries, balances, after_picks)
+  require are_last_resorts_left(put_off, listed, entries, balances, excesses)
   require promises.names_totals_outside(plan, totals, ranges, entries)
   require if plan.outcome is :out_of_budget(shortfall) {
     are_ids_at(shortfall.put_off, put_off, entries)
@@ -294,8 +295,7 @@ proof fn put_off_are_named(
   ids_stand_for_positions(plan.picks, listed, ledger)
   effects_after_agree(plan.picks, listed, ledger)
   prove every at, total in totals {
-    promises.is_outside(total, plan.picks, ranges, entries)
-      == (after_picks[at] > balances[at].tolerance)
+    promises.is_outside(total, plan.picks, ranges, entries) == (excesses.amounts[at] > 0)
   }
 
   prove every entry in entries {

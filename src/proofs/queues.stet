@@ -4,16 +4,14 @@ part of queues
 
 proof fn lapsed_are_those_that_fit(
   stale: Candidate,
-  fitted: [Size],
   entries: [Entry],
   balances: [Balance],
-  remaining: [Amount],
+  excesses: Excesses,
 ) {
-  require is_sound(stale, fitted, entries, balances, remaining)
-  require every total in fitted { fits(total, balances, remaining) }
-  claim remaining.size == balances.size and every term in stale.score.terms() {
+  require is_sound(stale, entries, balances, excesses)
+  claim excesses.amounts.size == balances.size and every term in stale.score.terms() {
     (term.total < balances.size
-      and fits(term.total, balances, remaining) == fitted[stale.fitted_seen..].has(term.total))
+      and excesses.has_excess(term.total) != excesses.fitted[stale.fitted_seen..].has(term.total))
   }
 
   prove stale.times(stale.position) > 0
@@ -22,38 +20,35 @@ proof fn lapsed_are_those_that_fit(
 proof fn narrowing_catches_up(
   fresh: Candidate,
   stale: Candidate,
-  fitted: [Size],
   entries: [Entry],
   balances: [Balance],
-  remaining: [Amount],
+  excesses: Excesses,
 ) {
-  require is_sound(stale, fitted, entries, balances, remaining)
-  require every total in fitted { fits(total, balances, remaining) }
+  require is_sound(stale, entries, balances, excesses)
   require fresh.position == stale.position,
     identical(fresh.twins, stale.twins),
-    fresh.fitted_seen == fitted.size
-  require fresh.score.is_rest_of(stale.score, fitted[stale.fitted_seen..])
-  claim is_sound(fresh, fitted, entries, balances, remaining)
+    fresh.fitted_seen == excesses.fitted.size
+  require fresh.score.is_rest_of(stale.score, excesses.fitted[stale.fitted_seen..])
+  claim is_sound(fresh, entries, balances, excesses)
   claim if fresh.score.is_zero() {
     every position, entry in entries {
-      fresh.times(position) == 0 or not could_help(entry, balances, remaining)
+      fresh.times(position) == 0 or not could_help(entry, balances, excesses)
     }
   } else {
-    is_current(fresh, fitted, balances, remaining)
+    is_current(fresh, excesses)
   }
 
-  lapsed_are_those_that_fit(stale, fitted, entries, balances, remaining)
+  lapsed_are_those_that_fit(stale, entries, balances, excesses)
 }
 
 proof fn merging_keeps_scores(
   merged: [Candidate],
   unmerged: [Candidate],
-  fitted: [Size],
   entries: [Entry],
   balances: [Balance],
-  remaining: [Amount],
+  excesses: Excesses,
 ) {
-  require every candidate in unmerged { is_sound(candidate, fitted, entries, balances, remaining) }
+  require every candidate in unmerged { is_sound(candidate, entries, balances, excesses) }
   require every candidate in merged { candidate.is_merged_from(unmerged) }
-  claim every candidate in merged { is_sound(candidate, fitted, entries, balances, remaining) }
+  claim every candidate in merged { is_sound(candidate, entries, balances, excesses) }
 }

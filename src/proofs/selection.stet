@@ -140,8 +140,8 @@ proof fn last_resorts_do_the_rest(
 }
 
 proof fn deducting_keeps_count(
-  remaining: [Amount],
-  before: [Amount],
+  excesses: Excesses,
+  before: Excesses,
   best: Candidate,
   chosen: [Size],
   entries: [Entry],
@@ -152,52 +152,45 @@ proof fn deducting_keeps_count(
     best.position < entries.size,
     not chosen.has(best.position)
   require balances.size <= Size.max_items()
-  require is_remaining(before, chosen, entries, balances, left_out)
+  require are_excesses_after(before, chosen, entries, balances, left_out)
   require is_score_of(best.score, entries[best.position], balances, before)
-  require has_deducted(remaining, before, best.score.terms())
-  claim is_remaining(remaining, chosen + [best.position], entries, balances, left_out)
+  require excesses.has_deducted(best.score.terms(), before)
+  claim are_excesses_after(excesses, chosen + [best.position], entries, balances, left_out)
 
   choosing_deducts(chosen, entries, best.position)
 }
 
 proof fn deducting_keeps_scores(
   queue: Queue,
-  earlier: Queue,
   best: Candidate,
   entries: [Entry],
   balances: [Balance],
-  remaining: [Amount],
-  before: [Amount],
+  excesses: Excesses,
+  before: Excesses,
 ) {
-  require earlier.is_sound(entries, balances, before),
-    is_sound(best, earlier.fitted, entries, balances, before)
-  require identical(queue.heap, earlier.heap), queue.falls == earlier.falls
-  require has_deducted(remaining, before, best.score.terms())
-  require has_noted(queue.fitted, earlier.fitted, balances, remaining, before)
-  claim queue.is_sound(entries, balances, remaining)
-  claim is_sound(best, queue.fitted, entries, balances, remaining)
+  require queue.is_sound(entries, balances, before), is_sound(best, entries, balances, before)
+  require excesses.follows(before)
+  claim queue.is_sound(entries, balances, excesses)
+  claim is_sound(best, entries, balances, excesses)
   claim every entry in entries {
-    could_help(entry, balances, before) or not could_help(entry, balances, remaining)
+    could_help(entry, balances, before) or not could_help(entry, balances, excesses)
   }
-
-  // Effects only go down, so a total that fitted still does.
-  prove every total, effect in before { remaining[total] <= effect }
 }
 
 proof fn none_is_left_to_help(
-  remaining: [Amount],
+  excesses: Excesses,
   chosen: [Size],
   entries: [Entry],
   balances: [Balance],
   left_out: [Magnitude],
   from_last_resorts: Bool,
 ) {
-  require is_remaining(remaining, chosen, entries, balances, left_out),
+  require are_excesses_after(excesses, chosen, entries, balances, left_out),
     balances.size <= Size.max_items()
   require every position, entry in entries {
     is_chosen(position, chosen)
       or not is_candidate(entry, from_last_resorts)
-      or not could_help(entry, balances, remaining)
+      or not could_help(entry, balances, excesses)
   }
 
   claim has_no_helper_left(chosen, entries, balances, left_out, from_last_resorts)
