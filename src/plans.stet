@@ -11,9 +11,9 @@ import ./ledgers { Ledger }
 import ./promises { is_listed, is_worth_a_review, unlisted_effect }
 import ./records { Amount, Magnitude }
 import ./selection {
-  are_last_resorts_left, has_breakers_first, has_last_resorts_last, is_called_for,
-  last_resorts_effect, last_resorts_left, select,
+  has_breakers_first, has_last_resorts_last, is_called_for, last_resorts_effect, select,
 }
+import ./shortfalls { are_last_resorts_to_name, last_resorts_to_name }
 
 pub data Plan {
   // The records to check, most urgent first.
@@ -107,7 +107,7 @@ pub fn plan(ledger: Ledger, budget: Size) -> Plan {
   after_picks = effects_after(listed, ledger.entries, balances)
   standings = standings_of(ledger, balances, after_picks)
   excesses = Excesses(after_picks, balances)
-  put_off = last_resorts_left(listed, ledger.entries, balances, excesses)
+  put_off = last_resorts_to_name(listed, ledger.entries, balances, excesses)
   picks = listed.map(position => pick_of(position, ledger))
   proof ids_stand_for_positions(picks, listed, ledger)
   proof balances_are_true(ledger, balances)

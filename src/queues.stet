@@ -7,7 +7,7 @@ import ./balances { Balance, has_effect }
 import ./candidates { Candidate, merge_twins, most_pops, ranks_above, times_queued }
 import ./entries { Entry }
 import ./excesses { Excesses, could_help }
-import ./fractions { Term }
+import ./rankings { is_effect_of }
 import ./scores { Score }
 
 // How often the average score in the queue has to fall before it's worth looking for twins.
@@ -19,7 +19,9 @@ pub type Queue {
   falls: Int = 0,
 }
 
-pub fn Queue.new(take heap: Heap<Candidate>) -> Queue { Queue { heap } }
+pub fn Queue.new(take candidates: List<Candidate>) -> Queue {
+  Queue { heap: Heap.of(candidates, ranks_above) }
+}
 
 // Takes out the candidate that matters most to the totals that are still outside, if any would
 // help. Only the proof reads the entries and the balances.
@@ -181,11 +183,6 @@ pub spec fn is_score_of(
         any term in score.terms() { term.total == total }
       }
     }
-}
-
-pub spec fn is_effect_of(term: Term, entry: Entry, balances: [Balance]) -> Bool {
-  term.total < balances.size
-    and term.effect == entry.effect_on(term.total, balances[term.total].tolerance).units
 }
 
 spec fn has_one_more(queue: [Candidate], others: [Candidate], extra: Candidate) -> Bool {

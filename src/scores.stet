@@ -27,6 +27,7 @@ fn is_hole(slot: Term) -> Bool { slot.effect == 0 }
 
 pub fn Score.new(take terms: List<Term>) -> Score {
   proved require are_in_order(terms), every term in terms { term.effect > 0 }
+  claim result.terms() == old terms
 
   Score { rough: rough_sum(terms), slots: terms }
 }

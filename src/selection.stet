@@ -5,17 +5,16 @@
 
 part proofs/selection
 
-import ./balances { Balance, has_effect }
-import ./candidates { Candidate, ranks_above, times_queued }
+import ./balances { Balance }
+import ./candidates { Candidate }
 import ./choices {
   are_in_step, choosing_deducts, effect_after, effects_after, is_choice, is_chosen,
 }
 import ./entries { Entry }
 import ./excesses { Excesses, could_help }
-import ./fractions { Term }
-import ./queues { Queue, is_effect_of, is_score_of, is_sound }
+import ./queues { Queue, is_score_of, is_sound }
+import ./rankings { candidates_among, ranked }
 import ./records { Amount, Magnitude }
-import ./scores { Score }
 
 // Returns the positions of all the entries that need a review, most urgent first. A budget only
 // cuts this list short, so a larger one never drops a record that a smaller one had.
@@ -97,7 +96,7 @@ fn choose(
   for total, effect in left_out { effects[total] -= effect }
 
   var excesses = Excesses(effects, balances)
-  var queue = Queue(scored(entries, balances, excesses, from_last_resorts))
+  var queue = queue_for(entries, balances, excesses, from_last_resorts)
   while queue.pop_best(entries, balances, excesses) is some(first) {
     decreases queue.most_pops()
 
@@ -135,40 +134,29 @@ fn choose(
   proof none_is_left_to_help(excesses, chosen, entries, balances, left_out, from_last_resorts)
 }
 
-// Returns the last resorts, or else the other entries, that would help a total that's outside.
-fn scored(
+// Queues the last resorts, or else the other entries, that would help a total that's outside.
+fn queue_for(
   entries: [Entry],
   balances: [Balance],
   excesses: Excesses,
   from_last_resorts: Bool,
-) -> Heap<Candidate> {
+) -> Queue {
   proved require are_in_step(entries, balances), excesses.amounts.size == balances.size
-  claim every candidate in result.items() { is_sound(candidate, entries, balances, excesses) }
+  claim result.is_sound(entries, balances, excesses)
   claim every position, entry in entries {
-    times_queued(result.items(), position)
+    result.times(position)
       == Int(is_candidate(entry, from_last_resorts) and could_help(entry, balances, excesses))
   }
 
-  var heap = Heap<Candidate>()
-  for position, entry in entries {
-    invariant every candidate in heap.items() { is_sound(candidate, entries, balances, excesses) }
+  candidates = candidates_among(
+    entries,
+    balances,
+    is_eligible: (_, entry) => not entry.breaks_a_rule()
+      and entry.is_last_resort() == from_last_resorts,
+    counts: total => excesses.is_outside(total),
+  )
 
-    invariant every at, other in entries {
-      times_queued(heap.items(), at) == Int(
-        at < position
-          and is_candidate(other, from_last_resorts)
-          and could_help(other, balances, excesses)
-      )
-    }
-
-    if entry.breaks_a_rule() or entry.is_last_resort() != from_last_resorts { continue }
-    urgency = score(entry, balances, total => excesses.is_outside(total))
-    if not urgency.is_zero() {
-      heap.push(Candidate { position, score: urgency }, ranks_above)
-    }
-  }
-
-  heap
+  Queue(candidates)
 }
 
 // These need a review even if every total fits, so they're ranked by their effects on all totals.
@@ -178,90 +166,16 @@ fn rule_breakers(entries: [Entry], balances: [Balance]) -> List<Size> {
   claim is_choice(result, entries)
   claim every position, entry in entries { result.has(position) == entry.breaks_a_rule() }
 
-  var breakers = List<Candidate>()
-  for position, entry in entries {
-    invariant every breaker in breakers {
-      breaker.position < position and entries[breaker.position].breaks_a_rule()
-    }
+  candidates = candidates_among(
+    entries,
+    balances,
+    is_eligible: (_, entry) => entry.breaks_a_rule(),
+    counts: _ => true,
+  )
 
-    invariant breakers.all_distinct(breaker => breaker.position)
-    invariant every done in 0..position {
-      if entries[done].breaks_a_rule() {
-        any breaker in breakers { breaker.position == done }
-      }
-    }
-
-    if not entry.breaks_a_rule() { continue }
-    breakers.push(Candidate { position, score: score(entry, balances, _ => true) })
-  }
-
-  breakers.sort_with(ranks_above)
-  var ranked = breakers.map(breaker => (entries[breaker.position].is_put_off, breaker.position))
-  ranked.sort_by(((is_put_off, _)) => is_put_off)
-  ranked.map(((_, position)) => position)
-}
-
-// Returns the last resorts that aren't listed and have an effect on a total that's still outside,
-// ranked by their effects on those totals.
-pub fn last_resorts_left(
-  listed: [Size],
-  entries: [Entry],
-  balances: [Balance],
-  excesses: Excesses,
-) -> List<Size> {
-  proved require are_in_step(entries, balances), excesses.amounts.size == balances.size
-  claim are_last_resorts_left(result, listed, entries, balances, excesses)
-
-  // A list that's enough needn't pay for scoring them.
-  if excesses.all_fit() { return [] }
-  on_list = Set.of(listed)
-  var left = List<Candidate>()
-  for position, entry in entries {
-    invariant every found in left {
-      found.position < position
-        and is_last_resort_left(found.position, listed, entries, balances, excesses)
-    }
-
-    invariant left.all_distinct(found => found.position)
-    invariant every done in 0..position {
-      if is_last_resort_left(done, listed, entries, balances, excesses) {
-        any found in left { found.position == done }
-      }
-    }
-
-    if not entry.is_last_resort() or on_list.has(position) { continue }
-    urgency = score(entry, balances, total => excesses.is_outside(total))
-    if not urgency.is_zero() { left.push(Candidate { position, score: urgency }) }
-  }
-
-  left.sort_with(ranks_above)
-  left.map(found => found.position)
-}
-
-// Has a term for each total that counts, and that the entry has an effect on.
-fn score(entry: Entry, balances: [Balance], counts: pure fn(Size) -> Bool) -> Score {
-  proved require every total, _ in entry.contributions { total < balances.size }
-  proved require entry.contributions.keys().is_sorted()
-  claim every term in result.terms() { is_effect_of(term, entry, balances) and counts(term.total) }
-
-  claim every total, _ in entry.contributions {
-    if has_effect(entry, total, balances) and counts(total) {
-      any term in result.terms() { term.total == total }
-    }
-  }
-
-  var terms = List<Term>()
-  terms.reserve(entry.contributions.size)
-  for total, contribution in entry.contributions {
-    if contribution.gap == 0 or not counts(total) { continue }
-    if entry.is_trusted(total, contribution.gap, balances[total].tolerance) { continue }
-
-    // A tolerance of 0 is taken as the smallest Amount, so that larger effects still rank higher.
-    tolerance = max(balances[total].tolerance.units, 1)
-    terms.push(Term { total, effect: contribution.gap.units, tolerance })
-  }
-
-  Score(terms)
+  var breakers = ranked(candidates).map(position => (entries[position].is_put_off, position))
+  breakers.sort_by(((is_put_off, _)) => is_put_off)
+  breakers.map(((_, position)) => position)
 }
 
 // The claims above are written in these terms.
@@ -371,31 +285,6 @@ spec fn has_no_helper_left(
       or not is_candidate(entry, from_last_resorts)
       or not helps(entry, chosen, entries, balances, left_out)
   }
-}
-
-pub spec fn are_last_resorts_left(
-  left: [Size],
-  listed: [Size],
-  entries: [Entry],
-  balances: [Balance],
-  excesses: Excesses,
-) -> Bool {
-  is_choice(left, entries) and every position in 0..entries.size {
-    is_chosen(position, left) == is_last_resort_left(position, listed, entries, balances, excesses)
-  }
-}
-
-spec fn is_last_resort_left(
-  position: Int,
-  listed: [Size],
-  entries: [Entry],
-  balances: [Balance],
-  excesses: Excesses,
-) -> Bool {
-  entry = entries.get(position) else return false
-  entry.is_last_resort()
-    and not is_chosen(position, listed)
-    and could_help(entry, balances, excesses)
 }
 
 spec fn are_excesses_after(

@@ -284,7 +284,7 @@ proof fn put_off_are_named(
       == max(effect_after(listed, entries, at, balance.tolerance) - balance.tolerance.units, 0)
   }
 
-  require are_last_resorts_left(put_off, listed, entries, balances, excesses)
+  require are_last_resorts_to_name(put_off, listed, entries, balances, excesses)
   require promises.names_totals_outside(plan, totals, ranges, entries)
   require if plan.outcome is :out_of_budget(shortfall) {
     are_ids_at(shortfall.put_off, put_off, entries)
