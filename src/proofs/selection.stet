@@ -71,13 +71,13 @@ proof fn choosing_last_resorts_deducts(
 }
 
 spec fn all_fit_without(
-  left_out: [Magnitude],
+  waivers: [Magnitude],
   chosen: [Size],
   entries: [Entry],
   balances: [Balance],
 ) -> Bool {
-  left_out.size == balances.size and every total, balance in balances {
-    effect_after(chosen, entries, total, balance.tolerance) - left_out[total].units
+  waivers.size == balances.size and every total, balance in balances {
+    effect_after(chosen, entries, total, balance.tolerance) - waivers[total].units
       <= balance.tolerance.units
   }
 }
@@ -86,20 +86,20 @@ proof fn others_do_all_they_can(
   others: [Size],
   entries: [Entry],
   balances: [Balance],
-  left_out: [Magnitude],
+  waivers: [Magnitude],
 ) {
-  require are_left_out(left_out, entries, balances)
+  require are_waivers(waivers, entries, balances)
   require every position, entry in entries {
     if entry.breaks_a_rule() { is_chosen(position, others) }
   }
 
-  require has_no_helper_left(others, entries, balances, left_out, false)
-  claim all_fit_without(left_out, others, entries, balances)
+  require has_no_helper_left(others, entries, balances, waivers, :others)
+  claim all_fit_without(waivers, others, entries, balances)
 
   // A total that was still outside would have only the last resorts' effects left. But those either
-  // fit its tolerance, or are left out.
+  // fit its tolerance, or are waived.
   prove every total, balance in balances {
-    effect_after(others, entries, total, balance.tolerance) - left_out[total].units
+    effect_after(others, entries, total, balance.tolerance) - waivers[total].units
       <= balance.tolerance.units
   } by {
     only_last_resorts_are_left(others, entries, total, balance.tolerance)
@@ -111,15 +111,15 @@ proof fn last_resorts_do_the_rest(
   chosen: [Size],
   entries: [Entry],
   balances: [Balance],
-  left_out: [Magnitude],
-  nothing: [Magnitude],
+  waivers: [Magnitude],
+  no_waivers: [Magnitude],
 ) {
-  require are_left_out(left_out, entries, balances), is_choice(others, entries)
+  require are_waivers(waivers, entries, balances), is_choice(others, entries)
   require every position in others { not entries[position].is_last_resort() }
-  require all_fit_without(left_out, others, entries, balances)
-  require nothing.size == balances.size, every effect in nothing { effect == 0 }
-  require has_added_helpers(chosen, others, entries, balances, nothing, true)
-  require has_no_helper_left(chosen, entries, balances, nothing, true)
+  require all_fit_without(waivers, others, entries, balances)
+  require no_waivers.size == balances.size, every effect in no_waivers { effect == 0 }
+  require has_added_helpers(chosen, others, entries, balances, no_waivers, :last_resorts)
+  require has_no_helper_left(chosen, entries, balances, no_waivers, :last_resorts)
 
   claim every total, balance in balances {
     effect_after(chosen, entries, total, balance.tolerance) <= balance.tolerance.units
@@ -137,61 +137,4 @@ proof fn last_resorts_do_the_rest(
       choosing_last_resorts_deducts(others, chosen[..rank], entries, total, balance.tolerance)
     }
   }
-}
-
-proof fn deducting_keeps_count(
-  excesses: Excesses,
-  before: Excesses,
-  best: Candidate,
-  chosen: [Size],
-  entries: [Entry],
-  balances: [Balance],
-  left_out: [Magnitude],
-) {
-  require entries.size <= Size.max_items(),
-    best.position < entries.size,
-    not chosen.has(best.position)
-  require balances.size <= Size.max_items()
-  require are_excesses_after(before, chosen, entries, balances, left_out)
-  require is_score_of(best.score, entries[best.position], balances, before)
-  require excesses.has_deducted(best.score.terms(), before)
-  claim are_excesses_after(excesses, chosen + [best.position], entries, balances, left_out)
-
-  choosing_deducts(chosen, entries, best.position)
-}
-
-proof fn deducting_keeps_scores(
-  queue: Queue,
-  best: Candidate,
-  entries: [Entry],
-  balances: [Balance],
-  excesses: Excesses,
-  before: Excesses,
-) {
-  require queue.is_sound(entries, balances, before), is_sound(best, entries, balances, before)
-  require excesses.follows(before)
-  claim queue.is_sound(entries, balances, excesses)
-  claim is_sound(best, entries, balances, excesses)
-  claim every entry in entries {
-    could_help(entry, balances, before) or not could_help(entry, balances, excesses)
-  }
-}
-
-proof fn none_is_left_to_help(
-  excesses: Excesses,
-  chosen: [Size],
-  entries: [Entry],
-  balances: [Balance],
-  left_out: [Magnitude],
-  from_last_resorts: Bool,
-) {
-  require are_excesses_after(excesses, chosen, entries, balances, left_out),
-    balances.size <= Size.max_items()
-  require every position, entry in entries {
-    is_chosen(position, chosen)
-      or not is_candidate(entry, from_last_resorts)
-      or not could_help(entry, balances, excesses)
-  }
-
-  claim has_no_helper_left(chosen, entries, balances, left_out, from_last_resorts)
 }
