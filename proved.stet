@@ -14,9 +14,9 @@ import ./src/totals { Total }
 // ones. Whichever they are, a total that the plan didn't name is off by no more than its tolerance
 // plus what it trusts.
 pub proof fn no_error_hides(ledger: Ledger, budget: Size, at: Size, wrong_ids: [Text]) {
-  require at < ledger.survey.totals.size
+  require at < ledger.survey().totals.size
 
-  spec total = ledger.survey.totals[at]
+  spec total = ledger.survey().totals[at]
   spec tolerance = figures.tolerance_of(total, ledger.entries)
 
   claim if plan(ledger, budget) returns made {
@@ -35,7 +35,7 @@ pub proof fn no_error_hides(ledger: Ledger, budget: Size, at: Size, wrong_ids: [
 // estimate and its tolerance are the same in both.
 pub proof fn ranges_only_split_the_effect(plain: Ledger, ranged: Ledger, budget: Size, at: Size) {
   require plain.ranges.list.is_empty(), ranged.has_set_ranges(ranged.ranges.list, plain)
-  require at < plain.survey.totals.size
+  require at < plain.survey().totals.size
 
   claim if plan(plain, budget) returns without and plan(ranged, budget) returns made {
     before = without.standings[at]
@@ -46,7 +46,7 @@ pub proof fn ranges_only_split_the_effect(plain: Ledger, ranged: Ledger, budget:
       and after.tolerance == before.tolerance
   }
 
-  total = plain.survey.totals[at]
+  total = plain.survey().totals[at]
   gaps_are_effects_or_trusted(total, [], plain.ranges.list, plain.entries)
   gaps_are_effects_or_trusted(total, [], ranged.ranges.list, ranged.entries)
   prove figures.summed_gaps(total, plain.entries) == plain.tallies[at].sum.gap.units
@@ -57,10 +57,10 @@ pub proof fn ranges_only_split_the_effect(plain: Ledger, ranged: Ledger, budget:
 // Whatever the ranges say, a gap is shown whole among its record's effects if it's larger than its
 // total's tolerance, or if the record breaks a hard rule.
 pub proof fn no_range_hides_a_grave_gap(ledger: Ledger, position: Size, at: Size) {
-  require position < ledger.entries.size, at < ledger.survey.totals.size
+  require position < ledger.entries.size, at < ledger.survey().totals.size
 
   spec entry = ledger.entries[position]
-  spec total = ledger.survey.totals[at]
+  spec total = ledger.survey().totals[at]
   spec gap = figures.gap(total, entry.record, entry.is_reviewed)
 
   claim if effects(position, ledger) returns shown
@@ -73,10 +73,10 @@ pub proof fn no_range_hides_a_grave_gap(ledger: Ledger, position: Size, at: Size
 // So a record with a gap that's larger than its total's tolerance is listed, or that total is
 // named.
 pub proof fn large_gap_is_listed_or_named(ledger: Ledger, budget: Size, position: Size, at: Size) {
-  require position < ledger.entries.size, at < ledger.survey.totals.size
+  require position < ledger.entries.size, at < ledger.survey().totals.size
 
   spec entry = ledger.entries[position]
-  spec total = ledger.survey.totals[at]
+  spec total = ledger.survey().totals[at]
 
   claim if plan(ledger, budget) returns made
       and figures.gap(total, entry.record, entry.is_reviewed)
@@ -97,10 +97,10 @@ pub proof fn put_off_record_is_listed_or_named(
   position: Size,
   at: Size,
 ) {
-  require position < ledger.entries.size, at < ledger.survey.totals.size
+  require position < ledger.entries.size, at < ledger.survey().totals.size
 
   spec entry = ledger.entries[position]
-  spec total = ledger.survey.totals[at]
+  spec total = ledger.survey().totals[at]
 
   claim if plan(ledger, budget) returns made
       and made.outcome is :out_of_budget(shortfall)
@@ -123,9 +123,9 @@ pub proof fn put_off_record_is_listed_or_named(
 // A total with a floor is never held to less than that floor, or than the plain percent would allow
 // it, and is always held to one of the two.
 pub proof fn tolerance_is_floor_or_percent(ledger: Ledger, budget: Size, at: Size) {
-  require at < ledger.survey.totals.size
+  require at < ledger.survey().totals.size
 
-  spec total = ledger.survey.totals[at]
+  spec total = ledger.survey().totals[at]
   spec expected = figures.exact_expected_sum(total, ledger.entries)
 
   claim if plan(ledger, budget) returns made
@@ -156,7 +156,7 @@ pub proof fn floor_leaves_the_same_room(
 // Of two rounds that differ only in what's put off, each has used as many reviews, and shows the
 // same figures for every total, apart from the effect that its list would leave.
 pub proof fn putting_off_changes_no_figure(one: Ledger, other: Ledger, budget: Size, at: Size) {
-  require one.differs_only_in_put_off(other), at < one.survey.totals.size
+  require one.differs_only_in_put_off(other), at < one.survey().totals.size
 
   claim one.reviews_done() == other.reviews_done()
   claim if plan(one, budget) returns ours and plan(other, budget) returns theirs {
@@ -164,7 +164,7 @@ pub proof fn putting_off_changes_no_figure(one: Ledger, other: Ledger, budget: S
       == Standing { ..theirs.standings[at], effect_after: ours.standings[at].effect_after }
   }
 
-  total = one.survey.totals[at]
+  total = one.survey().totals[at]
   ranges = one.ranges.list
   prove figures.tolerance_of(total, one.entries) == figures.tolerance_of(total, other.entries)
   sums_match(

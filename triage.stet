@@ -55,7 +55,7 @@ pub fn Review.new(take survey: Survey, budget: Size) -> Review fails Problem {
   claim succeeds == (old survey).is_valid()
   claim if succeeds {
     result.budget == budget
-      and identical(result.ledger.survey, old survey)
+      and identical(result.ledger.survey(), old survey)
       and result.ledger.ranges.list.is_empty()
       and result.ledger.entries.is_empty()
   }
@@ -78,7 +78,7 @@ pub fn Review.add(edit self, take record: Record) fails Problem {
 // Replaces the ranges of ordinary change, and keeps the records, the reviews and the budget. A
 // value is judged only by the first range for its variable whose groups its record is all in.
 pub fn Review.set_ranges(edit self, take list: List<Range>) fails Problem {
-  claim succeeds == ranges.are_valid(old list, @ledger.survey)
+  claim succeeds == ranges.are_valid(old list, @ledger.survey())
   claim if fails { identical(self, old self) }
   claim if succeeds {
     @ledger.has_set_ranges(old list, old @ledger) and @budget == old @budget
@@ -102,7 +102,7 @@ pub fn Review.suggest_range(self, variable: Str, groups: [Text] = [], trim: Amou
 // Ranks the records as they stand now, and lists as many as are needed or the budget has left.
 pub fn Review.plan(self) -> Plan {
   spec entries = @ledger.entries
-  spec survey = @ledger.survey
+  spec survey = @ledger.survey()
   spec reviews_left = max(@budget - entries.count(entry => entry.is_reviewed), 0)
 
   claim terminates
@@ -142,7 +142,7 @@ pub fn Review.confirm(edit self, id: Str) fails Problem {
 pub fn Review.correct(edit self, id: Str, changes: [(Str, Amount?)]) fails Problem {
   claim succeeds
     == ((old @ledger).find(id) is some(before)
-      and (every change in changes { @ledger.survey.variables.has(change.0) })
+      and (every change in changes { @ledger.survey().variables.has(change.0) })
       and (old @ledger).can_settle(before.record.with_changes(changes)))
   claim if fails { identical(self, old self) }
   claim if succeeds {
@@ -154,7 +154,7 @@ pub fn Review.correct(edit self, id: Str, changes: [(Str, Amount?)]) fails Probl
   }
 
   record = @record(id)
-  for (variable, _) in changes { @ledger.names.check_variable(variable) }
+  for (variable, _) in changes { @ledger.catalog.names.check_variable(variable) }
   @correct_record(record.with_changes(changes))
 }
 
@@ -210,7 +210,11 @@ pub fn Review.effects(self, id: Str) -> List<Effect> fails Problem {
   claim if @ledger.find(id) is some(entry) {
     succeeds
       and promises.are_effects_of(
-        result, entry, @ledger.survey.totals, @ledger.ranges.list, @ledger.entries,
+        result,
+        entry,
+        @ledger.survey().totals,
+        @ledger.ranges.list,
+        @ledger.entries,
       )
   } else {
     fails

@@ -1,13 +1,12 @@
 // A record, with all that the ranking needs to know about it.
 
+import ./catalogs { Catalog }
 import ./figures
-import ./indexes { Index }
 import ./problems { Problem }
 import ./ranges { Range, Ranges }
 import ./records { Magnitude, Record }
-import ./rule_indexes { RuleIndex }
 import ./rules { names_broken }
-import ./surveys { Names, Survey }
+import ./surveys { Survey }
 import ./tallies { Contribution, contribution }
 import ./totals { Total }
 
@@ -30,34 +29,27 @@ pub data Entry {
   ordinary: Set<Size> = Set(),
 }
 
-pub fn assess(
-  survey: Survey,
-  names: Names,
-  index: Index,
-  rule_index: RuleIndex,
-  ranges: Ranges,
-  take record: Record,
-  is_reviewed: Bool,
-) -> Entry {
-  proved require names.are_of(survey), index.is_of(survey.totals), rule_index.is_of(survey.rules)
+pub fn assess(catalog: Catalog, ranges: Ranges, take record: Record, is_reviewed: Bool) -> Entry {
   claim succeeds
-    == (survey.has_names_in(old record) and every total in survey.totals {
+    == (catalog.survey.has_names_in(old record) and every total in catalog.survey.totals {
       figures.gap(total, old record, is_reviewed) <= Int.max_value()
     })
 
   claim if succeeds {
-    result.is_assessed_for(survey) and result.is_judged_by(ranges.list, survey.totals)
+    result.is_assessed_for(catalog.survey)
+      and result.is_judged_by(ranges.list, catalog.survey.totals)
   }
 
-  claim if succeeds { result.keeps_no_blank(survey.totals) }
+  claim if succeeds { result.keeps_no_blank(catalog.survey.totals) }
   claim if succeeds {
     identical(result.record, old record)
       and result.is_reviewed == is_reviewed
       and not result.is_put_off
   }
 
-  names.check_record(record)
-  applying = index.applying_to(survey.totals, record)
+  catalog.names.check_record(record)
+  survey = catalog.survey
+  applying = catalog.total_index.applying_to(survey.totals, record)
   var contributions = Contributions()
   contributions.reserve(applying.size)
   for done, at in applying {
@@ -72,7 +64,7 @@ pub fn assess(
       contribution(total, record, is_reviewed) else fail Problem.too_large(total.name)
   }
 
-  broken = rule_index.broken_by(survey.rules, record)
+  broken = catalog.rule_index.broken_by(survey.rules, record)
   var entry = Entry { record, is_reviewed, broken_rules: broken, contributions }
   entry.ordinary = entry.ordinary_under(ranges, survey.totals)
   entry

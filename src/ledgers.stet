@@ -1,21 +1,17 @@
 // The records of one survey, and the tallies that are kept in step with them.
 
+import ./catalogs { Catalog }
 import ./entries { Contributions, Entry, assess, contribution_to }
 import ./figures
-import ./indexes { Index }
 import ./problems { Problem }
 import ./ranges { Range, Ranges, are_valid, check_ranges }
 import ./records { Record }
-import ./rule_indexes { RuleIndex }
 import ./rules { names_broken }
-import ./surveys { Names, Survey, check_survey }
+import ./surveys { Survey }
 import ./tallies { Tally }
 
 pub type Ledger {
-  pub readonly survey: Survey,
-  pub readonly names: Names,
-  index: Index,
-  rule_index: RuleIndex,
+  pub readonly catalog: Catalog,
   pub readonly ranges: Ranges,
   // In the order that they were added.
   pub readonly entries: List<Entry> = [],
@@ -24,38 +20,35 @@ pub type Ledger {
   // Where each record's id is in the entries.
   positions: Map<Text, Size> = Map(),
 }
-  claim @names.are_of(@survey)
-  claim @survey.totals.all_distinct(total => total.name)
-  claim @index.is_of(@survey.totals)
-  claim @rule_index.is_of(@survey.rules)
-  claim @tallies.size == @survey.totals.size
+  claim @tallies.size == @survey().totals.size
   claim every at, entry in @entries { @positions.get(entry.record.id) == at }
   claim every id, at in @positions { at < @entries.size and @entries[at].record.id == id }
-  claim every entry in @entries { entry.is_assessed_for(@survey) }
-  claim every entry in @entries { entry.keeps_no_blank(@survey.totals) }
-  claim every entry in @entries { entry.is_judged_by(@ranges.list, @survey.totals) }
+  claim every entry in @entries { entry.is_assessed_for(@survey()) }
+  claim every entry in @entries { entry.keeps_no_blank(@survey().totals) }
+  claim every entry in @entries { entry.is_judged_by(@ranges.list, @survey().totals) }
   claim every entry in @entries { not (entry.is_reviewed and entry.breaks_a_rule()) }
   claim every entry in @entries { not (entry.is_reviewed and entry.is_put_off) }
   claim every total, tally in @tallies {
     tally.sum.gap.units == @entries.sum(entry => entry.gap_on(total).units)
   }
-  claim every at, total in @survey.totals {
+  claim every at, total in @survey().totals {
     @tallies[at].sum.reported == figures.exact_reported_sum(total, @entries)
   }
-  claim every at, total in @survey.totals {
+  claim every at, total in @survey().totals {
     @tallies[at].sum.expected == figures.exact_expected_sum(total, @entries)
   }
-  claim every at, total in @survey.totals {
+  claim every at, total in @survey().totals {
     @tallies[at].sum.gap.units == figures.summed_gaps(total, @entries)
   }
-  claim every at, total in @survey.totals { @tallies[at].is_current(total.tolerance) }
+  claim every at, total in @survey().totals { @tallies[at].is_current(total.tolerance) }
 
 pub fn Ledger.new(take survey: Survey) -> Ledger {
-  names = check_survey(survey)
-  tallies = survey.totals.map(total => Tally.empty(total.tolerance))
-  rule_index = RuleIndex(survey.rules)
-  Ledger { index: Index(survey.totals), rule_index, survey, names, ranges: Ranges([]), tallies }
+  catalog = Catalog(survey)
+  tallies = catalog.survey.totals.map(total => Tally.empty(total.tolerance))
+  Ledger { catalog, ranges: Ranges([]), tallies }
 }
+
+pub fn Ledger.survey(self) -> read Survey { @catalog.survey }
 
 pub fn Ledger.position_of(self, id: Str) -> Size {
   @positions.get(id) else fail Problem.unknown_record(id)
@@ -69,7 +62,7 @@ pub fn Ledger.add(edit self, take record: Record) {
   claim if succeeds { @has_added(old record, old self) }
 
   if @positions.has(record.id) { fail Problem.duplicate_record(record.id) }
-  entry = assess(@survey, @names, @index, @rule_index, @ranges, record, is_reviewed: false)
+  entry = assess(@catalog, @ranges, record, is_reviewed: false)
   changed = @changed_tallies(Contributions(), entry.contributions, entry.record)
   store(edit @tallies, changed)
   @positions[entry.record.id] = @entries.size
@@ -83,7 +76,7 @@ pub fn Ledger.settle(edit self, take record: Record) {
   claim if succeeds { @has_settled(old record, old self) }
 
   at = @position_of(record.id)
-  entry = assess(@survey, @names, @index, @rule_index, @ranges, record, is_reviewed: true)
+  entry = assess(@catalog, @ranges, record, is_reviewed: true)
   if entry.breaks_a_rule() { fail Problem.breaks_rules(entry.broken_rules) }
   changed = @changed_tallies(@entries[at].contributions, entry.contributions, @entries[at].record)
   store(edit @tallies, changed)
@@ -93,19 +86,19 @@ pub fn Ledger.settle(edit self, take record: Record) {
 // Judges every record again. The tallies are of the gaps, so they stay as they are.
 pub fn Ledger.set_ranges(edit self, take ranges: List<Range>) {
   claim if fails { identical(self, old self) }
-  claim succeeds == are_valid(old ranges, @survey)
+  claim succeeds == are_valid(old ranges, @survey())
   claim if succeeds { @has_set_ranges(old ranges, old self) }
   claim if succeeds { identical(@ranges, Ranges(old ranges)) }
   claim if succeeds {
     every at, before in old @entries {
-      identical(@entries[at].ordinary, before.ordinary_under(@ranges, @survey.totals))
+      identical(@entries[at].ordinary, before.ordinary_under(@ranges, @survey().totals))
     }
   }
 
-  check_ranges(ranges, @names)
+  check_ranges(ranges, @catalog.names)
   @ranges = Ranges(ranges)
   for edit entry in @entries {
-    entry.ordinary = entry.ordinary_under(@ranges, @survey.totals)
+    entry.ordinary = entry.ordinary_under(@ranges, @catalog.survey.totals)
   }
 }
 
@@ -158,7 +151,7 @@ fn Ledger.changed_tallies(
 
     invariant every other, tally in changed { @is_tally_after(other, tally, removed, added) }
 
-    total = @survey.totals[at]
+    total = @survey().totals[at]
     before = contribution_to(removed, at)
     after = contribution_to(added, at)
     match @tallies[at].exchange(before, after, total.tolerance) {
@@ -167,7 +160,7 @@ fn Ledger.changed_tallies(
     }
   }
 
-  if too_large.min() is some((_, first)) { fail Problem.too_large(@survey.totals[first].name) }
+  if too_large.min() is some((_, first)) { fail Problem.too_large(@survey().totals[first].name) }
   changed
 }
 
@@ -193,7 +186,7 @@ spec fn Ledger.can_exchange(self, at: Size, removed: Contributions, added: Contr
   @tallies[at].can_exchange(
     contribution_to(removed, at),
     contribution_to(added, at),
-    @survey.totals[at].tolerance,
+    @survey().totals[at].tolerance,
   )
 }
 
@@ -210,7 +203,7 @@ spec fn Ledger.is_tally_after(
       contribution_to(removed, at),
       contribution_to(added, at),
     )
-    and tally.is_current(@survey.totals[at].tolerance)
+    and tally.is_current(@survey().totals[at].tolerance)
 }
 
 pub spec fn Ledger.find(self, id: Str) -> Entry? {
@@ -224,7 +217,7 @@ pub spec fn Ledger.find(self, id: Str) -> Entry? {
 
 // The record is now the last one, and waits for a review. Nothing else has changed.
 pub spec fn Ledger.has_added(self, record: Record, before: Ledger) -> Bool {
-  identical(@survey, before.survey)
+  identical(@survey(), before.survey())
     and @ranges.list == before.ranges.list
     and @entries.last() is some(added)
     and identical(@entries, before.entries + [added])
@@ -235,7 +228,7 @@ pub spec fn Ledger.has_added(self, record: Record, before: Ledger) -> Bool {
 
 // The record has replaced the one with its id, and counts as reviewed. Nothing else has changed.
 pub spec fn Ledger.has_settled(self, record: Record, before: Ledger) -> Bool {
-  identical(@survey, before.survey)
+  identical(@survey(), before.survey())
     and @ranges.list == before.ranges.list
     and (any entry in before.entries { entry.record.id == record.id })
     and @entries.size == before.entries.size
@@ -250,7 +243,7 @@ pub spec fn Ledger.has_settled(self, record: Record, before: Ledger) -> Bool {
 
 // These are now the ranges. No record, review or tally has changed.
 pub spec fn Ledger.has_set_ranges(self, ranges: [Range], before: Ledger) -> Bool {
-  identical(@survey, before.survey)
+  identical(@survey(), before.survey())
     and @ranges.list == ranges
     and @tallies == before.tallies
     and are_same_but_for_ranges(@entries, before.entries)
@@ -272,10 +265,7 @@ pub spec fn Ledger.has_set_put_off(self, id: Str, is_put_off: Bool, before: Ledg
 }
 
 pub spec fn Ledger.differs_only_in_put_off(self, other: Ledger) -> Bool {
-  identical(@survey, other.survey)
-    and identical(@names, other.names)
-    and identical(@index, other.index)
-    and identical(@rule_index, other.rule_index)
+  identical(@catalog, other.catalog)
     and identical(@ranges, other.ranges)
     and identical(@positions, other.positions)
     and @tallies == other.tallies
@@ -290,15 +280,15 @@ pub spec fn are_same_but_for_put_off(entries: [Entry], others: [Entry]) -> Bool 
 
 pub spec fn Ledger.can_add(self, record: Record) -> Bool {
   @find(record.id) is none
-    and @survey.has_names_in(record)
-    and every total in @survey.totals { figures.has_room(total, record, false, @entries) }
+    and @survey().has_names_in(record)
+    and every total in @survey().totals { figures.has_room(total, record, false, @entries) }
 }
 
 pub spec fn Ledger.can_settle(self, record: Record) -> Bool {
   at = @positions.get(record.id) else return false
-  @survey.has_names_in(record)
-    and names_broken(@survey.rules, record).is_empty()
-    and every total in @survey.totals {
+  @survey().has_names_in(record)
+    and names_broken(@survey().rules, record).is_empty()
+    and every total in @survey().totals {
       figures.has_room(total, record, true, @entries.without(at))
     }
 }

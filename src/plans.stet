@@ -66,7 +66,7 @@ pub data Shortfall {
 
 pub fn plan(ledger: Ledger, budget: Size) -> Plan {
   spec entries = ledger.entries
-  spec survey = ledger.survey
+  spec survey = ledger.survey()
   spec ranges = ledger.ranges.list
   spec unspent = budget - entries.count(entry => entry.is_reviewed)
   spec reviews_left = max(unspent, 0)
@@ -145,20 +145,20 @@ pub fn effects(position: Size, ledger: Ledger) -> List<Effect> {
   claim promises.are_effects_of(
     result,
     entries[position],
-    ledger.survey.totals,
+    ledger.survey().totals,
     ledger.ranges.list,
     entries,
   )
 
   entry = ledger.entries[position]
-  prove every at, total in ledger.survey.totals {
+  prove every at, total in ledger.survey().totals {
     effect(total, entry, ledger.ranges.list, entries)
       == entry.effect_on(at, ledger.tallies[at].tolerance).units
   }
 
   entry.contributions
     .map((total, _) => Effect {
-      total: ledger.survey.totals[total].name,
+      total: ledger.survey().totals[total].name,
       size: entry.effect_on(total, ledger.tallies[total].tolerance),
     })
     .filter(shown => shown.size > 0)
@@ -168,7 +168,7 @@ fn pick_of(position: Size, ledger: Ledger) -> Pick {
   spec entries = ledger.entries
 
   proved require position < entries.size
-  claim promises.is_pick_of(result, entries[position], ledger.survey, ledger.ranges.list, entries)
+  claim promises.is_pick_of(result, entries[position], ledger.survey(), ledger.ranges.list, entries)
 
   entry = ledger.entries[position]
   Pick {
@@ -184,7 +184,7 @@ fn standings_of(ledger: Ledger, balances: [Balance], after_picks: [Amount]) -> L
   proved require every effect in after_picks { effect >= 0 }
 
   List.filled_by(ledger.tallies.size, total => Standing {
-    total: ledger.survey.totals[total].name,
+    total: ledger.survey().totals[total].name,
     estimate: ledger.tallies[total].estimate,
     tolerance: ledger.tallies[total].tolerance,
     effect_now: balances[total].effect,

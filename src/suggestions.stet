@@ -15,7 +15,7 @@ pub fn suggest(ledger: Ledger, variable: Text, groups: [Text], trim: Amount) -> 
   claim succeeds == can_suggest(ledger, variable, groups, trim)
   claim if succeeds { is_suggestion(result, variable, groups, trim, entries) }
 
-  ledger.names.check_scope(variable, groups)
+  ledger.catalog.names.check_scope(variable, groups)
   if trim < 0 or trim >= 50 { fail Problem.invalid_trim(trim) }
 
   // Rounding keeps the changes in order, so it can come before the sort.
@@ -101,7 +101,7 @@ fn at_rank(take values: List<i128>, rank: Size) -> i128 {
 pub spec fn can_suggest(ledger: Ledger, variable: Text, groups: [Text], trim: Amount) -> Bool {
   entries = ledger.entries
   dropped = drop_count(variable, groups, trim, entries)
-  ledger.survey.declares(variable, groups)
+  ledger.survey().declares(variable, groups)
     and 0 <= trim < 50
     and count_below(Int.min_value(), variable, groups, entries) <= dropped
     and count_above(Int.max_value(), variable, groups, entries) <= dropped

@@ -25,7 +25,7 @@ proof fn balances_are_true(ledger: Ledger, balances: [Balance]) {
 
   require are_balances_of(balances, entries, ledger.tallies)
 
-  claim every at, total in ledger.survey.totals {
+  claim every at, total in ledger.survey().totals {
     balances[at].effect.units == figures.summed_effects(total, ranges, entries)
       and balances[at].trusted.units == figures.summed_trusted(total, ranges, entries)
   } by {
@@ -44,7 +44,7 @@ proof fn balances_are_true(ledger: Ledger, balances: [Balance]) {
 
 proof fn effects_after_agree(picks: [Pick], listed: [Size], ledger: Ledger) {
   require are_picks_at(picks, listed, ledger)
-  claim every at, total in ledger.survey.totals {
+  claim every at, total in ledger.survey().totals {
     unlisted_effect(total, picks, ledger.ranges.list, ledger.entries)
       == effect_after(listed, ledger.entries, at, ledger.tallies[at].tolerance)
   } by {
@@ -84,7 +84,7 @@ proof fn last_resorts_effects_agree(ledger: Ledger) {
   spec entries = ledger.entries
   spec ranges = ledger.ranges.list
 
-  claim every at, total in ledger.survey.totals {
+  claim every at, total in ledger.survey().totals {
     figures.last_resorts_effect(total, ranges, entries)
       == last_resorts_effect(entries, at, ledger.tallies[at].tolerance)
   } by {
@@ -120,7 +120,7 @@ proof fn pick_is_worth_a_review(
   claim is_worth_a_review(
     entries[listed[rank]],
     picks[..rank],
-    ledger.survey,
+    ledger.survey(),
     ledger.ranges.list,
     entries,
   )
@@ -138,12 +138,17 @@ proof fn picks_are_needed(picks: [Pick], listed: [Size], ledger: Ledger, balance
     is_called_for(entries[position], listed[..rank], entries, balances)
   }
 
-  claim promises.stops_when_totals_fit(picks, ledger.survey, ledger.ranges.list, entries)
+  claim promises.stops_when_totals_fit(picks, ledger.survey(), ledger.ranges.list, entries)
   claim promises.asks_for_nothing_twice(picks, entries)
 
   prove every rank, position in listed {
-    is_worth_a_review(entries[position], picks[..rank], ledger.survey, ledger.ranges.list, entries)
-      and not entries[position].is_reviewed
+    is_worth_a_review(
+      entries[position],
+      picks[..rank],
+      ledger.survey(),
+      ledger.ranges.list,
+      entries,
+    ) and not entries[position].is_reviewed
   } by {
     pick_is_worth_a_review(picks, listed, ledger, balances, rank)
   }
@@ -195,7 +200,10 @@ spec fn are_names_outside(names: [Text], standings: [Standing]) -> Bool {
 proof fn totals_are_named(plan: Plan, needed: [Size], ledger: Ledger, balances: [Balance]) {
   require is_selection(needed, ledger, balances), is_start_of(plan.picks, needed, ledger)
   require promises.shows_current_figures(
-    plan, ledger.survey.totals, ledger.ranges.list, ledger.entries,
+    plan,
+    ledger.survey().totals,
+    ledger.ranges.list,
+    ledger.entries,
   )
   require match plan.outcome {
     :enough => plan.picks.size == needed.size
@@ -203,7 +211,10 @@ proof fn totals_are_named(plan: Plan, needed: [Size], ledger: Ledger, balances: 
   }
 
   claim promises.names_totals_outside(
-    plan, ledger.survey.totals, ledger.ranges.list, ledger.entries,
+    plan,
+    ledger.survey().totals,
+    ledger.ranges.list,
+    ledger.entries,
   )
 
   if plan.outcome is :enough { effects_after_agree(plan.picks, needed, ledger) }
@@ -243,7 +254,10 @@ proof fn shortfall_names_something(
 
   require is_selection(needed, ledger, balances), is_start_of(plan.picks, needed, ledger)
   require promises.names_totals_outside(
-    plan, ledger.survey.totals, ledger.ranges.list, ledger.entries,
+    plan,
+    ledger.survey().totals,
+    ledger.ranges.list,
+    ledger.entries,
   )
   require promises.names_breakers_left(plan, ledger.entries)
 
@@ -273,7 +287,7 @@ proof fn put_off_are_named(
   excesses: Excesses,
 ) {
   spec entries = ledger.entries
-  spec totals = ledger.survey.totals
+  spec totals = ledger.survey().totals
   spec ranges = ledger.ranges.list
 
   require are_picks_at(plan.picks, listed, ledger),
