@@ -63,8 +63,12 @@ pub fn Ledger.add(edit self, take record: Record) {
 
   if @positions.has(record.id) { fail Problem.duplicate_record(record.id) }
   entry = assess(@catalog, @ranges, record, is_reviewed: false)
-  changed = @changed_tallies(Contributions(), entry.contributions, entry.record)
-  store(edit @tallies, changed)
+  exchange = @try_exchange(Contributions(), entry.contributions)
+  if exchange.too_large.first() is some(first) {
+    fail Problem.too_large(@survey().totals[first].name)
+  }
+
+  store(edit @tallies, exchange.changed)
   @positions[entry.record.id] = @entries.size
   @entries.push(entry)
 }
@@ -78,8 +82,15 @@ pub fn Ledger.settle(edit self, take record: Record) {
   at = @position_of(record.id)
   entry = assess(@catalog, @ranges, record, is_reviewed: true)
   if entry.breaks_a_rule() { fail Problem.breaks_rules(entry.broken_rules) }
-  changed = @changed_tallies(@entries[at].contributions, entry.contributions, @entries[at].record)
-  store(edit @tallies, changed)
+  exchange = @try_exchange(@entries[at].contributions, entry.contributions)
+  if exchange.too_large.first() is some(first) {
+    // A total that the record was already in is named ahead of one that it would join.
+    totals = @survey().totals
+    was_in = exchange.too_large.first_where(total => totals[total].covers(@entries[at].record))
+    fail Problem.too_large(totals[was_in else first].name)
+  }
+
+  store(edit @tallies, exchange.changed)
   @entries[at] = entry
 }
 
@@ -112,56 +123,56 @@ pub fn Ledger.set_put_off(edit self, id: Str, is_put_off: Bool) {
   entry.is_put_off = is_put_off and not entry.is_reviewed
 }
 
-// Returns the tallies that would change, by position. The caller stores them, so that the ledger is
-// unchanged if a later total turns out to be too large. Of several that are, this names the first
-// that covers the original record, or else the first.
-fn Ledger.changed_tallies(
-  self,
-  removed: Contributions,
-  added: Contributions,
-  original: Record,
-) -> Map<Size, Tally> {
+// What would come of putting one record's contributions in place of another's.
+type Exchange {
+  // The tallies that would change, by position.
+  changed: Map<Size, Tally>,
+  // The positions of the totals that would be too large, in order.
+  too_large: List<Size>,
+}
+
+// The caller stores the tallies, so that the ledger is unchanged if any total is too large.
+fn Ledger.try_exchange(self, removed: Contributions, added: Contributions) -> Exchange {
   proved require every at, _ in added { at < @tallies.size }
   proved require every at, contribution in removed {
     at < @tallies.size and contribution.gap <= @tallies[at].sum.gap
   }
 
-  claim succeeds == every at in 0..@tallies.size { @can_exchange(at, removed, added) }
+  claim result.too_large.is_empty()
+    == every at in 0..@tallies.size { @can_exchange(at, removed, added) }
+  claim every at in result.too_large { at < @tallies.size }
 
-  claim if succeeds {
-    every at: Size { result.has(at) == (removed.has(at) or added.has(at)) }
+  claim if result.too_large.is_empty() {
+    every at: Size { result.changed.has(at) == (removed.has(at) or added.has(at)) }
   }
 
-  claim if succeeds {
-    every at, tally in result { @is_tally_after(at, tally, removed, added) }
-  }
+  claim every at, tally in result.changed { @is_tally_after(at, tally, removed, added) }
 
   touched = added.keys() + removed.keys().filter(at => not added.has(at))
-  var changed = Map<Size, Tally>(), too_large = List<(Bool, Size)>()
+  var changed = Map<Size, Tally>(), too_large = List<Size>()
   changed.reserve(touched.size)
   for done, at in touched {
     invariant every other: Size {
       if too_large.is_empty() { changed.has(other) == touched[..done].has(other) }
     }
 
-    // So the call only fails for a total that really has no room.
-    invariant every refused in too_large {
-      refused.1 < @tallies.size and not @can_exchange(refused.1, removed, added)
+    // So a record is only refused for a total that really has no room.
+    invariant every other in too_large {
+      other < @tallies.size and not @can_exchange(other, removed, added)
     }
 
     invariant every other, tally in changed { @is_tally_after(other, tally, removed, added) }
 
-    total = @survey().totals[at]
     before = contribution_to(removed, at)
     after = contribution_to(added, at)
-    match @tallies[at].exchange(before, after, total.tolerance) {
+    match @tallies[at].exchange(before, after, @survey().totals[at].tolerance) {
       some(tally) => changed[at] = tally
-      none => too_large.push((not total.covers(original), at))
+      none => too_large.push(at)
     }
   }
 
-  if too_large.min() is some((_, first)) { fail Problem.too_large(@survey().totals[first].name) }
-  changed
+  too_large.sort()
+  Exchange { changed, too_large }
 }
 
 fn store(edit tallies: List<Tally>, changed: Map<Size, Tally>) {

@@ -68,3 +68,15 @@ test "a refusal names the first total that's too large, starting with those that
     expect review.correct_record(corrected) fails :too_large("x")
   }
 }
+
+test "a total that's too large because of a new blank is named in its turn" {
+  huge: Amount = 600_000_000_000_000
+  var review = Review(two_questions(), budget: 50)
+  for (id, x, y) in [("a", huge, huge), ("b", -huge, Amount(0)), ("c", huge, Amount(0))] {
+    values = Map<Text, Amount>.of_pairs([("x", x), ("y", y)])
+    review.add(Record { id, reported: values, expected: values })
+  }
+
+  expect review.correct("b", [("y", huge)]) fails :too_large("y")
+  expect review.correct("b", [("y", huge), ("x", none)]) fails :too_large("x")
+}
