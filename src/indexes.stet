@@ -6,8 +6,8 @@ import ./shelves { Shelf }
 
 // It's about one variable, and covers the records that are in all of its groups.
 pub trait Scoped {
-  subject(self) -> Str
-  domain(self) -> [Text]
+  variable(self) -> Str
+  groups(self) -> [Text]
 }
 
 // Holds positions in a list of totals or of ranges.
@@ -23,7 +23,7 @@ pub fn Index.new<T: Scoped>(items: [T]) -> Index {
 
   var mentions = Map<Text, Int>()
   for item in items {
-    for group in item.domain() { mentions.increment(group) }
+    for group in item.groups() { mentions.increment(group) }
   }
 
   var index = Index { overall: Shelf(), by_group: Map() }
@@ -31,9 +31,9 @@ pub fn Index.new<T: Scoped>(items: [T]) -> Index {
     invariant index.is_of(items[..at])
 
     // Any of its groups would do, and the one with the fewest items leaves the fewest to try.
-    match item.domain().min_by(group => mentions.get(group) else 0) {
-      some(group) => index.by_group.get_or_insert(group, Shelf()).add(at, item.subject())
-      none => index.overall.add(at, item.subject())
+    match item.groups().min_by(group => mentions.get(group) else 0) {
+      some(group) => index.by_group.get_or_insert(group, Shelf()).add(at, item.variable())
+      none => index.overall.add(at, item.variable())
     }
   }
 
@@ -53,7 +53,7 @@ pub fn Index.applying_to<T: Scoped>(self, items: [T], record: Record) -> List<Si
   for done, group in record.groups {
     invariant every at in found { at < items.size }
     invariant every at, item in items {
-      if applies(item, record) and @finds(at, item.subject(), record.groups[..done]) {
+      if applies(item, record) and @finds(at, item.variable(), record.groups[..done]) {
         found.has(at)
       }
     }
@@ -67,7 +67,7 @@ pub fn Index.applying_to<T: Scoped>(self, items: [T], record: Record) -> List<Si
 }
 
 fn applies<T: Scoped>(item: T, record: Record) -> Bool {
-  record.is_in(item.domain()) and record.has_value_for(item.subject())
+  record.is_in(item.groups()) and record.has_value_for(item.variable())
 }
 
 // The claims above are written in these terms.
@@ -75,7 +75,7 @@ fn applies<T: Scoped>(item: T, record: Record) -> Bool {
 pub spec fn Index.is_of<T: Scoped>(self, items: [T]) -> Bool {
   @overall.is_below(items.size)
     and (every _, shelf in @by_group { shelf.is_below(items.size) })
-    and every at, item in items { @finds(at, item.subject(), item.domain()) }
+    and every at, item in items { @finds(at, item.variable(), item.groups()) }
 }
 
 // The item at this position is tried for a record that has this variable and these groups.

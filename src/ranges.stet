@@ -19,8 +19,8 @@ pub data Range {
 }
 
 pub Range is Scoped {
-  fn subject(self) -> Str { @variable }
-  fn domain(self) -> [Text] { @groups }
+  fn variable(self) -> Str { @variable }
+  fn groups(self) -> [Text] { @groups }
 }
 
 fn Range.admits(self, record: Record) -> Bool {

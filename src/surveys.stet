@@ -31,8 +31,7 @@ pub fn check_survey(survey: Survey) -> Names {
   var totals = Set<Text>()
   for total in survey.totals {
     if not totals.add(total.name) { fail Problem.duplicate_total(total.name) }
-    names.check_variable(total.variable)
-    for group in total.groups { names.check_group(group) }
+    names.check_scope(total.variable, total.groups)
   }
 
   for rule in survey.rules {
@@ -64,7 +63,7 @@ pub fn Names.check_record(self, record: Record) {
   for group in record.groups { @check_group(group) }
 }
 
-// Fails if a range, or a request for one, uses a name that isn't declared.
+// Fails if a total, a range or a request for a range uses a name that isn't declared.
 pub fn Names.check_scope(self, variable: Text, groups: [Text]) {
   claim every survey: Survey {
     if @are_of(survey) { succeeds == survey.declares(variable, groups) }

@@ -24,8 +24,8 @@ pub data Total {
 }
 
 pub Total is Scoped {
-  fn subject(self) -> Str { @variable }
-  fn domain(self) -> [Text] { @groups }
+  fn variable(self) -> Str { @variable }
+  fn groups(self) -> [Text] { @groups }
 }
 
 pub fn Total.covers(self, record: Record) -> Bool {
