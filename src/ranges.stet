@@ -1,9 +1,10 @@
 // Ranges of ordinary change, and which of a record's values are within them.
 
+import ./changes { Change }
 import ./figures
 import ./indexes { Index, Scoped }
 import ./problems { Problem }
-import ./records { Amount, Magnitude, Record, hundred_percent }
+import ./records { Amount, Magnitude, Record }
 import ./surveys { Names, Survey }
 
 // How far one variable ordinarily moves from its expected value.
@@ -28,12 +29,8 @@ fn Range.admits(self, record: Record) -> Bool {
 
   reported = record.reported.get(@variable) else return false
   expected = record.expected_value(@variable)
-  if expected == 0 { return 0 <= reported <= @limit }
-
-  // The ends are multiplied out, since a division would have to be rounded.
-  size = i128(expected.units).abs()
-  change = (i128(reported.units) - expected.units) * hundred_percent
-  size * @lowest.units <= change <= size * @highest.units
+  change = Change.of(reported, expected) else return 0 <= reported <= @limit
+  change.is_within(@lowest, @highest)
 }
 
 // Fails if a range uses a name that isn't declared, or has its lowest above its highest.

@@ -1,5 +1,6 @@
 // Suggests a range of ordinary change from the records themselves.
 
+import ./changes { Change }
 import ./entries { Entry }
 import ./figures { change_divisor, scaled_change }
 import ./ledgers { Ledger, are_same_but_for_put_off }
@@ -66,11 +67,8 @@ fn rounded_change(entry: Entry, variable: Text, groups: [Text]) -> (i128, i128)?
 
   if entry.breaks_a_rule() or not entry.record.is_in(groups) { return none }
   reported = try entry.record.reported.get(variable)
-  expected = entry.record.expected_value(variable)
-  if expected == 0 { return none }
-  size = i128(expected.units).abs()
-  change = (i128(reported.units) - expected.units) * hundred_percent
-  (change.div_round(size, :floor) else never, change.div_round(size, :ceiling) else never)
+  change = try Change.of(reported, entry.record.expected_value(variable))
+  (change.rounded(:floor), change.rounded(:ceiling))
 }
 
 // The smallest value has a rank of 0.
