@@ -51,7 +51,9 @@ pub fn RuleIndex.broken_by(self, rules: [Rule], record: Record) -> List<Text> {
   proved require @is_of(rules)
   claim result == names_broken(rules, record)
 
+  // Every rule on a small shelf would be tried anyway, so this saves gathering and sorting them.
   if @others.is_small_for(record) { return broken_rules(rules, record) }
+
   var tried = @always_tried
   @others.gather(record, edit tried)
   tried.sort()

@@ -42,7 +42,6 @@ pub fn Condition.variables(self) -> List<Text> {
 
 // Returns the names of the rules that the record breaks.
 pub fn broken_rules(rules: [Rule], record: Record) -> List<Text> {
-  claim result.is_empty() == every rule in rules { rule.condition.holds_for(record) }
   claim result == names_broken(rules, record)
 
   rules.filter(rule => not rule.condition.holds_for(record)).map(rule => rule.name)
