@@ -5,7 +5,7 @@ import ./candidates { Candidate, ranks_above, times_queued }
 import ./choices { are_in_step }
 import ./entries { Entry }
 import ./fractions { Term }
-import ./scores { Score }
+import ./scores { Score, are_in_order }
 
 // Scores each eligible entry that there's a reason to review: it has an effect on a total that
 // counts, or it breaks a rule.
@@ -66,6 +66,18 @@ fn score_of(entry: Entry, balances: [Balance], counts: pure fn(Size) -> Bool) ->
   var terms = List<Term>()
   terms.reserve(entry.contributions.size)
   for total, contribution in entry.contributions {
+    invariant are_in_order(terms)
+    invariant every term in terms {
+      every later, _ in entry.contributions { not _rest.has(later) or term.total < later }
+    }
+
+    invariant every term in terms { is_effect_of(term, entry, balances) and counts(term.total) }
+    invariant every done, _ in entry.contributions {
+      if not _rest.has(done) and has_effect(entry, done, balances) and counts(done) {
+        any term in terms { term.total == done }
+      }
+    }
+
     if contribution.gap == 0 or not counts(total) { continue }
     if entry.is_trusted(total, contribution.gap, balances[total].tolerance) { continue }
 

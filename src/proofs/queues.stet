@@ -10,8 +10,8 @@ proof fn lapsed_are_those_that_fit(
 ) {
   require is_sound(stale, entries, balances, excesses)
   claim excesses.amounts.size == balances.size and every term in stale.score.terms() {
-    (term.total < balances.size
-      and excesses.has_excess(term.total) != excesses.fitted[stale.fitted_seen..].has(term.total))
+    term.total < balances.size
+      and excesses.has_excess(term.total) != excesses.fitted[stale.fitted_seen..].has(term.total)
   }
 
   prove stale.times(stale.position) > 0
