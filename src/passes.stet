@@ -73,6 +73,7 @@ pub fn run_pass(
     if best.pass_to_twin() { queue.push(best) }
   }
 
+  // Either the queue is empty or every total fits.
   proof none_is_left_to_help(excesses, chosen, entries, balances, waivers, pass)
 }
 

@@ -102,6 +102,7 @@ proof fn others_do_all_they_can(
     effect_after(others, entries, total, balance.tolerance) - waivers[total].units
       <= balance.tolerance.units
   } by {
+    // Any other entry with an effect on it would have been chosen.
     only_last_resorts_are_left(others, entries, total, balance.tolerance)
   }
 }
