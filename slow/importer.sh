@@ -11,14 +11,20 @@ cd "$project"
 stet new . tool empty
 stet add "$package" stats/triage
 
-for example in 1 2 3; do
-  awk -v wanted=$example '/^```/ { inside = /stet/ && ++seen == wanted; next } inside' \
-    "$package/README.md" > src/main.stet
-  stet release
+# Prints one of README.md's code blocks, given its language and its number among those.
+readme_block() {
+  awk -v fence="\`\`\`$1" -v wanted="$2" \
+    '/^```/ { inside = $0 == fence && ++seen == wanted; next } inside' "$package/README.md"
+}
 
-  # The example's comments say what it prints.
-  sed -n 's|^ *show(review)  // ||p' src/main.stet > expected.txt
-  out/main | diff expected.txt -
+# Each example is followed by a block of the text that it prints.
+example_count=$(grep -c '^```stet$' "$package/README.md")
+for example in $(seq "$example_count"); do
+  readme_block stet "$example" > src/main.stet
+  readme_block text "$example" > expected.txt
+  stet release
+  out/main > printed.txt
+  diff expected.txt printed.txt
 done
 
 # Which claims are proved again depends on what's called, so this makes every call.
