@@ -64,7 +64,8 @@ pub fn compare_exactly(left: [Term], right: [Term]) -> Int {
   sign_of_sum(leads, proof_only(Common { value: common }))
 }
 
-// Records with the same answers often have these, even if they're in different subgroups.
+// Records with the same answers often have these, even if they're in different subgroups. A
+// fraction of 0 adds nothing, so it needs no match.
 fn are_same_fractions(left: [Term], right: [Term], common: ProofOnly<Common>) -> Bool {
   claim if result { parts(left, common.value) == parts(right, common.value) }
 
